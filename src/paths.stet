@@ -1,0 +1,2 @@
+// The two redundant network paths.
+pub type Side = a | b
