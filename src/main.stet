@@ -5,6 +5,7 @@ import net
 import settings
 import system
 import tasks
+import server/config
 import server/listener
 import ./collector { Collector, Live }
 import ./intake
@@ -24,6 +25,7 @@ fn signing_key() -> SigningKey {
 
 fn serve(options: ServeOptions) {
   key = signing_key()
+  tokens = config.tokens_from_env("TOKENS")
   socket = net.listen_udp(options.probes.host, options.probes.port)
   with Live = Collector() {
     has_listened = listener.serve(
@@ -31,7 +33,7 @@ fn serve(options: ServeOptions) {
       options.reports.port,
       talk.options,
       port => Console.line("listening on {options.reports.line_with_port(port)}"),
-      connection => talk.handle_connection(edit connection),
+      connection => talk.handle_connection(edit connection, tokens),
       talk.send_goodbye,
       background: () => intake.receive_probes(socket, key),
     )

@@ -6,13 +6,22 @@ with scenarios
 
 const key_text = "0123456789abcdef"
 const key: SigningKey = copy key_text.bytes
+const token = "the-network-team-token"
 
 fn with_server(scenario: fn()) {
   scenarios.run(
     main,
-    settings: ["--probes", "127.0.0.1:9000", "--reports", "127.0.0.1:8090", "PROBE_KEY={key_text}"],
+    settings: [
+      "--probes",
+      "127.0.0.1:9000",
+      "--reports",
+      "127.0.0.1:8090",
+      "PROBE_KEY={key_text}",
+      "TOKENS=team:{token}",
+    ],
     () => {
       udp_connect_to("network", 9000)
+      sign_in()
       scenario()
     },
   )
@@ -23,6 +32,8 @@ fn deliver(datagram: [u8]) { _ = write_bytes("network", datagram, 0s) }
 fn ask(command: Str) -> Text {
   write_bytes("reader", "{command}\n", 1s).bytes().utf8_lossy()
 }
+
+fn sign_in() { expect ask("token {token}") == "ok\n\n" }
 
 fn first_probe(stream: StreamName) -> Probe {
   Probe { stream, side: :a, run: 1, counter: 0, sent: 0s }
@@ -37,6 +48,14 @@ test "a stream is listed once a signed probe has named it" {
     deliver("noise")
     wait(2s)
     expect ask("streams") == "stream east\nstream west\n\n"
+  })
+}
+
+test "a reader without a token is told nothing" {
+  (greeting, refusal) = each(("streams", "token first"), ("token {key_text}", "wrong token"))
+  with_server(() => {
+    reply = write_bytes("stranger", "{greeting}\nstreams\n", 1s)
+    expect reply.bytes() == "error {refusal}\n\n" and reply.is_closed()
   })
 }
 

@@ -1,5 +1,7 @@
 // Handles one reader's connection. Each command is a line, and each reply ends with an empty line.
 import net
+import server/auth_throttle
+import server/config
 import server/listener
 import ./collector { Live }
 
@@ -7,7 +9,18 @@ const max_line_size = 1_024
 
 pub const options: listener.Options = listener.Options { shutdown_timeout: 4s }
 
-pub fn handle_connection(edit connection: listener.Connection) {
+pub fn handle_connection(edit connection: listener.Connection, tokens: config.Tokens) {
+  // No command is answered until the reader has shown a valid token.
+  claim before respond(_) { auth_throttle.verify_token_text returned :valid(_) }
+
+  greeting = connection.read_line(max_line_size).utf8_lossy()
+  token = greeting.strip_prefix("token ") else return reply(edit connection, ["error token first"])
+  match auth_throttle.verify_token_text(connection.socket, token, tokens) {
+    :valid(_) => reply(edit connection, ["ok"])
+    :invalid => return reply(edit connection, ["error wrong token"])
+    :try_later => return reply(edit connection, ["error try later"])
+  }
+
   loop {
     connection.mark_idle()  // A shutdown doesn't wait for a connection that is between requests.
     line = connection.read_line(max_line_size).utf8_lossy()
