@@ -1,0 +1,135 @@
+// The numbers of one run that are still in their waiting period. Only those that have arrived take
+// any room, so an outage costs the same however long it is.
+must only panic explicitly
+
+import ./paths { Fate, PerPath, Side }
+import ./tally { Count }
+
+// A probe's place in its run. Unlike the counter on the wire, it doesn't wrap around.
+pub type Number = Int where -(1 << 61) <= it <= 1 << 61
+
+// Returns the number that has this counter and is closest to `near`.
+pub fn unwrap(counter: u32, near: Number) -> Int {
+  // Whichever number the sender meant is recovered, if it's within half a lap of the counter.
+  claim every meant: Int {
+    if meant.floor_mod(1 << 32) == counter and near - (1 << 31) <= meant < near + (1 << 31) {
+      result == meant
+    }
+  }
+
+  half_lap = 1 << 31
+  near - half_lap + (Int(counter) - near + half_lap).floor_mod(2 * half_lap)
+}
+
+// A number that has been heard of. Its fate on a path is `lost` until it arrives there.
+pub data Slot { number: Number, sent: Duration, fates: PerPath<Fate> }
+
+// A slot that has left the window, and how many numbers just before it never arrived at all.
+pub data Closed { missing: Count, slot: Slot }
+
+pub type Arrival = first | repeated | expired
+
+pub type Window {
+  // Every number below this is closed. It's none until one is, since a run begins with the lowest
+  // number that arrives, and that needn't be the first to arrive.
+  pub readonly next: Int? = none,
+  waiting: Deque<Slot> = Deque(),
+}
+  claim every i in 0..@waiting.size {
+    every j in 0..i { @waiting[j].number < @waiting[i].number }
+  }
+  claim every i in 0..@waiting.size { not is_below(@waiting[i].number, @next) }
+  claim if @next is some(next) { next >= -(1 << 61) }
+
+fn is_below(number: Int, next: Int?) -> Bool { next is some(bound) and number < bound }
+
+pub fn Window.new() -> Window { Window {} }
+
+pub fn Window.is_closed(self, number: Int) -> Bool { is_below(number, @next) }
+
+pub fn Window.oldest(self) -> Slot? { @waiting.first() }
+
+// Whether this number is waiting, and has arrived on this path with this fate.
+pub spec fn Window.holds(self, number: Int, side: Side, fate: Fate) -> Bool {
+  fate is not :lost and any i in 0..@waiting.size {
+    @waiting[i].number == number and @waiting[i].fates.on(side) == fate
+  }
+}
+
+spec fn covers(newer: Slot, older: Slot) -> Bool {
+  newer.number == older.number
+    and (older.fates.a is :lost or newer.fates.a == older.fates.a)
+    and (older.fates.b is :lost or newer.fates.b == older.fates.b)
+}
+
+spec fn Window.keeps(self, slot: Slot) -> Bool {
+  any i in 0..@waiting.size { covers(@waiting[i], slot) }
+}
+
+// Returns where this number's slot is, or would go.
+fn Window.position(self, number: Number) -> Size {
+  claim result <= @waiting.size
+  claim every i in 0..@waiting.size { (i < result) == (@waiting[i].number < number) }
+
+  var low = 0, high = @waiting.size
+  while low < high {
+    invariant 0 <= low <= high <= @waiting.size
+    invariant every i in 0..low { @waiting[i].number < number }
+    invariant every i in high..@waiting.size { @waiting[i].number >= number }
+
+    middle = (low + high) / 2
+    if @waiting[middle].number < number { low = middle + 1 } else { high = middle }
+  }
+
+  low
+}
+
+// Notes that a copy of a number arrived. Only the first on each path sets its fate there.
+pub fn Window.mark(edit self, number: Number, sent: Duration, side: Side, fate: Fate) -> Arrival {
+  claim @next == old @next
+  claim if result is :first { @holds(number, side, fate) }
+  claim (result is :expired) == (fate is :lost or @is_closed(number))
+
+  // No earlier arrival is forgotten or changed.
+  claim every i in 0..old @waiting.size { @keeps((old @waiting)[i]) }
+
+  if @is_closed(number) { return :expired }
+  at = @position(number)
+  if @waiting.get(at)?.number != number {
+    @waiting.insert(at, Slot { number, sent, fates: PerPath { a: :lost, b: :lost } })
+  }
+
+  is_new = @waiting[at].fates.on(side) is :lost
+  if is_new { @waiting[at].fates.on(side) = fate }
+
+  prove @waiting[at].number == number and (not is_new or @waiting[at].fates.on(side) == fate)
+  spec added = @waiting.size - old @waiting.size
+  prove every i in 0..old @waiting.size {
+    covers(@waiting[if i < at { i } else { i + added }], (old @waiting)[i])
+  }
+
+  if fate is :lost { :expired } else if is_new { :first } else { :repeated }
+}
+
+// Closes the oldest slot, and the gap before it.
+pub fn Window.close_oldest(edit self) -> Closed {
+  require @oldest() is not none
+  claim result.slot == (old self).oldest()
+
+  // It returns exactly the numbers that it closes, so none is counted twice and none is skipped.
+  claim not (old self).is_closed(result.slot.number) and @next == result.slot.number + 1
+  claim if old @next is some(next) { result.slot.number - result.missing == next }
+
+  // Every other slot stays, so no number that arrived is among the missing.
+  claim [result.slot] + @waiting.items() == (old @waiting).items()
+
+  // Nothing is missing before a run's first number, whatever that number is.
+  claim if old @next is none { result.missing == 0 }
+
+  slot = @waiting.pop_front() else never
+  prove slot == (old @waiting)[0]
+  prove every i in 0..@waiting.size { @waiting[i] == (old @waiting)[i + 1] }
+  missing = slot.number - (@next else slot.number)
+  @next = slot.number + 1
+  Closed { missing, slot }
+}
