@@ -1,0 +1,125 @@
+// Follows one run of a sender, from its start to its stop. Each run has its own numbers and its own
+// clock, so the step from one run's last number to the next run's first is never seen as a gap.
+must only panic explicitly
+
+import ./baseline { Baseline }
+import ./paths { Fate, PerPath }
+import ./probe { Probe }
+import ./record { Record }
+import ./tally { increase }
+import ./window { Number, Window }
+
+// Both are measured from when a number was due.
+pub data Periods { timely: Duration, wait: Duration }
+
+fn Periods.fate(self, delay: Duration) -> Fate {
+  if delay >= @wait { :lost } else if delay > @timely { :late } else { :timely }
+}
+
+data Stamp { number: Number, sent: Duration }
+
+pub type Run {
+  newest: Stamp,  // the highest number on either path
+  window: Window = Window(),
+  baseline: Baseline = Baseline(),
+  highest: PerPath<Number?> = PerPath { a: none, b: none },
+  last_closed_due: MonotonicTime? = none,
+}
+
+pub fn Run.beginning_with(first: Probe) -> Run {
+  Run { newest: Stamp { number: first.counter, sent: first.sent } }
+}
+
+// Returns none if the counter puts the probe on one side of the newest, and its stamp on the other.
+// A replay from half a lap ago looks like that, and would otherwise open a gap of billions.
+fn Run.number_of(self, probe: Probe) -> Number? {
+  number = try Number.of(window.unwrap(probe.counter, @newest.number))
+  if number > @newest.number and probe.sent < @newest.sent { return none }
+  if number < @newest.number and probe.sent > @newest.sent { return none }
+  number
+}
+
+pub fn Run.receive(
+  edit self,
+  edit record: Record,
+  probe: Probe,
+  now: MonotonicTime,
+  periods: Periods,
+) {
+  // An arrival never changes what has been counted.
+  claim record.tally == old record.tally and @window.next == old @window.next
+
+  edit oddities = record.oddities.on(probe.side)
+  number = @number_of(probe) else return increase(edit oddities.stray, 1)
+  if @window.is_closed(number) { return increase(edit oddities.expired, 1) }
+
+  if number > @newest.number { @newest = Stamp { number, sent: probe.sent } }
+  @baseline.observe(probe.sent, now)
+  fate = periods.fate(now - @baseline.due(probe.sent))
+  match @window.mark(number, probe.sent, probe.side, fate) {
+    :expired => increase(edit oddities.expired, 1)
+    :repeated => increase(edit oddities.repeated, 1)
+    :first if @highest.on(probe.side) is some(highest) and number < highest =>
+      increase(edit oddities.reordered, 1)
+    :first => @highest.on(probe.side) = number
+  }
+}
+
+// Counts every number that was due by `cutoff`. The collector has missed nothing that reached it
+// since `watching_since`, and can't answer for what was due before that.
+pub fn Run.settle(
+  edit self,
+  edit record: Record,
+  cutoff: MonotonicTime,
+  watching_since: MonotonicTime,
+) {
+  // The record grows by exactly the numbers that were closed.
+  claim if old @window.next is some(from) {
+    @window.next is some(to) and record.accounted_for() == (old record).accounted_for() + to - from
+  }
+
+  while @window.oldest() is some(slot) and @baseline.due(slot.sent) <= cutoff {
+    invariant if old @window.next is some(from) {
+      @window.next is some(to)
+        and record.accounted_for() == (old record).accounted_for() + to - from
+    }
+
+    @count_oldest(edit record, watching_since)
+  }
+}
+
+fn Run.count_oldest(edit self, edit record: Record, watching_since: MonotonicTime) {
+  require @window.oldest() is not none
+  spec oldest = (old @window).oldest() else never
+  spec is_watched = (old @baseline).due(oldest.sent) >= watching_since
+  spec was_watched = old @last_closed_due is some(then) and then >= watching_since
+  spec first_closed = old @window.next else oldest.number
+
+  claim @window.next == oldest.number + 1
+  claim record.accounted_for() == (old record).accounted_for() + oldest.number + 1 - first_closed
+
+  // While the collector is watching, every number gets a fate.
+  claim if was_watched and is_watched { record.unobserved == old record.unobserved }
+
+  // No path is blamed for a number that was due while it wasn't.
+  claim if not is_watched { record.tally == old record.tally }
+
+  // A run's first number brings no losses before it, and nor does the first after downtime.
+  claim if not was_watched { record.tally.numbers <= old record.tally.numbers + 1 }
+
+  closed = @window.close_oldest()
+  due = @baseline.due(closed.slot.sent)
+  if @last_closed_due is some(before) and min(before, due) >= watching_since {
+    record.tally.add(PerPath { a: :lost, b: :lost }, closed.missing)
+  } else {
+    increase(edit record.unobserved, closed.missing)
+  }
+
+  if due >= watching_since {
+    record.tally.add(closed.slot.fates, 1)
+  } else {
+    increase(edit record.unobserved, 1)
+  }
+
+  @last_closed_due = due
+}

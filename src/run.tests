@@ -1,0 +1,100 @@
+import ./paths { Side }
+import ./record { Oddities }
+import ./tally { FateCounts }
+
+const start = MonotonicTime.distant_past() + 1000h
+const periods = Periods { timely: 100ms, wait: 2s }
+
+// A run that sends a number every 10 ms, and the record that it's counted in.
+type Bench { first: u32, run: Run, record: Record = Record {} }
+
+fn nth_probe(first: u32, side: Side, nth: Size) -> Probe {
+  Probe { stream: "s", side, run: 1, counter: first +% u32.wrap(nth), sent: nth * 10ms }
+}
+
+fn Bench.new(first: u32 = 0) -> Bench {
+  Bench { first, run: Run.beginning_with(nth_probe(first, :a, 0)) }
+}
+
+fn Bench.arrive(edit self, side: Side, nth: Size, delay: Duration = 0s) {
+  probe = nth_probe(@first, side, nth)
+  @run.receive(edit @record, probe, start + probe.sent + delay, periods)
+}
+
+fn Bench.settle(edit self, now: Duration = 1000h, watching_since: Duration = 0s) {
+  @run.settle(edit @record, start + now - periods.wait, start + watching_since)
+}
+
+test "a copy is timely through 100 ms, late until 2 s, and lost from then on" {
+  var bench = Bench()
+  for nth in 0..4 { bench.arrive(:a, nth) }
+  for nth, delay in [100ms, 100ms + 1us, 2s - 1us, 2s] { bench.arrive(:b, nth, delay) }
+  bench.settle()
+  expect bench.record.tally.b == FateCounts { timely: 1, late: 2, lost: 1 }
+  expect bench.record.oddities.b == Oddities { expired: 1 }
+}
+
+test "a number is counted when its waiting period ends, and only then" {
+  var bench = Bench()
+  bench.arrive(:a, 0)
+  bench.settle(2s - 1us)
+  expect bench.record.tally.numbers == 0
+  bench.settle(2s)
+  expect bench.record.tally.numbers == 1
+
+  bench.arrive(:b, 0, 3s)
+  bench.settle()
+  expect bench.record.tally.b == FateCounts { lost: 1 }
+}
+
+test "a delay that both paths share is seen" {
+  var bench = Bench()
+  for side in Side.all { bench.arrive(side, 0) }
+  for side in Side.all { bench.arrive(side, 1, 1s) }
+  for side in Side.all { bench.arrive(side, 2, 5s) }
+  bench.settle()
+  expect bench.record.tally.either == FateCounts { timely: 1, late: 1, lost: 1 }
+}
+
+test "loss, reordering and repeats are told apart, wherever the counter wraps" {
+  var bench = Bench(u32.wrap(-each(0..8)))
+  for nth in [1, 0, 2, 2, 6, 4, 4] { bench.arrive(:a, nth, (6 - nth) * 10ms) }
+  bench.settle()
+  expect bench.record.tally.a == FateCounts { timely: 5, lost: 2 }
+  expect bench.record.oddities.a == Oddities { reordered: 2, repeated: 2 }
+}
+
+test "a slower path isn't reordered by the faster one" {
+  var bench = Bench()
+  for nth in 0..3 { bench.arrive(:a, nth) }
+  for nth in 0..3 { bench.arrive(:b, nth, 50ms) }
+  expect bench.record.oddities.b == Oddities {}
+}
+
+test "the longest outage that the counter can span is counted in full" {
+  var bench = Bench()
+  for nth in [0, (1 << 31) - 1] { bench.arrive(:a, nth) }
+  bench.settle(10_000h)
+  expect bench.record.tally.either == FateCounts { timely: 2, lost: (1 << 31) - 2 }
+}
+
+test "a replay from an earlier lap of the counter opens no gap" {
+  var bench = Bench()
+  for nth in [0, 2_000_000_000, 3_000_000_000] { bench.arrive(:a, nth) }
+  bench.settle(10_000h)
+  bench.arrive(:a, 0, 10_000h)
+  bench.settle(20_000h)
+  expect bench.record.tally.numbers == 3_000_000_001
+  expect bench.record.oddities.a == Oddities { stray: 1 }
+}
+
+test "copies that passed just before the collector started aren't losses" {
+  var bench = Bench()
+  for nth in 0..5 {
+    bench.arrive(:b, nth, 50ms)
+    bench.arrive(:a, nth + 5)
+  }
+
+  bench.settle(watching_since: 50ms)
+  expect bench.record.tally.a == FateCounts { timely: 5 } and bench.record.unobserved == 5
+}
