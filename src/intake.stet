@@ -5,13 +5,19 @@ import tasks
 import ./collector { Live }
 import ./probe { SigningKey }
 
-// Runs until it's canceled.
-pub fn receive_probes(socket: net.Socket, key: SigningKey) {
+const tick_interval = 100ms
+
+fn handle_datagram(datagram: [u8], key: SigningKey) {
+  received = probe.decode(datagram, key) else return Live.reject()
+  Live.receive(received, Clock.monotonic(), Clock.now())
+}
+
+fn receive_probes(socket: net.Socket, key: SigningKey) {
   var datagram = List<u8>()
   while not tasks.is_canceled() {
     datagram.clear()
     match Udp.receive(socket, edit datagram, probe.max_size) {
-      :ok(_, _) => if probe.decode(datagram, key) is some(received) { Live.receive(received) }
+      :ok(_, _) => handle_datagram(datagram, key)
       :refused | :timed_out | :canceled => {}
       :closed | :malformed => {
         Log.line("the socket for probes failed")
@@ -19,4 +25,16 @@ pub fn receive_probes(socket: net.Socket, key: SigningKey) {
       }
     }
   }
+}
+
+fn keep_time() {
+  while tasks.sleep(tick_interval) is :woke { Live.tick(Clock.monotonic()) }
+}
+
+// Runs until it's canceled.
+pub fn run(socket: net.Socket, key: SigningKey) {
+  // The collector is given a probe only straight after a signature has been checked with this key.
+  claim before Live.receive(_, _, _) { last probe.decode(_, key) returned some(_) }
+
+  _ = tasks.all(() => receive_probes(socket, key), keep_time)
 }

@@ -7,15 +7,19 @@ import system
 import tasks
 import server/config
 import server/listener
+import ./baseline
 import ./collector { Collector, Live }
 import ./intake
 import ./probe { SigningKey }
+import ./run { Periods }
 import ./talk
 
 data ServeOptions is cli.Cli {
-  probes: net.Address,   // where probes arrive, over UDP
-  reports: net.Address,  // where readers connect, over TCP
-}
+  probes: net.Address,       // where probes arrive, over UDP
+  reports: net.Address,      // where readers connect, over TCP
+  timely: Duration = 100ms,  // the longest delay that isn't late
+  wait: Duration = 2s,       // how long to wait for a number before it's lost
+} where 0s <= timely < wait <= baseline.period, "--wait must be above --timely, and at most 1m"
 
 fn signing_key() -> SigningKey {
   secret = settings.secret("PROBE_KEY") else fail settings.invalid("PROBE_KEY", "isn't set")
@@ -27,7 +31,8 @@ fn serve(options: ServeOptions) {
   key = signing_key()
   tokens = config.tokens_from_env("TOKENS")
   socket = net.listen_udp(options.probes.host, options.probes.port)
-  with Live = Collector() {
+  periods = Periods { timely: options.timely, wait: options.wait }
+  with Live = Collector(periods, Clock.monotonic()) {
     has_listened = listener.serve(
       options.reports.host,
       options.reports.port,
@@ -35,7 +40,7 @@ fn serve(options: ServeOptions) {
       port => Console.line("listening on {options.reports.line_with_port(port)}"),
       connection => talk.handle_connection(edit connection, tokens),
       talk.send_goodbye,
-      background: () => intake.receive_probes(socket, key),
+      background: () => intake.run(socket, key),
     )
     if not has_listened { tasks.quit(1) }
   }

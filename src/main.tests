@@ -1,5 +1,6 @@
 // These tests run the real main on a simulated network, disk and clock.
 import server/scenarios { checkpoint, send_sigterm, udp_connect_to, wait, write_bytes }
+import ./paths { Side }
 import ./probe { Probe, RunId, StreamName }
 
 with scenarios
@@ -39,6 +40,48 @@ fn first_probe(stream: StreamName) -> Probe {
   Probe { stream, side: :a, run: 1, counter: 0, sent: 0s }
 }
 
+// Plays one run of the sender of the stream "pay".
+type Sender { run: RunId, began: MonotonicTime }
+
+fn Sender.new(run: RunId) -> Sender { Sender { run, began: Clock.monotonic() } }
+
+fn Sender.datagram(self, side: Side, counter: u32) -> List<u8> {
+  probe.encode(
+    Probe { stream: "pay", side, run: @run, counter, sent: Clock.monotonic() - @began },
+    key,
+  )
+}
+
+fn Sender.send(self, counter: u32, sides: [Side] = Side.all) {
+  for datagram in sides.map(side => @datagram(side, counter)) { deliver(datagram) }
+}
+
+fn line_about(topic: Str, command: Str = "report pay") -> Text {
+  reply = ask(command)
+  line = reply.lines().first_where(line => line.starts_with("{topic} ")) else panic("no such line")
+  line.trim_prefix("{topic} ")
+}
+
+test "a report shows each path, and what survived on either" {
+  with_server(() => {
+    sender = Sender(1)
+    sender.send(0xffff_fffe, [:a, :b, :a])
+    held_up = sender.datagram(:b, 0xffff_ffff)
+    wait(500ms)
+    sender.send(1)
+    deliver(held_up)
+    expect line_about("numbers") == "counted=0 unobserved=0"
+
+    wait(4s)
+    expect line_about("numbers") == "counted=4 unobserved=0"
+    expect line_about("path_a")
+      == "timely=2 late=0 lost=2 loss=50.0000% reordered=0 repeated=1 expired=0 stray=0"
+    expect line_about("path_b")
+      == "timely=2 late=1 lost=1 loss=25.0000% reordered=1 repeated=0 expired=0 stray=0"
+    expect line_about("either") == "timely=2 late=1 lost=1 loss=25.0000%"
+  })
+}
+
 test "a stream is listed once a signed probe has named it" {
   with_server(() => {
     expect ask("streams") == "\n"
@@ -47,7 +90,9 @@ test "a stream is listed once a signed probe has named it" {
     deliver(probe.encode(first_probe("forged"), copy "not the collector's key".bytes))
     deliver("noise")
     wait(2s)
-    expect ask("streams") == "stream east\nstream west\n\n"
+    expect ask("streams") == "stream name=east\nstream name=west\n\n"
+    expect ask("status").starts_with("datagrams accepted=2 rejected=2 over_quota=0")
+    for name in ["forged", "no/name"] { expect ask("report {name}") == "error unknown stream\n\n" }
   })
 }
 

@@ -13,6 +13,8 @@ pub data Oddities {
 }
 
 pub data Record {
+  runs: Count = 0,
+  last_heard: Moment = Moment.epoch(),
   tally: Tally = Tally(),
   oddities: PerPath<Oddities> = PerPath { a: Oddities {}, b: Oddities {} },
   unobserved: Count = 0,  // numbers that were due while the collector wasn't able to listen

@@ -30,6 +30,8 @@ pub fn Run.beginning_with(first: Probe) -> Run {
   Run { newest: Stamp { number: first.counter, sent: first.sent } }
 }
 
+pub fn Run.has_numbers_waiting(self) -> Bool { @window.oldest() is not none }
+
 // Returns none if the counter puts the probe on one side of the newest, and its stamp on the other.
 // A replay from half a lap ago looks like that, and would otherwise open a gap of billions.
 fn Run.number_of(self, probe: Probe) -> Number? {

@@ -4,6 +4,8 @@ import server/auth_throttle
 import server/config
 import server/listener
 import ./collector { Live }
+import ./probe { StreamName }
+import ./report
 
 const max_line_size = 1_024
 
@@ -33,9 +35,15 @@ pub fn handle_connection(edit connection: listener.Connection, tokens: config.To
 
 fn respond(command: Str) -> List<Text>? {
   match command.words().list() {
-    ["streams"] => Live.names().map(name => "stream {name}")
+    ["streams"] => Live.names().map(name => "stream name={name}")
+    ["report", name] => report_on(name) else ["error unknown stream"]
+    ["status"] => report.health_lines(Live.health())
     else => none
   }
+}
+
+fn report_on(name: Str) -> List<Text>? {
+  report.stream_lines(name, try Live.record(try StreamName.of(name)))
 }
 
 fn reply(edit connection: listener.Connection, lines: [Text]) {

@@ -1,0 +1,46 @@
+import ./paths { Side }
+import ./tally { FateCounts }
+
+const start = MonotonicTime.distant_past() + 1000h
+const periods = Periods { timely: 100ms, wait: 2s }
+
+fn Collector.hear(edit self, stream: StreamName, run: RunId, side: Side, counter: u32) {
+  @receive(Probe { stream, side, run, counter, sent: 0s }, start, Moment.epoch())
+}
+
+fn Collector.settled(edit self, name: StreamName) -> Record {
+  for tenth in 0..=20 { @tick(start + tenth * 100ms) }
+  @streams.get(name)?.record else panic("the stream was heard")
+}
+
+test "a restart is no loss, wherever the new counter begins and while old copies still arrive" {
+  restart_at = each(u32(0), 1001, 1003, 5000, 0xffff_ffff)
+  var collector = Collector(periods, start)
+  for i in u32(0)..3 { collector.hear("pay", 1, :a, 1000 + i) }
+  for i in u32(0)..3 {
+    for side in Side.all { collector.hear("pay", 2, side, restart_at +% i) }
+    collector.hear("pay", 1, :b, 1000 + i)
+  }
+
+  record = collector.settled("pay")
+  expect record.runs == 2 and record.oddities == Record {}.oddities
+  expect record.tally.a == FateCounts { timely: 6 } and record.tally.b == record.tally.a
+}
+
+test "streams are counted apart" {
+  var collector = Collector(periods, start)
+  collector.hear("east", 1, :a, 0)
+  collector.hear("west", 1, :b, 0)
+  expect collector.settled("east").tally.a == FateCounts { timely: 1 }
+  expect collector.settled("west").tally.a == FateCounts { lost: 1 }
+}
+
+test "a quota turns away new streams and runs, but not those already known" {
+  var collector = Collector(periods, start, Quotas { streams: 1, runs_per_stream: 1 })
+  collector.hear("east", 1, :a, 0)
+  collector.hear("east", 2, :a, 0)
+  collector.hear("west", 1, :a, 0)
+  collector.hear("east", 1, :a, 1)
+  expect collector.health() == Health { accepted: 2, over_quota: 2 }
+  expect collector.settled("east").tally.a == FateCounts { timely: 2 }
+}

@@ -1,0 +1,33 @@
+// Words what readers are told. Each line is a topic, and then `name=value` pairs.
+import ./collector { Health }
+import ./record { Oddities, Record }
+import ./tally { Count, FateCounts }
+
+fn percent(part: Count, whole: Count) -> Text {
+  if whole == 0 { "none" } else { "{(100 * F64(part) / F64(whole)).to_fixed(4)}%" }
+}
+
+fn fates_text(counts: FateCounts, numbers: Count) -> Text {
+  "timely={counts.timely} late={counts.late} lost={counts.lost} loss={percent(counts.lost, numbers)}"
+}
+
+fn oddities_text(oddities: Oddities) -> Text {
+  Oddities { reordered, repeated, expired, stray } = oddities
+  "reordered={reordered} repeated={repeated} expired={expired} stray={stray}"
+}
+
+pub fn stream_lines(name: Str, record: Record) -> List<Text> {
+  tally = record.tally
+  [
+    "stream name={name} runs={record.runs} last_heard={record.last_heard}",
+    "numbers counted={tally.numbers} unobserved={record.unobserved}",
+    "path_a {fates_text(tally.a, tally.numbers)} {oddities_text(record.oddities.a)}",
+    "path_b {fates_text(tally.b, tally.numbers)} {oddities_text(record.oddities.b)}",
+    "either {fates_text(tally.either, tally.numbers)}",
+  ]
+}
+
+pub fn health_lines(health: Health) -> List<Text> {
+  Health { accepted, rejected, over_quota } = health
+  ["datagrams accepted={accepted} rejected={rejected} over_quota={over_quota}"]
+}
