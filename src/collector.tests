@@ -27,6 +27,14 @@ test "a restart is no loss, wherever the new counter begins and while old copies
   expect record.tally.a == FateCounts { timely: 6 } and record.tally.b == record.tally.a
 }
 
+test "losses on either side of a restart aren't joined into one burst" {
+  var collector = Collector(periods, start)
+  collector.hear("pay", 1, :a, 7)
+  collector.hear("pay", 2, :a, 8)
+  bursts = collector.settled("pay").bursts.b
+  expect bursts.total() == 2 and bursts.longest == 1
+}
+
 test "streams are counted apart" {
   var collector = Collector(periods, start)
   collector.hear("east", 1, :a, 0)

@@ -79,6 +79,10 @@ test "a report shows each path, and what survived on either" {
     expect line_about("path_b")
       == "timely=2 late=1 lost=1 loss=25.0000% reordered=1 repeated=0 expired=0 stray=0"
     expect line_about("either") == "timely=2 late=1 lost=1 loss=25.0000%"
+    expect line_about("bursts_a")
+      == "count=1 longest=2 of_1=0 of_2-9=1 of_10-99=0 of_100-999=0 of_1000+=0"
+    expect line_about("bursts_b").starts_with("count=1 longest=1 of_1=1")
+    expect line_about("bursts_both").starts_with("count=1 longest=1 of_1=1")
   })
 }
 

@@ -1,4 +1,5 @@
 // Words what readers are told. Each line is a topic, and then `name=value` pairs.
+import ./bursts { Bursts, group_starts }
 import ./collector { Health }
 import ./record { Oddities, Record }
 import ./tally { Count, FateCounts }
@@ -16,6 +17,18 @@ fn oddities_text(oddities: Oddities) -> Text {
   "reordered={reordered} repeated={repeated} expired={expired} stray={stray}"
 }
 
+fn group_name(group: Size) -> Text {
+  start = group_starts[group]
+  next = group_starts.get(group + 1) else return "{start}+"
+  if next == start + 1 { "{start}" } else { "{start}-{next - 1}" }
+}
+
+fn bursts_text(bursts: Bursts) -> Text {
+  var text = "count={bursts.total()} longest={bursts.longest}"
+  for group, count in bursts.by_group() { text.add(" of_{group_name(group)}={count}") }
+  text
+}
+
 pub fn stream_lines(name: Str, record: Record) -> List<Text> {
   tally = record.tally
   [
@@ -24,6 +37,9 @@ pub fn stream_lines(name: Str, record: Record) -> List<Text> {
     "path_a {fates_text(tally.a, tally.numbers)} {oddities_text(record.oddities.a)}",
     "path_b {fates_text(tally.b, tally.numbers)} {oddities_text(record.oddities.b)}",
     "either {fates_text(tally.either, tally.numbers)}",
+    "bursts_a {bursts_text(record.bursts.a)}",
+    "bursts_b {bursts_text(record.bursts.b)}",
+    "bursts_both {bursts_text(record.joint_bursts)}",
   ]
 }
 

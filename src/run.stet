@@ -5,7 +5,7 @@ must only panic explicitly
 import ./baseline { Baseline }
 import ./paths { Fate, PerPath }
 import ./probe { Probe }
-import ./record { Record }
+import ./record { Record, Streaks }
 import ./tally { increase }
 import ./window { Number, Window }
 
@@ -23,6 +23,7 @@ pub type Run {
   window: Window = Window(),
   baseline: Baseline = Baseline(),
   highest: PerPath<Number?> = PerPath { a: none, b: none },
+  streaks: Streaks = Streaks {},
   last_closed_due: MonotonicTime? = none,
 }
 
@@ -112,15 +113,15 @@ fn Run.count_oldest(edit self, edit record: Record, watching_since: MonotonicTim
   closed = @window.close_oldest()
   due = @baseline.due(closed.slot.sent)
   if @last_closed_due is some(before) and min(before, due) >= watching_since {
-    record.tally.add(PerPath { a: :lost, b: :lost }, closed.missing)
+    record.count(edit @streaks, PerPath { a: :lost, b: :lost }, closed.missing)
   } else {
-    increase(edit record.unobserved, closed.missing)
+    record.skip(edit @streaks, closed.missing)
   }
 
   if due >= watching_since {
-    record.tally.add(closed.slot.fates, 1)
+    record.count(edit @streaks, closed.slot.fates, 1)
   } else {
-    increase(edit record.unobserved, 1)
+    record.skip(edit @streaks, 1)
   }
 
   @last_closed_due = due
