@@ -18,7 +18,7 @@ pub data Health {
 }
 
 type Stream {
-  record: Record = Record {},
+  record: Record = Record(),
 
   // A silent run is kept, since it may be in an outage of both paths, however long that lasts.
   runs: Map<RunId, Run> = Map(),

@@ -23,7 +23,7 @@ test "a restart is no loss, wherever the new counter begins and while old copies
   }
 
   record = collector.settled("pay")
-  expect record.runs == 2 and record.oddities == Record {}.oddities
+  expect record.runs == 2 and record.oddities == Record().oddities
   expect record.tally.a == FateCounts { timely: 6 } and record.tally.b == record.tally.a
 }
 

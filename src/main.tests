@@ -86,6 +86,29 @@ test "a report shows each path, and what survived on either" {
   })
 }
 
+test "a verdict appears once there are enough losses" {
+  with_server(() => {
+    sender = Sender(1)
+    for counter in u32(0)..95 {
+      if counter % 10 != 9 { sender.send(counter) }
+    }
+
+    wait(4s)
+    expect line_about("independence") == "verdict=none incidents_a=9 incidents_b=9 needed=10"
+
+    for counter in u32(95)..=100 {
+      if counter != 99 { sender.send(counter) }
+    }
+
+    wait(4s)
+    expect line_about("together") == "lost=10 expected_by_chance=0.99 ratio=10.10"
+
+    // Twenty numbers followed a calm, and the same ten were lost on both, so p is 2 / C(20, 10).
+    expect line_about("independence")
+      == "verdict=dependent incidents_a=10 incidents_b=10 p=0.000011"
+  })
+}
+
 test "a stream is listed once a signed probe has named it" {
   with_server(() => {
     expect ask("streams") == "\n"

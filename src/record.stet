@@ -2,6 +2,7 @@
 must only panic explicitly
 
 import ./bursts { Bursts }
+import ./independence { Onsets, Verdict }
 import ./paths { Fate, PerPath, Side }
 import ./tally { Count, Tally, increase }
 
@@ -13,33 +14,45 @@ pub data Oddities {
   stray: Count = 0,      // a copy whose counter and stamp disagree about its place in the run
 }
 
-pub data Record {
-  runs: Count = 0,
-  last_heard: Moment = Moment.epoch(),
-  tally: Tally = Tally(),
-  bursts: PerPath<Bursts> = PerPath { a: Bursts(), b: Bursts() },
-  joint_bursts: Bursts = Bursts(),
-  oddities: PerPath<Oddities> = PerPath { a: Oddities {}, b: Oddities {} },
-  unobserved: Count = 0,  // numbers that were due while the collector wasn't able to listen
+pub type Record {
+  pub runs: Count = 0,
+  pub last_heard: Moment = Moment.epoch(),
+  pub readonly tally: Tally = Tally(),
+  pub readonly bursts: PerPath<Bursts> = PerPath { a: Bursts(), b: Bursts() },
+  pub readonly joint_bursts: Bursts = Bursts(),
+  pub readonly onsets: PerPath<Onsets> = PerPath { a: Onsets(), b: Onsets() },
+  pub oddities: PerPath<Oddities> = PerPath { a: Oddities {}, b: Oddities {} },
+  pub readonly unobserved: Count = 0,  // numbers that were due while nobody was listening
 }
+  claim @onsets.a.incidents() <= @tally.a.lost and @onsets.b.incidents() <= @tally.b.lost
+
+pub fn Record.new() -> Record { Record {} }
 
 pub spec fn Record.accounted_for(self) -> Int { @tally.numbers + @unobserved }
 
-// How many of a run's latest numbers were lost in a row. Each run has its own, so that the losses
-// on either side of a restart aren't joined into one burst.
-pub data Streaks { lost: PerPath<Count> = PerPath { a: 0, b: 0 }, lost_on_both: Count = 0 }
+// How many of a run's latest numbers were lost in a row, or arrived. Each run has its own, so that
+// the losses on either side of a restart aren't joined into one burst.
+pub data Streaks {
+  lost: PerPath<Count> = PerPath { a: 0, b: 0 },
+  lost_on_both: Count = 0,
+  arrived: PerPath<Count> = PerPath { a: 0, b: 0 },
+}
 
-// Counts a run's next `amount` numbers, which all met the same fates.
+// Counts a run's next `amount` numbers, which all met the same fates. Only a gap has several.
 pub fn Record.count(edit self, edit streaks: Streaks, fates: PerPath<Fate>, amount: Count) {
+  require amount <= 1 or (fates.a is :lost and fates.b is :lost)
   claim @tally.numbers == old @tally.numbers + amount and @unobserved == old @unobserved
 
   if amount == 0 { return }
   @tally.add(fates, amount)
-  for side in Side.all {
-    @bursts.on(side).add(edit streaks.lost.on(side), fates.on(side) is :lost, amount)
-  }
 
-  @joint_bursts.add(edit streaks.lost_on_both, fates.a is :lost and fates.b is :lost, amount)
+  a_lost = fates.a is :lost
+  b_lost = fates.b is :lost
+  @bursts.a.add(edit streaks.lost.a, a_lost, amount)
+  @bursts.b.add(edit streaks.lost.b, b_lost, amount)
+  @joint_bursts.add(edit streaks.lost_on_both, a_lost and b_lost, amount)
+  @onsets.a.add(edit streaks.arrived.a, a_lost, b_lost, amount)
+  @onsets.b.add(edit streaks.arrived.b, b_lost, a_lost, amount)
 }
 
 // Passes over a run's next `amount` numbers, whose fates aren't known.
@@ -47,4 +60,11 @@ pub fn Record.skip(edit self, edit streaks: Streaks, amount: Count) {
   if amount == 0 { return }
   increase(edit @unobserved, amount)
   streaks = Streaks {}
+}
+
+pub fn Record.verdict(self) -> Verdict? {
+  // Too few losses give no verdict.
+  claim if @tally.a.lost < 10 or @tally.b.lost < 10 { result is none }
+
+  independence.verdict(@tally, @onsets)
 }

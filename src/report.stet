@@ -1,8 +1,9 @@
 // Words what readers are told. Each line is a topic, and then `name=value` pairs.
 import ./bursts { Bursts, group_starts }
 import ./collector { Health }
+import ./independence
 import ./record { Oddities, Record }
-import ./tally { Count, FateCounts }
+import ./tally { Count, FateCounts, Tally }
 
 fn percent(part: Count, whole: Count) -> Text {
   if whole == 0 { "none" } else { "{(100 * F64(part) / F64(whole)).to_fixed(4)}%" }
@@ -29,6 +30,20 @@ fn bursts_text(bursts: Bursts) -> Text {
   text
 }
 
+fn together_text(tally: Tally) -> Text {
+  losses = independence.losses(tally)
+  expected = losses.expected()
+  ratio = if expected > 0 { (F64(losses.both) / expected).to_fixed(2) } else { "none" }
+  "lost={losses.both} expected_by_chance={expected.to_fixed(2)} ratio={ratio}"
+}
+
+fn verdict_text(record: Record) -> Text {
+  incidents = "incidents_a={record.onsets.a.incidents()} incidents_b={record.onsets.b.incidents()}"
+  verdict =
+    record.verdict() else return "verdict=none {incidents} needed={independence.min_incidents}"
+  "verdict={verdict.finding.name} {incidents} p={verdict.p_value.to_fixed(6)}"
+}
+
 pub fn stream_lines(name: Str, record: Record) -> List<Text> {
   tally = record.tally
   [
@@ -40,6 +55,8 @@ pub fn stream_lines(name: Str, record: Record) -> List<Text> {
     "bursts_a {bursts_text(record.bursts.a)}",
     "bursts_b {bursts_text(record.bursts.b)}",
     "bursts_both {bursts_text(record.joint_bursts)}",
+    "together {together_text(tally)}",
+    "independence {verdict_text(record)}",
   ]
 }
 

@@ -6,7 +6,7 @@ const start = MonotonicTime.distant_past() + 1000h
 const periods = Periods { timely: 100ms, wait: 2s }
 
 // A run that sends a number every 10 ms, and the record that it's counted in.
-type Bench { first: u32, run: Run, record: Record = Record {} }
+type Bench { first: u32, run: Run, record: Record = Record() }
 
 fn nth_probe(first: u32, side: Side, nth: Size) -> Probe {
   Probe { stream: "s", side, run: 1, counter: first +% u32.wrap(nth), sent: nth * 10ms }

@@ -1,0 +1,77 @@
+// Decides whether two paths fail independently.
+//
+// Losses come in bursts, so it won't do to treat each number as a separate trial: two long outages
+// that happen to overlap once would look like overwhelming proof. The test for dependence counts
+// incidents instead, and asks whether one path begins them more often while the other is losing.
+must only panic explicitly
+
+import ./crosstab { Crosstab }
+import ./paths { PerPath }
+import ./tally { Count, Tally, increase }
+
+// A loss begins a new incident if this many numbers in a row arrived on its path before it.
+const calm_length = 8
+pub const min_incidents = 10
+const significance = 0.001
+
+// One path's incidents. Each number that follows a calm is a trial of two things: whether this path
+// lost it, and whether the other did.
+pub type Onsets { trials: Crosstab = Crosstab {} }
+
+pub fn Onsets.new() -> Onsets { Onsets {} }
+
+pub fn Onsets.incidents(self) -> i128 { @trials.first() }
+
+// Takes a run's next `amount` numbers. `calm` is how many have now arrived in a row on this path.
+pub fn Onsets.add(
+  edit self,
+  edit calm: Count,
+  is_lost: Bool,
+  is_lost_on_other: Bool,
+  amount: Count,
+) {
+  require amount == 1 or (is_lost and amount > 0)
+  claim @incidents() == (old self).incidents() + if is_lost and old calm >= 8 { 1 } else { 0 }
+
+  if calm >= calm_length { @trials.add(is_lost, is_lost_on_other, 1) }
+  if is_lost { calm = 0 } else { increase(edit calm, 1) }
+}
+
+// Every number, by which paths lost it.
+pub fn losses(tally: Tally) -> Crosstab {
+  both = tally.either.lost
+  first_only = tally.a.lost - both
+  Crosstab {
+    both,
+    first_only,
+    second_only: tally.b.lost - both,
+    neither: tally.numbers - tally.b.lost - first_only,
+  }
+}
+
+pub type Finding =
+  | dependent  // Incidents begin together more often than chance allows.
+  // Too many numbers were lost on both, but a few unlucky overlaps could explain it.
+  | inconclusive
+  | independent  // Neither incidents nor lost numbers coincide more than by chance.
+
+// The p-value is that of the test on incidents.
+pub data Verdict { finding: Finding, p_value: F64 }
+
+pub fn verdict(tally: Tally, onsets: PerPath<Onsets>) -> Verdict? {
+  claim (result is none) == (onsets.a.incidents() < 10 or onsets.b.incidents() < 10)
+
+  if min(onsets.a.incidents(), onsets.b.incidents()) < min_incidents { return none }
+
+  // A shared fault may reach either path first. Trying both doubles the chance of a fluke.
+  p_value = min(2 * min(onsets.a.trials.p_value(), onsets.b.trials.p_value()), 1.0)
+  finding: Finding = if p_value < significance {
+    :dependent
+  } else if losses(tally).p_value() < significance {
+    :inconclusive
+  } else {
+    :independent
+  }
+
+  Verdict { finding, p_value }
+}

@@ -1,0 +1,90 @@
+// Tries the verdict on made-up networks whose truth is known.
+import random
+import ./independence { Finding }
+
+// `losses` is called for each number in turn, and says whether A and B lost it.
+fn finding_for(numbers: Size, losses: fn(Int) -> (Bool, Bool)) -> Finding? {
+  var record = Record(), streaks = Streaks {}
+  for number in 0..numbers {
+    (a, b) = losses(number)
+    record.count(edit streaks, PerPath { a: fate_if_lost(a), b: fate_if_lost(b) }, 1)
+  }
+
+  record.verdict()?.finding
+}
+
+fn fate_if_lost(is_lost: Bool) -> Fate {
+  if is_lost { :lost } else { :timely }
+}
+
+// A part of a network that goes down and comes back at random. Its times are averages, in numbers.
+type Link { rng: random.Rng, up_for: Int, down_for: Int, is_down: Bool = false }
+
+fn Link.new(seed: Int, up_for: Int, down_for: Int) -> Link {
+  Link { rng: random.new(seed), up_for, down_for }
+}
+
+fn Link.drops_next(edit self) -> Bool {
+  if @rng.below(if @is_down { @down_for } else { @up_for }) == 0 { @is_down = not @is_down }
+  @is_down
+}
+
+test "the tenth incident on both paths brings the first verdict" {
+  expect finding_for(0, _ => (false, false)) is none
+  expect finding_for(999, n => (n % 100 == 99, n % 100 == 99)) is none
+  expect finding_for(999, n => (n % 10 == 9, n % 100 == 99)) is none
+  expect finding_for(1000, n => (n % 100 == 99, n % 100 == 99)) == :dependent
+  expect finding_for(1000, n => (n % 100 == 49, n % 100 == 99)) == :independent
+}
+
+test "one long outage is one incident, even if it flaps" {
+  expect finding_for(20_000, n => (100 < n < 9000, 100 < n < 9000)) is none
+  expect finding_for(20_000, n => (n > 100 and n % 8 == 0, n > 100 and n % 8 == 0)) is none
+}
+
+test "a single long overlap among separate incidents is inconclusive" {
+  finding = finding_for(100_000, n => {
+    is_outage = 5000 < n < 6000
+    (is_outage or n % 500 == 100, is_outage or n % 500 == 300)
+  })
+
+  expect finding == :inconclusive
+}
+
+test "separate paths aren't found dependent, even when their losses are bursty" {
+  seed = each(0..20)
+  burst = each(1, 30)
+  var a = Link(seed, 300, burst), b = Link(seed + 100, 300, burst)
+  expect finding_for(30_000, _ => (a.drops_next(), b.drops_next())) is some(finding)
+    and (finding is :independent or (burst > 1 and finding is :inconclusive))
+}
+
+test "a shared link is found beneath the paths' own losses, even if it reaches one of them later" {
+  seed = each(0..10)
+  lag = each(0, 3)
+  var a = Link(seed, 300, 10), b = Link(seed + 100, 300, 10), common = Link(seed + 200, 600, 10)
+  var common_drops = List.filled(lag, false)
+  finding = finding_for(30_000, n => {
+    common_drops.push(common.drops_next())
+    (a.drops_next() or common_drops[n + lag], b.drops_next() or common_drops[n])
+  })
+
+  expect finding == :dependent
+}
+
+test "a gap counts the same whole as it does a number at a time" (
+  steps: List<(u8, PerPath<Fate>)>,
+) {
+  both_lost = PerPath { a: Fate.lost, b: Fate.lost }
+  var whole = Record(), whole_streaks = Streaks {}, singly = Record(), single_streaks = Streaks {}
+  for (gap, fates) in steps {
+    whole.count(edit whole_streaks, both_lost, gap)
+    for _ in 0..gap { singly.count(edit single_streaks, both_lost, 1) }
+    for _ in 0..5 {
+      whole.count(edit whole_streaks, fates, 1)
+      singly.count(edit single_streaks, fates, 1)
+    }
+  }
+
+  expect whole == singly
+}
