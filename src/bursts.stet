@@ -1,6 +1,7 @@
 // Measures bursts, which are stretches of consecutive numbers that were all lost.
 must only panic explicitly
 
+import server/store
 import ./tally { Count, increase }
 
 // Bursts are grouped by length. These are the shortest in each group.
@@ -11,6 +12,8 @@ pub type Bursts {
   pub readonly longest: Count = 0,
   at_least: [Count; 5] = [0; 5],  // how many bursts have reached the start of each group
 }
+
+pub Bursts is store.Row
 
 pub fn Bursts.new() -> Bursts { Bursts {} }
 

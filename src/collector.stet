@@ -3,18 +3,27 @@ must only panic explicitly
 
 import ./probe { Probe, RunId, StreamName }
 import ./record { Record }
-import ./run { Periods, Run }
+import ./run { Periods, Progress, Run }
 import ./tally { Count, increase }
 
-pub shared port Live = Collector { receive, reject, tick, health, names, record }
+pub shared port Live = Collector {
+  receive,
+  reject,
+  tick,
+  health,
+  take_changes,
+  put_back,
+  note_save,
+}
 
 pub data Quotas { streams: Size = 10_000, runs_per_stream: Size = 100_000 }
 
 // What has become of the datagrams since the collector started.
 pub data Health {
   accepted: Count = 0,
-  rejected: Count = 0,    // not a probe, or not signed with the key
-  over_quota: Count = 0,  // for a stream or a run that there was no room for
+  rejected: Count = 0,     // not a probe, or not signed with the key
+  over_quota: Count = 0,   // for a stream or a run that there was no room for
+  is_saving: Bool = true,  // whether the latest save succeeded
 }
 
 type Stream {
@@ -22,7 +31,7 @@ type Stream {
 
   // A silent run is kept, since it may be in an outage of both paths, however long that lasts.
   runs: Map<RunId, Run> = Map(),
-  runs_with_numbers_waiting: Set<RunId> = Set(),
+  active_runs: Set<RunId> = Set(),  // those with numbers waiting, or with something to save
 }
 
 fn Stream.receive(edit self, probe: Probe, now: MonotonicTime, periods: Periods) {
@@ -36,15 +45,25 @@ fn Stream.receive(edit self, probe: Probe, now: MonotonicTime, periods: Periods)
   if not @runs.has(probe.run) { increase(edit @record.runs, 1) }
   edit run = @runs.get_or_insert(probe.run, Run.beginning_with(probe))
   run.receive(edit @record, probe, now, periods)
-  @runs_with_numbers_waiting.add(probe.run)
+  @active_runs.add(probe.run)
 }
 
 fn Stream.settle(edit self, cutoff: MonotonicTime, watching_since: MonotonicTime) {
-  for id in @runs_with_numbers_waiting.keys() {
+  for id in @active_runs.keys() {
     edit run = @runs.get(id) else panic("a run is never removed")
     run.settle(edit @record, cutoff, watching_since)
-    if not run.has_numbers_waiting() { @runs_with_numbers_waiting.swap_remove(id) }
   }
+}
+
+fn Stream.take_progress(edit self) -> List<(RunId, Progress)> {
+  var progress = List<(RunId, Progress)>()
+  for id in @active_runs.keys() {
+    run = @runs.get(id) else panic("a run is never removed")
+    progress.push((id, run.progress()))
+    if not run.has_numbers_waiting() { @active_runs.swap_remove(id) }
+  }
+
+  progress
 }
 
 pub type Collector {
@@ -86,6 +105,33 @@ pub fn Collector.tick(edit self, now: MonotonicTime) {
 
 pub fn Collector.health(self) -> Health { @counters }
 
-pub fn Collector.names(self) -> List<StreamName> { @streams.keys().sorted() }
+// ## Saving
 
-pub fn Collector.record(self, name: StreamName) -> Record? { @streams.get(name)?.record }
+// A stream's record, with the progress of each run that may have moved since it was last saved.
+pub data StreamChange { name: StreamName, record: Record, runs: List<(RunId, Progress)> }
+
+pub fn Collector.take_changes(edit self) -> List<StreamChange> {
+  var changes = List<StreamChange>()
+  for name, edit stream in @streams {
+    if stream.active_runs.is_empty() { continue }
+    runs = stream.take_progress()
+    changes.push(StreamChange { name, record: stream.record, runs })
+  }
+
+  changes
+}
+
+// Has the next `take_changes` cover these again.
+pub fn Collector.put_back(edit self, changes: [StreamChange]) {
+  for change in changes {
+    edit stream = @streams.get(change.name) else panic("a stream is never removed")
+    for (id, _) in change.runs { stream.active_runs.add(id) }
+  }
+}
+
+pub fn Collector.note_save(edit self, has_succeeded: Bool) { @counters.is_saving = has_succeeded }
+
+pub fn Collector.restore(edit self, saved: StreamChange) {
+  runs = Map.of(saved.runs, ((id, progress)) => (id, Run.resume(progress)))
+  @streams[saved.name] = Stream { record: saved.record, runs }
+}

@@ -5,6 +5,7 @@
 // incidents instead, and asks whether one path begins them more often while the other is losing.
 must only panic explicitly
 
+import server/store
 import ./crosstab { Crosstab }
 import ./paths { PerPath }
 import ./tally { Count, Tally, increase }
@@ -17,6 +18,8 @@ const significance = 0.001
 // One path's incidents. Each number that follows a calm is a trial of two things: whether this path
 // lost it, and whether the other did.
 pub type Onsets { trials: Crosstab = Crosstab {} }
+
+pub Onsets is store.Row
 
 pub fn Onsets.new() -> Onsets { Onsets {} }
 

@@ -7,16 +7,19 @@ import system
 import tasks
 import server/config
 import server/listener
+import server/saved_state
 import ./baseline
 import ./collector { Collector, Live }
 import ./intake
 import ./probe { SigningKey }
 import ./run { Periods }
+import ./state { database }
 import ./talk
 
 data ServeOptions is cli.Cli {
   probes: net.Address,       // where probes arrive, over UDP
   reports: net.Address,      // where readers connect, over TCP
+  data: cli.File,            // the folder that holds the records
   timely: Duration = 100ms,  // the longest delay that isn't late
   wait: Duration = 2s,       // how long to wait for a number before it's lost
 } where 0s <= timely < wait <= baseline.period, "--wait must be above --timely, and at most 1m"
@@ -27,12 +30,13 @@ fn signing_key() -> SigningKey {
     else fail settings.invalid("PROBE_KEY", "needs at least 16 bytes")
 }
 
-fn serve(options: ServeOptions) {
-  key = signing_key()
-  tokens = config.tokens_from_env("TOKENS")
+// Returns when the server has been told to stop.
+fn collect(options: ServeOptions, key: SigningKey, tokens: config.Tokens) {
   socket = net.listen_udp(options.probes.host, options.probes.port)
-  periods = Periods { timely: options.timely, wait: options.wait }
-  with Live = Collector(periods, Clock.monotonic()) {
+  var collector =
+    Collector(Periods { timely: options.timely, wait: options.wait }, Clock.monotonic())
+  database.state().restore_into(edit collector)
+  with Live = take collector {
     has_listened = listener.serve(
       options.reports.host,
       options.reports.port,
@@ -40,13 +44,24 @@ fn serve(options: ServeOptions) {
       port => Console.line("listening on {options.reports.line_with_port(port)}"),
       connection => talk.handle_connection(edit connection, tokens),
       talk.send_goodbye,
-      background: () => intake.run(socket, key),
+      background: () => {
+        _ = tasks.all(() => intake.run(socket, key), state.keep_saving)
+      },
     )
-    if not has_listened { tasks.quit(1) }
+    if not has_listened or not state.save() { tasks.quit(1) }
   }
 }
 
-// The exit code is 2 for a bad option, and 1 for any other failure.
+fn serve(options: ServeOptions) {
+  key = signing_key()
+  tokens = config.tokens_from_env("TOKENS")
+  with saved_state.Store = database.open_in(options.data.path()) {
+    database.upkeep().run(() => collect(options, key, tokens))
+  }
+}
+
+// The exit code is 2 for a bad setting, 3 if the data is in use, 4 if it's damaged, and 1 for any
+// other failure.
 fn main() {
   system.private_file_modes()  // so that this machine's other users can't read what it saves
   serve(cli.read<ServeOptions>("bothpaths"))

@@ -1,5 +1,8 @@
 // These tests run the real main on a simulated network, disk and clock.
-import server/scenarios { checkpoint, send_sigterm, udp_connect_to, wait, write_bytes }
+import server/scenarios {
+  checkpoint, close, kill, power_loss, set_disk_fault, start, send_sigterm, udp_connect_to, wait,
+  write_bytes,
+}
 import ./paths { Side }
 import ./probe { Probe, RunId, StreamName }
 
@@ -17,6 +20,8 @@ fn with_server(scenario: fn()) {
       "127.0.0.1:9000",
       "--reports",
       "127.0.0.1:8090",
+      "--data",
+      "data",
       "PROBE_KEY={key_text}",
       "TOKENS=team:{token}",
     ],
@@ -70,6 +75,7 @@ test "a report shows each path, and what survived on either" {
     wait(500ms)
     sender.send(1)
     deliver(held_up)
+    wait(1s)  // long enough for a save, but not for the waiting period
     expect line_about("numbers") == "counted=0 unobserved=0"
 
     wait(4s)
@@ -106,6 +112,92 @@ test "a verdict appears once there are enough losses" {
     // Twenty numbers followed a calm, and the same ten were lost on both, so p is 2 / C(20, 10).
     expect line_about("independence")
       == "verdict=dependent incidents_a=10 incidents_b=10 p=0.000011"
+  })
+}
+
+fn reconnect() {
+  close("reader")
+  sign_in()
+}
+
+test "the collector's restart keeps the counts, repeats none, and isn't a loss" {
+  how = each(0..3)
+  with_server(() => {
+    sender = Sender(1)
+    first = sender.datagram(:a, 0)
+    for counter in u32(0)..3 { sender.send(counter) }
+    wait(4s)
+    sender.send(3, [:a])  // Its other copy will come while the collector is down.
+
+    match how {
+      0 => send_sigterm()
+      1 => kill()
+      else => power_loss()
+    }
+
+    wait(10s)
+    start([])
+    reconnect()
+    expect line_about("numbers") == "counted=3 unobserved=0"
+
+    deliver(first)
+    for counter in [u32(100), 102] { sender.send(counter) }
+    wait(4s)
+    expect line_about("stream").starts_with("name=pay runs=1 ")
+    expect line_about("numbers") == "counted=6 unobserved=97"
+    expect line_about("path_a")
+      == "timely=5 late=0 lost=1 loss=16.6667% reordered=0 repeated=0 expired=1 stray=0"
+  })
+}
+
+test "a shutdown saves what has been counted" {
+  offset = each(0ms, 500ms)
+  with_server(() => {
+    wait(offset)
+    Sender(1).send(0)
+    wait(2150ms)
+    send_sigterm()
+    start([])
+    reconnect()
+    expect line_about("numbers") == "counted=1 unobserved=0"
+  })
+}
+
+test "counting goes on while the disk is full or slow, and is saved afterward" {
+  is_full = each(true, false)
+  with_server(() => {
+    set_disk_fault(if is_full { :full } else { :slow(3s) })
+    sender = Sender(1)
+    for counter in u32(0)..10 {
+      sender.send(counter)
+      wait(500ms)
+    }
+
+    wait(4s)
+    expect line_about("store", "status") == if is_full { "saving=failing" } else { "saving=ok" }
+    set_disk_fault(:ok)
+    wait(30s)
+    expect line_about("store", "status") == "saving=ok"
+    expect line_about("either") == "timely=10 late=0 lost=0 loss=0.0000%"
+  })
+}
+
+test "whatever fails in the collector, each number is accounted for once and none is lost" {
+  with_server(() => {
+    sender = Sender(1)
+    sender.send(0)
+    wait(4s)
+    copies = Side.all.map(side => sender.datagram(side, 1))
+    for datagram in copies { deliver(datagram) }
+    simulate(() => wait(4s))
+
+    wait(1s)
+    sender.send(2)
+    for datagram in copies { deliver(datagram) }
+    wait(30s)
+    reconnect()
+    expect line_about("numbers") is "counted=3 unobserved=0" | "counted=2 unobserved=1"
+    for path in ["path_a", "path_b"] { expect line_about(path).contains(" late=0 lost=0 ") }
   })
 }
 

@@ -1,6 +1,7 @@
 // All that has been counted for one stream, over all of its sender's runs.
 must only panic explicitly
 
+import server/store
 import ./bursts { Bursts }
 import ./independence { Onsets, Verdict }
 import ./paths { Fate, PerPath, Side }
@@ -25,6 +26,8 @@ pub type Record {
   pub readonly unobserved: Count = 0,  // numbers that were due while nobody was listening
 }
   claim @onsets.a.incidents() <= @tally.a.lost and @onsets.b.incidents() <= @tally.b.lost
+
+pub Record is store.Row
 
 pub fn Record.new() -> Record { Record {} }
 

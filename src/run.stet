@@ -16,7 +16,10 @@ fn Periods.fate(self, delay: Duration) -> Fate {
   if delay >= @wait { :lost } else if delay > @timely { :late } else { :timely }
 }
 
-data Stamp { number: Number, sent: Duration }
+pub data Stamp { number: Number, sent: Duration }
+
+// What the collector has to know after its own restart, to count no number again.
+pub data Progress { newest: Stamp, last_closed: Number? }
 
 pub type Run {
   newest: Stamp,  // the highest number on either path
@@ -29,6 +32,14 @@ pub type Run {
 
 pub fn Run.beginning_with(first: Probe) -> Run {
   Run { newest: Stamp { number: first.counter, sent: first.sent } }
+}
+
+pub fn Run.progress(self) -> Progress {
+  Progress { newest: @newest, last_closed: @window.last_closed }
+}
+
+pub fn Run.resume(progress: Progress) -> Run {
+  Run { newest: progress.newest, window: Window(progress.last_closed) }
 }
 
 pub fn Run.has_numbers_waiting(self) -> Bool { @window.oldest() is not none }
@@ -50,7 +61,7 @@ pub fn Run.receive(
   periods: Periods,
 ) {
   // An arrival never changes what has been counted.
-  claim record.tally == old record.tally and @window.next == old @window.next
+  claim record.tally == old record.tally and @window.last_closed == old @window.last_closed
 
   edit oddities = record.oddities.on(probe.side)
   number = @number_of(probe) else return increase(edit oddities.stray, 1)
@@ -77,13 +88,14 @@ pub fn Run.settle(
   watching_since: MonotonicTime,
 ) {
   // The record grows by exactly the numbers that were closed.
-  claim if old @window.next is some(from) {
-    @window.next is some(to) and record.accounted_for() == (old record).accounted_for() + to - from
+  claim if old @window.last_closed is some(from) {
+    @window.last_closed is some(to)
+      and record.accounted_for() == (old record).accounted_for() + to - from
   }
 
   while @window.oldest() is some(slot) and @baseline.due(slot.sent) <= cutoff {
-    invariant if old @window.next is some(from) {
-      @window.next is some(to)
+    invariant if old @window.last_closed is some(from) {
+      @window.last_closed is some(to)
         and record.accounted_for() == (old record).accounted_for() + to - from
     }
 
@@ -96,10 +108,10 @@ fn Run.count_oldest(edit self, edit record: Record, watching_since: MonotonicTim
   spec oldest = (old @window).oldest() else never
   spec is_watched = (old @baseline).due(oldest.sent) >= watching_since
   spec was_watched = old @last_closed_due is some(then) and then >= watching_since
-  spec first_closed = old @window.next else oldest.number
+  spec closed_before = old @window.last_closed else (oldest.number - 1)
 
-  claim @window.next == oldest.number + 1
-  claim record.accounted_for() == (old record).accounted_for() + oldest.number + 1 - first_closed
+  claim @window.last_closed == oldest.number
+  claim record.accounted_for() == (old record).accounted_for() + oldest.number - closed_before
 
   // While the collector is watching, every number gets a fate.
   claim if was_watched and is_watched { record.unobserved == old record.unobserved }

@@ -6,6 +6,7 @@ import server/listener
 import ./collector { Live }
 import ./probe { StreamName }
 import ./report
+import ./state { database }
 
 const max_line_size = 1_024
 
@@ -35,7 +36,7 @@ pub fn handle_connection(edit connection: listener.Connection, tokens: config.To
 
 fn respond(command: Str) -> List<Text>? {
   match command.words().list() {
-    ["streams"] => Live.names().map(name => "stream name={name}")
+    ["streams"] => database.state().records.all().keys().map(name => "stream name={name}")
     ["report", name] => report_on(name) else ["error unknown stream"]
     ["status"] => report.health_lines(Live.health())
     else => none
@@ -43,7 +44,7 @@ fn respond(command: Str) -> List<Text>? {
 }
 
 fn report_on(name: Str) -> List<Text>? {
-  report.stream_lines(name, try Live.record(try StreamName.of(name)))
+  report.stream_lines(name, try database.state().records.get(try StreamName.of(name)))
 }
 
 fn reply(edit connection: listener.Connection, lines: [Text]) {

@@ -1,6 +1,7 @@
 // How many numbers were timely, late and lost.
 must only panic explicitly
 
+import server/store
 import ./paths { Fate, PerPath }
 
 pub type Count = Int where it >= 0
@@ -52,6 +53,8 @@ pub type Tally {
 
   // What only A lost was delivered by B.
   claim @a.lost - @either.lost <= @numbers - @b.lost
+
+pub Tally is store.Row
 
 pub fn Tally.new() -> Tally { Tally {} }
 

@@ -30,22 +30,21 @@ pub data Closed { missing: Count, slot: Slot }
 pub type Arrival = first | repeated | expired
 
 pub type Window {
-  // Every number below this is closed. It's none until one is, since a run begins with the lowest
-  // number that arrives, and that needn't be the first to arrive.
-  pub readonly next: Int? = none,
+  // Every number through this is closed. It's none until one is, since a run begins with the
+  // lowest number that arrives, and that needn't be the first to arrive.
+  pub readonly last_closed: Number?,
   waiting: Deque<Slot> = Deque(),
 }
   claim every i in 0..@waiting.size {
     every j in 0..i { @waiting[j].number < @waiting[i].number }
   }
-  claim every i in 0..@waiting.size { not is_below(@waiting[i].number, @next) }
-  claim if @next is some(next) { next >= -(1 << 61) }
+  claim every i in 0..@waiting.size { is_after(@waiting[i].number, @last_closed) }
 
-fn is_below(number: Int, next: Int?) -> Bool { next is some(bound) and number < bound }
+fn is_after(number: Int, last: Number?) -> Bool { not (last is some(bound) and number <= bound) }
 
-pub fn Window.new() -> Window { Window {} }
+pub fn Window.new(last_closed: Number? = none) -> Window { Window { last_closed } }
 
-pub fn Window.is_closed(self, number: Int) -> Bool { is_below(number, @next) }
+pub fn Window.is_closed(self, number: Int) -> Bool { not is_after(number, @last_closed) }
 
 pub fn Window.oldest(self) -> Slot? { @waiting.first() }
 
@@ -86,7 +85,7 @@ fn Window.position(self, number: Number) -> Size {
 
 // Notes that a copy of a number arrived. Only the first on each path sets its fate there.
 pub fn Window.mark(edit self, number: Number, sent: Duration, side: Side, fate: Fate) -> Arrival {
-  claim @next == old @next
+  claim @last_closed == old @last_closed
   claim if result is :first { @holds(number, side, fate) }
   claim (result is :expired) == (fate is :lost or @is_closed(number))
 
@@ -117,19 +116,19 @@ pub fn Window.close_oldest(edit self) -> Closed {
   claim result.slot == (old self).oldest()
 
   // It returns exactly the numbers that it closes, so none is counted twice and none is skipped.
-  claim not (old self).is_closed(result.slot.number) and @next == result.slot.number + 1
-  claim if old @next is some(next) { result.slot.number - result.missing == next }
+  claim not (old self).is_closed(result.slot.number) and @last_closed == result.slot.number
+  claim if old @last_closed is some(last) { result.missing == result.slot.number - last - 1 }
 
   // Every other slot stays, so no number that arrived is among the missing.
   claim [result.slot] + @waiting.items() == (old @waiting).items()
 
   // Nothing is missing before a run's first number, whatever that number is.
-  claim if old @next is none { result.missing == 0 }
+  claim if old @last_closed is none { result.missing == 0 }
 
   slot = @waiting.pop_front() else never
   prove slot == (old @waiting)[0]
   prove every i in 0..@waiting.size { @waiting[i] == (old @waiting)[i + 1] }
-  missing = slot.number - (@next else slot.number)
-  @next = slot.number + 1
+  missing = if @last_closed is some(last) { slot.number - last - 1 } else { 0 }
+  @last_closed = slot.number
   Closed { missing, slot }
 }

@@ -1,0 +1,92 @@
+// What's kept on disk. Readers are shown only this, so a crash never takes back a count they saw.
+//
+// Probes come too fast to wait for the disk, so the collector counts in memory and its changes are
+// saved every second. A record is saved together with its runs' progress, and both are whole values
+// and not increments, so neither a crash nor a repeated save can count a number twice.
+import tasks
+import server/rules
+import server/saved_state
+import server/store
+import ./collector { Collector, Live, StreamChange }
+import ./probe { RunId, StreamName }
+import ./record { Record }
+import ./run { Progress }
+
+const save_interval = 1s
+
+// Probes wait while a change is being made, so a large save is made in parts of about this size.
+const rows_per_change = 1_000
+
+pub type State {
+  pub readonly records: store.Table<StreamName, Record> = store.Table(),
+  runs: store.Table<(StreamName, RunId), Progress> = store.Table(),
+}
+
+pub State is store.Tables
+
+pub const database = saved_state.Database<State>.new()
+
+pub State is saved_state.Stored {
+  fn rules(before: State, after: State, edit tx: saved_state.Tx) {
+    only_grows = after.records.all_changes(before.records, (_, old_record, new_record) => {
+      (old_record?.tally.numbers else 0) <= (new_record?.tally.numbers else 0)
+    })
+
+    tx.guard_rule("a count is never taken back", only_grows)
+  }
+}
+
+pub fn State.restore_into(self, edit collector: Collector) {
+  for row in @records.all() {
+    runs = @runs.all().under(row.key()).to_list().map((((_, id), progress)) => (id, progress))
+    collector.restore(StreamChange { name: row.key(), record: row.value(), runs })
+  }
+}
+
+fn State.apply(edit self, changes: [StreamChange]) {
+  for change in changes {
+    @records.put(change.name, change.record)
+    for (id, progress) in change.runs { @runs.put((change.name, id), progress) }
+  }
+}
+
+fn in_batches(take changes: List<StreamChange>, rows_per_batch: Size) -> List<List<StreamChange>> {
+  var batches = List<List<StreamChange>>(), rows = rows_per_batch
+  for change in take changes {
+    if rows >= rows_per_batch {
+      batches.push([])
+      rows = 0
+    }
+
+    rows += 1 + change.runs.size
+    batches[batches.size - 1].push(change)
+  }
+
+  batches
+}
+
+// Returns false if something wasn't saved. The next call tries it again.
+pub fn save() -> Bool {
+  batches = in_batches(Live.take_changes(), rows_per_change)
+  for at, batch in batches {
+    database.change(rules.no_caller(), (state, _) => state.apply(batch)) catch e {
+      if not tasks.is_canceled() { Log.line("can't save the records: {e}") }
+      for unsaved in batches[at..] { Live.put_back(unsaved) }
+      Live.note_save(false)
+      return false
+    }
+  }
+
+  Live.note_save(true)
+  true
+}
+
+// Runs until it's canceled.
+pub fn keep_saving() {
+  while tasks.sleep(save_interval) is :woke { _ = save() }
+}
+
+test "batches keep every change, and each one whole" {
+  changes = ["a", "b", "c"].map(name => StreamChange { name, record: Record(), runs: [] })
+  expect in_batches(changes, 2) == [copy changes[..2], copy changes[2..]]
+}
