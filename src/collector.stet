@@ -16,13 +16,17 @@ pub shared port Live = Collector {
   note_save,
 }
 
+pub const tick_interval = 100ms
+
 pub data Quotas { streams: Size = 10_000, runs_per_stream: Size = 100_000 }
 
-// What has become of the datagrams since the collector started.
+// What has become of the datagrams, and how the collector has fared, since it started.
 pub data Health {
   accepted: Count = 0,
   rejected: Count = 0,     // not a probe, or not signed with the key
   over_quota: Count = 0,   // for a stream or a run that there was no room for
+  dropped: Int = 0,        // by this machine, because the socket's buffer was full
+  stalls: Count = 0,       // times that the collector itself was held up
   is_saving: Bool = true,  // whether the latest save succeeded
 }
 
@@ -70,6 +74,7 @@ pub type Collector {
   periods: Periods,
   quotas: Quotas,
   watching_since: MonotonicTime,
+  last_tick: MonotonicTime,
   streams: Map<StreamName, Stream> = Map(),
   counters: Health = Health {},
 }
@@ -79,7 +84,7 @@ pub fn Collector.new(
   now: MonotonicTime,
   quotas: Quotas = Quotas {},
 ) -> Collector {
-  Collector { periods, quotas, watching_since: now }
+  Collector { periods, quotas, watching_since: now, last_tick: now }
 }
 
 fn Collector.has_room_for(self, probe: Probe) -> Bool {
@@ -98,8 +103,19 @@ pub fn Collector.receive(edit self, probe: Probe, now: MonotonicTime, date: Mome
 
 pub fn Collector.reject(edit self) { increase(edit @counters.rejected, 1) }
 
-// Counts the numbers whose waiting period has ended.
-pub fn Collector.tick(edit self, now: MonotonicTime) {
+// Counts the numbers whose waiting period has ended. `dropped` is the socket's running count.
+//
+// A collector that's overrun or paused misses both copies of a number, which looks just like the
+// shared weak point that it's there to find. So it gives up on whatever was due before it noticed.
+pub fn Collector.tick(edit self, now: MonotonicTime, dropped: Int) {
+  claim if dropped != old @counters.dropped { @watching_since == now }
+
+  has_stalled = now - @last_tick > tick_interval + @periods.wait / 2
+  if has_stalled { increase(edit @counters.stalls, 1) }
+  if has_stalled or dropped != @counters.dropped { @watching_since = now }
+  @last_tick = now
+  @counters.dropped = dropped
+
   for _, edit stream in @streams { stream.settle(now - @periods.wait, @watching_since) }
 }
 

@@ -9,7 +9,7 @@ fn Collector.hear(edit self, stream: StreamName, run: RunId, side: Side, counter
 }
 
 fn Collector.settled(edit self, name: StreamName) -> Record {
-  for tenth in 0..=20 { @tick(start + tenth * 100ms) }
+  for tenth in 0..=20 { @tick(start + tenth * 100ms, 0) }
   @streams.get(name)?.record else panic("the stream was heard")
 }
 
@@ -33,6 +33,49 @@ test "losses on either side of a restart aren't joined into one burst" {
   collector.hear("pay", 2, :a, 8)
   bursts = collector.settled("pay").bursts.b
   expect bursts.total() == 2 and bursts.longest == 1
+}
+
+// Sends a number every 100 ms for 10 s, of which 40 to 59 never reach the collector.
+fn with_two_seconds_missing(is_paused: Bool, dropped: Int) -> Collector {
+  var collector = Collector(periods, start)
+  for counter in u32(0)..120 {
+    sent = Int(counter) * 100ms
+    is_missing = 40 <= counter < 60
+    if counter < 100 and not is_missing {
+      for side in Side.all {
+        collector.receive(
+          Probe { stream: "pay", side, run: 1, counter, sent },
+          start + sent,
+          Moment.epoch(),
+        )
+      }
+    }
+
+    if not (is_missing and is_paused) {
+      collector.tick(start + sent, if counter < 60 { 0 } else { dropped })
+    }
+  }
+
+  collector
+}
+
+test "numbers that go missing under a healthy collector are lost" {
+  collector = with_two_seconds_missing(false, 0)
+  record = collector.streams.get("pay")?.record else panic("the stream was heard")
+  expect record.tally.either == FateCounts { timely: 80, lost: 20 } and record.unobserved == 0
+}
+
+test "a pause or an overflow in the collector isn't blamed on the paths" {
+  (is_paused, dropped) = each((true, 0), (false, 40))
+  collector = with_two_seconds_missing(is_paused, dropped)
+  record = collector.streams.get("pay")?.record else panic("the stream was heard")
+
+  // Numbers 20 to 39 were still waiting when the pause began.
+  unobserved = if is_paused { 40 } else { 20 }
+  expect record.tally.either == FateCounts { timely: 100 - unobserved }
+  expect record.unobserved == unobserved
+  expect collector.health()
+    == Health { accepted: 160, dropped, stalls: if is_paused { 1 } else { 0 } }
 }
 
 test "streams are counted apart" {

@@ -1,11 +1,10 @@
 // Feeds the collector from the UDP socket. Nothing is ever sent back, so a forged address can't
 // turn the collector against someone else.
 import net
+import sockets { Datagrams }
 import tasks
-import ./collector { Live }
+import ./collector { Live, tick_interval }
 import ./probe { SigningKey }
-
-const tick_interval = 100ms
 
 fn handle_datagram(datagram: [u8], key: SigningKey) {
   received = probe.decode(datagram, key) else return Live.reject()
@@ -27,8 +26,19 @@ fn receive_probes(socket: net.Socket, key: SigningKey) {
   }
 }
 
-fn keep_time() {
-  while tasks.sleep(tick_interval) is :woke { Live.tick(Clock.monotonic()) }
+// Returns none on a system that doesn't count them.
+fn dropped_datagrams(socket: net.Socket) -> Int? {
+  if Datagrams.get_option(socket, :dropped) is :ok(:number(count)) { count } else { none }
+}
+
+fn keep_time(socket: net.Socket) {
+  if dropped_datagrams(socket) is none {
+    Log.line("this system doesn't count dropped datagrams, so an overload would look like loss")
+  }
+
+  while tasks.sleep(tick_interval) is :woke {
+    Live.tick(Clock.monotonic(), dropped_datagrams(socket) else 0)
+  }
 }
 
 // Runs until it's canceled.
@@ -36,5 +46,5 @@ pub fn run(socket: net.Socket, key: SigningKey) {
   // The collector is given a probe only straight after a signature has been checked with this key.
   claim before Live.receive(_, _, _) { last probe.decode(_, key) returned some(_) }
 
-  _ = tasks.all(() => receive_probes(socket, key), keep_time)
+  _ = tasks.all(() => receive_probes(socket, key), () => keep_time(socket))
 }

@@ -174,10 +174,11 @@ test "counting goes on while the disk is full or slow, and is saved afterward" {
     }
 
     wait(4s)
-    expect line_about("store", "status") == if is_full { "saving=failing" } else { "saving=ok" }
+    expect line_about("collector", "status")
+      == if is_full { "stalls=0 saving=failing" } else { "stalls=0 saving=ok" }
     set_disk_fault(:ok)
     wait(30s)
-    expect line_about("store", "status") == "saving=ok"
+    expect line_about("collector", "status") == "stalls=0 saving=ok"
     expect line_about("either") == "timely=10 late=0 lost=0 loss=0.0000%"
   })
 }

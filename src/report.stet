@@ -61,9 +61,9 @@ pub fn stream_lines(name: Str, record: Record) -> List<Text> {
 }
 
 pub fn health_lines(health: Health) -> List<Text> {
-  Health { accepted, rejected, over_quota, is_saving } = health
+  Health { accepted, rejected, over_quota, dropped, stalls, is_saving } = health
   [
-    "datagrams accepted={accepted} rejected={rejected} over_quota={over_quota}",
-    "store saving={if is_saving { "ok" } else { "failing" }}",
+    "datagrams accepted={accepted} rejected={rejected} over_quota={over_quota} dropped={dropped}",
+    "collector stalls={stalls} saving={if is_saving { "ok" } else { "failing" }}",
   ]
 }
