@@ -11,8 +11,10 @@ import server/saved_state
 import ./baseline
 import ./collector { Collector, Live }
 import ./intake
-import ./probe { SigningKey }
+import ./paths { PerPath }
+import ./probe { SigningKey, StreamName }
 import ./run { Periods }
+import ./sender
 import ./state { database }
 import ./talk
 
@@ -23,6 +25,21 @@ data ServeOptions is cli.Cli {
   timely: Duration = 100ms,  // the longest delay that isn't late
   wait: Duration = 2s,       // how long to wait for a number before it's lost
 } where 0s <= timely < wait <= baseline.period, "--wait must be above --timely, and at most 1m"
+
+data SendOptions is cli.Cli {
+  stream: StreamName,         // the name that the collector reports it under
+  path_a: settings.Peer,      // the collector's address by one path
+  path_b: settings.Peer,      // and by the other
+  interval: Duration = 20ms,  // the pause after each number
+  count: Size?,               // how many numbers to send, if it isn't to go on until it's stopped
+} where interval > 0s, "--interval must be above zero"
+
+// Tests whether two network paths fail together.
+type Command =
+  | serve(ServeOptions)  // collect probes, and answer readers
+  | send(SendOptions)    // send probes along both paths
+
+Command is cli.Cli
 
 fn signing_key() -> SigningKey {
   secret = settings.secret("PROBE_KEY") else fail settings.invalid("PROBE_KEY", "isn't set")
@@ -60,9 +77,21 @@ fn serve(options: ServeOptions) {
   }
 }
 
+fn send(options: SendOptions) {
+  key = signing_key()
+  sockets = PerPath { a: sender.connect(:a, options.path_a), b: sender.connect(:b, options.path_b) }
+  tasks.cancel_when(
+    () => sender.run(sockets, options.stream, key, options.interval, options.count),
+    () => { _ = Signal.wait_for_term() },
+  )
+}
+
 // The exit code is 2 for a bad setting, 3 if the data is in use, 4 if it's damaged, and 1 for any
 // other failure.
 fn main() {
   system.private_file_modes()  // so that this machine's other users can't read what it saves
-  serve(cli.read<ServeOptions>("bothpaths"))
+  match cli.read<Command>("bothpaths") {
+    :serve(options) => serve(options)
+    :send(options) => send(options)
+  }
 }

@@ -1,7 +1,8 @@
 // These tests run the real main on a simulated network, disk and clock.
+import tasks
 import server/scenarios {
-  checkpoint, close, kill, power_loss, set_disk_fault, start, send_sigterm, udp_connect_to, wait,
-  write_bytes,
+  checkpoint, close, kill, power_loss, run_command, set_disk_fault, start_command, start,
+  send_sigterm, udp_connect_to, wait, write_bytes,
 }
 import ./paths { Side }
 import ./probe { Probe, RunId, StreamName }
@@ -16,6 +17,7 @@ fn with_server(scenario: fn()) {
   scenarios.run(
     main,
     settings: [
+      "serve",
       "--probes",
       "127.0.0.1:9000",
       "--reports",
@@ -199,6 +201,68 @@ test "whatever fails in the collector, each number is accounted for once and non
     reconnect()
     expect line_about("numbers") is "counted=3 unobserved=0" | "counted=2 unobserved=1"
     for path in ["path_a", "path_b"] { expect line_about(path).contains(" late=0 lost=0 ") }
+  })
+}
+
+const both_paths = "--path-a 127.0.0.1:9000 --path-b 127.0.0.1:9000"
+
+test "the sender is stopped and started again without a loss" {
+  with_server(() => {
+    first = start_command("send --stream pay {both_paths}")
+    wait(3010ms)
+    first.signal(:term)
+    expect first.wait_for_exit(1s) == 0
+    expect start_command("send --stream pay {both_paths} --count 9").wait_for_exit(1s) == 0
+
+    wait(4s)
+    expect line_about("stream").starts_with("name=pay runs=2 ")
+    for path in ["path_a", "path_b"] {
+      expect line_about(path).starts_with("timely=160 late=0 lost=0 ")
+    }
+  })
+}
+
+test "a path that refuses every probe doesn't hold up the other" {
+  with_server(() => {
+    _ = run_command("send --stream pay --path-a 127.0.0.1:9001 --path-b 127.0.0.1:9000 --count 20")
+    wait(4s)
+    expect line_about("path_a").starts_with("timely=0 late=0 lost=20 ")
+    expect line_about("path_b").starts_with("timely=20 late=0 lost=0 ")
+  })
+}
+
+test "senders and a reader that act at once don't disturb each other" {
+  with_server(() => {
+    simulate(only: [], () => {
+      _ = tasks.all(
+        () => tasks.map(
+          ["pay", "pay", "other"],
+          name => run_command("send --stream {name} {both_paths} --count 2"),
+        ),
+        () => ask("streams"),
+      )
+    })
+
+    wait(4s)
+    expect line_about("either") == "timely=4 late=0 lost=0 loss=0.0000%"
+    expect line_about("either", "report other") == "timely=2 late=0 lost=0 loss=0.0000%"
+  })
+}
+
+test "a bad setting is refused" {
+  addresses = "--probes 127.0.0.1:9000 --reports 127.0.0.1:8090 --data data"
+  (command, complaint) = each(
+    ("serve {addresses} --wait 100ms", "--wait"),
+    ("serve {addresses} --wait 61s", "--wait"),
+    ("PROBE_KEY=short serve {addresses}", "16 bytes"),
+    ("PROBE_KEY={key_text} serve {addresses}", "TOKENS"),
+    ("send --stream a/b {both_paths}", "--stream"),
+    ("send --stream pay {both_paths} --interval 0s", "--interval"),
+    ("send --stream pay {both_paths}", "PROBE_KEY"),
+  )
+  scenarios.run(main, autostart: false, () => {
+    process = start_command(command)
+    expect process.wait_for_exit(1s) == 2 and process.stderr().contains(complaint)
   })
 }
 

@@ -1,0 +1,55 @@
+// Puts the same numbered probes on both paths.
+import net
+import settings
+import tasks
+import ./paths { PerPath, Side }
+import ./probe { Probe, SigningKey, StreamName }
+
+// A path that can't take a probe at once loses it, so that it doesn't hold up the other.
+const write_timeout = 5ms
+
+// Every run wraps around early, so that wraparound is an everyday event and not a rare one.
+const first_counter = u32.wrap(-100)
+
+pub type Unreachable { side: Side }
+
+pub Unreachable is Shown {
+  fn text(self) -> LogLine { "can't open a socket to the address for path {@side}" }
+}
+
+pub fn connect(side: Side, to: settings.Peer) -> net.Socket {
+  :ok(socket) = Udp.connect(to.host, to.port) else fail Unreachable { side }
+  socket
+}
+
+// A probe that can't be sent is lost on that path, which is for the collector to count.
+fn transmit(socket: net.Socket, datagram: [u8]) {
+  // Stopping between a number's two copies would look like a loss on the second path.
+  tasks.uncanceled(write_timeout, () => {
+    // A refusal may be about an earlier datagram, and then this one wasn't tried.
+    if Udp.write(socket, datagram) is :refused { _ = Udp.write(socket, datagram) }
+  })
+}
+
+// Sends one run, until it has sent `count` numbers or is canceled.
+pub fn run(
+  sockets: PerPath<net.Socket>,
+  stream: StreamName,
+  key: SigningKey,
+  interval: Duration,
+  count: Size?,
+) {
+  id = Random.bytes(8).be64(0) else panic("there are eight bytes")
+  began = Clock.monotonic()
+  var numbers_sent = 0
+  while numbers_sent != count {
+    counter = first_counter +% u32.wrap(numbers_sent)
+    sent = Clock.monotonic() - began
+    for side in Side.all {
+      transmit(sockets.on(side), probe.encode(Probe { stream, side, run: id, counter, sent }, key))
+    }
+
+    numbers_sent += 1
+    if tasks.sleep(interval) is not :woke { return }
+  }
+}
