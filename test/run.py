@@ -1,0 +1,72 @@
+#!/usr/bin/env python3
+"""Tries the built program on real sockets, with a long run, a restart and a real overflow."""
+import random
+import signal
+import subprocess
+import time
+
+from support.harness import ADDRESS_TEXT, ENVIRONMENT, PROGRAM, probe, running, wait_until
+
+
+def probes(stream, began, paths_by_counter):
+    for counter, paths in paths_by_counter:
+        sent = time.monotonic() - began
+        for path in paths:
+            yield probe(stream, path, 1, counter, sent)
+
+
+def check_lossy_paths(collector, stream, shared_loss, verdict):
+    rng = random.Random(1)
+
+    def survivors():
+        if rng.random() < shared_loss:
+            return ""
+        return "".join(path for path in "AB" if rng.random() >= 0.01)
+
+    plan = ["AB"] + [survivors() for _ in range(50_000)] + ["AB"]
+    collector.deliver(probes(stream, time.monotonic(), enumerate(plan, 2**32 - 25_000)))
+    report = collector.report_after(stream, len(plan))
+    assert report["numbers.counted"] == len(plan), report
+    assert report["path_a.lost"] == sum("A" not in paths for paths in plan), report
+    assert report["path_b.lost"] == sum("B" not in paths for paths in plan), report
+    assert report["together.lost"] == plan.count(""), report
+    assert report["independence.verdict"] == verdict, report
+
+
+def check_sender(collector):
+    command = [PROGRAM, "send", "--stream", "sent", "--path-a", ADDRESS_TEXT, "--path-b", ADDRESS_TEXT]
+    for _ in range(2):
+        subprocess.run([*command, "--interval", "5ms", "--count", "120"], env=ENVIRONMENT, check=True, timeout=30)
+    report = collector.report_after("sent", 240)
+    assert report["stream.runs"] == 2 and report["numbers.counted"] == 240, report
+    assert report["path_a.lost"] == report["path_b.lost"] == 0, report
+
+
+def check_overflow(collector):
+    began = time.monotonic()
+
+    def flood(counters):
+        return probes("flood", began, ((counter, "AB") for counter in counters))
+
+    collector.process.send_signal(signal.SIGSTOP)
+    for datagram in flood(range(20_000)):
+        collector.network.send(datagram)
+    collector.process.send_signal(signal.SIGCONT)
+    wait_until(lambda: collector.fields("status")["datagrams.dropped"] > 0)
+    time.sleep(0.5)
+
+    collector.deliver(flood(range(20_000, 20_100)))
+    report = collector.report_after("flood", 20_100)
+    assert report["numbers.counted"] == 100, report
+    assert report["path_a.lost"] == report["path_b.lost"] == 0, report
+
+
+with running("--wait", "4s") as collector:
+    check_lossy_paths(collector, "separate", 0, "independent")
+    check_lossy_paths(collector, "shared", 0.001, "dependent")
+    check_sender(collector)
+    check_overflow(collector)
+    before = collector.ask("report shared")
+
+with running() as collector:
+    assert collector.ask("report shared") == before
