@@ -45,6 +45,9 @@ pub data Streaks {
 pub fn Record.count(edit self, edit streaks: Streaks, fates: PerPath<Fate>, amount: Count) {
   require amount <= 1 or (fates.a is :lost and fates.b is :lost)
   claim @tally.numbers == old @tally.numbers + amount and @unobserved == old @unobserved
+  claim if fates.a is not :lost or fates.b is not :lost {
+    @tally.either.lost == old @tally.either.lost
+  }
 
   if amount == 0 { return }
   @tally.add(fates, amount)

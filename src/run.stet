@@ -87,6 +87,9 @@ pub fn Run.settle(
   cutoff: MonotonicTime,
   watching_since: MonotonicTime,
 ) {
+  // It doesn't stop while the oldest number is overdue.
+  claim if @window.oldest() is some(slot) { @baseline.due(slot.sent) > cutoff }
+
   // The record grows by exactly the numbers that were closed.
   claim if old @window.last_closed is some(from) {
     @window.last_closed is some(to)
@@ -121,6 +124,12 @@ fn Run.count_oldest(edit self, edit record: Record, watching_since: MonotonicTim
 
   // A run's first number brings no losses before it, and nor does the first after downtime.
   claim if not was_watched { record.tally.numbers <= old record.tally.numbers + 1 }
+
+  // If a number arrived and follows straight on from the last, nothing is lost on both paths.
+  spec has_arrived = oldest.fates.a is not :lost or oldest.fates.b is not :lost
+  claim if has_arrived and oldest.number == closed_before + 1 {
+    record.tally.either.lost == old record.tally.either.lost
+  }
 
   closed = @window.close_oldest()
   due = @baseline.due(closed.slot.sent)
