@@ -15,5 +15,22 @@
 3. A counter that wraps around is just the next number.
 4. Too few losses give no verdict on independence.
 5. A number that arrived on either path is never counted as lost on both.
-6. The collector's own downtime is never blamed on the paths.
+6. What the collector itself missed is never counted as a path's loss.
 7. Nobody without the key changes a record, and nobody without a token reads one.
+
+## Other rules
+- Rule 6 comes before rule 1. After the collector restarts, drops a datagram or stalls for over half
+  of `--wait`, all that was due and not yet counted is `unobserved`, even in a real outage. A
+  shorter stall can show as lateness on both paths.
+- A run begins with the lowest number heard before any is counted, and ends with the highest.
+- A sender that's killed outright between a number's two copies shows as one loss on path B.
+- A delay that both paths keep up becomes normal after one to two minutes. A sender whose clock
+  stops, as in a suspended machine, looks like such a delay.
+- A copy that comes after the waiting period is `expired`, even if it's also a repeat.
+- Bursts and incidents don't reach across a restart or unobserved numbers.
+- Reports show what's on disk, which is about a second behind, and more while saving fails.
+- Records cover a stream's whole life and are never removed. To start afresh, use a new name.
+- There's room for 10,000 streams, and 100,000 runs of each. Probes for more are ignored.
+- `--wait` is at most a minute. Changing it or `--timely` leaves earlier counts as they are.
+- All senders share one key, and are trusted with every stream. Every reader sees every stream.
+- The collector never replies over UDP. A datagram longer than any probe isn't even `rejected`.
