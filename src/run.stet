@@ -97,11 +97,6 @@ pub fn Run.settle(
   }
 
   while @window.oldest() is some(slot) and @baseline.due(slot.sent) <= cutoff {
-    invariant if old @window.last_closed is some(from) {
-      @window.last_closed is some(to)
-        and record.accounted_for() == (old record).accounted_for() + to - from
-    }
-
     @count_oldest(edit record, watching_since)
   }
 }

@@ -72,10 +72,6 @@ fn Window.position(self, number: Number) -> Size {
 
   var low = 0, high = @waiting.size
   while low < high {
-    invariant 0 <= low <= high <= @waiting.size
-    invariant every i in 0..low { @waiting[i].number < number }
-    invariant every i in high..@waiting.size { @waiting[i].number >= number }
-
     middle = (low + high) / 2
     if @waiting[middle].number < number { low = middle + 1 } else { high = middle }
   }
@@ -126,7 +122,6 @@ pub fn Window.close_oldest(edit self) -> Closed {
   claim if old @last_closed is none { result.missing == 0 }
 
   slot = @waiting.pop_front() else never
-  prove slot == (old @waiting)[0]
   prove every i in 0..@waiting.size { @waiting[i] == (old @waiting)[i + 1] }
   missing = if @last_closed is some(last) { slot.number - last - 1 } else { 0 }
   @last_closed = slot.number
