@@ -26,6 +26,13 @@
 - A sender that's killed outright between a number's two copies shows as one loss on path B.
 - A delay that both paths keep up becomes normal after one to two minutes. A sender whose clock
   stops, as in a suspended machine, looks like such a delay.
+- A number's waiting period is fixed when its first copy arrives. A stamp that leaps ahead is taken
+  for a quicker route: it leaves those numbers alone, but any earlier number that's first heard
+  afterward looks delayed by the leap. If the stamps then fall back, they're `stray` until they
+  pass it, and lost after that, so restart such a sender.
+- For one `--wait` after the collector begins watching, a number is also `unobserved` if a quicker
+  probe shows that it was due before then. A leap of `--wait` or more doesn't do that to a number
+  that came on both paths.
 - A copy that comes after the waiting period is `expired`, even if it's also a repeat.
 - Bursts and incidents don't reach across a restart or unobserved numbers.
 - Reports show what's on disk, which is about a second behind, and more while saving fails.

@@ -52,10 +52,10 @@ fn Stream.receive(edit self, probe: Probe, now: MonotonicTime, periods: Periods)
   @active_runs.add(probe.run)
 }
 
-fn Stream.settle(edit self, cutoff: MonotonicTime, watching_since: MonotonicTime) {
+fn Stream.settle(edit self, now: MonotonicTime, wait: Duration, watching_since: MonotonicTime) {
   for id in @active_runs.keys() {
     edit run = @runs.get(id) else panic("a run is never removed")
-    run.settle(edit @record, cutoff, watching_since)
+    run.settle(edit @record, now, wait, watching_since)
   }
 }
 
@@ -116,7 +116,7 @@ pub fn Collector.tick(edit self, now: MonotonicTime, dropped: Int) {
   @last_tick = now
   @counters.dropped = dropped
 
-  for _, edit stream in @streams { stream.settle(now - @periods.wait, @watching_since) }
+  for _, edit stream in @streams { stream.settle(now, @periods.wait, @watching_since) }
 }
 
 pub fn Collector.health(self) -> Health { @counters }

@@ -94,6 +94,21 @@ test "a report shows each path, and what survived on either" {
   })
 }
 
+test "one stamp of a million seconds doesn't unsettle the numbers before it" {
+  with_server(() => {
+    sender = Sender(1)
+    for counter in u32(0)..50 {
+      sender.send(counter)
+      wait(10ms)
+    }
+
+    deliver(probe.encode(Probe { ..first_probe("pay"), counter: 50, sent: 1_000_000s }, key))
+    wait(4s)
+    expect line_about("numbers") == "counted=51 unobserved=0"
+    expect line_about("path_b").starts_with("timely=50 late=0 lost=1 ")
+  })
+}
+
 test "a verdict appears once there are enough losses" {
   with_server(() => {
     sender = Sender(1)

@@ -7,7 +7,7 @@ import ./paths { Fate, PerPath }
 import ./probe { Probe }
 import ./record { Record, Streaks }
 import ./tally { increase }
-import ./window { Number, Window }
+import ./window { Number, Slot, Timing, Window }
 
 // Both are measured from when a number was due.
 pub data Periods { timely: Duration, wait: Duration }
@@ -27,7 +27,7 @@ pub type Run {
   baseline: Baseline = Baseline(),
   highest: PerPath<Number?> = PerPath { a: none, b: none },
   streaks: Streaks = Streaks {},
-  last_closed_due: MonotonicTime? = none,
+  last_closed_due: MonotonicTime? = none,  // at the earliest
 }
 
 pub fn Run.beginning_with(first: Probe) -> Run {
@@ -53,6 +53,11 @@ fn Run.number_of(self, probe: Probe) -> Number? {
   number
 }
 
+fn time_first_copy(edit baseline: Baseline, sent: Duration, now: MonotonicTime) -> Timing {
+  baseline.observe(sent, now)
+  Timing { sent, heard: now, due: min(baseline.due(sent), now) }
+}
+
 pub fn Run.receive(
   edit self,
   edit record: Record,
@@ -68,9 +73,11 @@ pub fn Run.receive(
   if @window.is_closed(number) { return increase(edit oddities.expired, 1) }
 
   if number > @newest.number { @newest = Stamp { number, sent: probe.sent } }
-  @baseline.observe(probe.sent, now)
-  fate = periods.fate(now - @baseline.due(probe.sent))
-  match @window.mark(number, probe.sent, probe.side, fate) {
+  timing = @window.find(number)?.timing else time_first_copy(edit @baseline, probe.sent, now)
+
+  // The two stamps differ if this is a replay from an earlier lap of the counter.
+  fate = periods.fate(now - timing.due + (timing.sent - probe.sent))
+  match @window.mark(number, timing, probe.side, fate) {
     :expired => increase(edit oddities.expired, 1)
     :repeated => increase(edit oddities.repeated, 1)
     :first if @highest.on(probe.side) is some(highest) and number < highest =>
@@ -79,16 +86,17 @@ pub fn Run.receive(
   }
 }
 
-// Counts every number that was due by `cutoff`. The collector has missed nothing that reached it
-// since `watching_since`, and can't answer for what was due before that.
+// Counts every number whose waiting period has ended. The collector has missed nothing that reached
+// it since `watching_since`, and can't answer for what was due before that.
 pub fn Run.settle(
   edit self,
   edit record: Record,
-  cutoff: MonotonicTime,
+  now: MonotonicTime,
+  wait: Duration,
   watching_since: MonotonicTime,
 ) {
   // It doesn't stop while the oldest number is overdue.
-  claim if @window.oldest() is some(slot) { @baseline.due(slot.sent) > cutoff }
+  claim if @window.oldest() is some(slot) { now - slot.timing.due < wait }
 
   // The record grows by exactly the numbers that were closed.
   claim if old @window.last_closed is some(from) {
@@ -96,46 +104,79 @@ pub fn Run.settle(
       and record.accounted_for() == (old record).accounted_for() + to - from
   }
 
-  while @window.oldest() is some(slot) and @baseline.due(slot.sent) <= cutoff {
-    @count_oldest(edit record, watching_since)
+  while @window.oldest() is some(slot) and now - slot.timing.due >= wait {
+    @count_oldest(edit record, wait, watching_since)
   }
 }
 
-fn Run.count_oldest(edit self, edit record: Record, watching_since: MonotonicTime) {
+// The earliest that the oldest number can have been due. A quicker probe may since have shown that
+// its first copy was slow, and then the other may have passed while the collector wasn't watching.
+// But only the sender's stamps say so, and the collector's own clock limits how far they're
+// believed.
+fn Run.earliest_due(self, timing: Timing, wait: Duration) -> MonotonicTime {
+  revised = min(max(@baseline.due(timing.sent), timing.heard - wait), timing.due)
+
+  // It was sent after the number before it.
+  min(max(revised, @last_closed_due else revised), timing.heard)
+}
+
+// Whether stamps have leapt so far ahead since this number was heard that they say nothing about
+// it.
+fn Run.has_leapt_past(self, timing: Timing, wait: Duration) -> Bool {
+  timing.heard - @baseline.due(timing.sent) >= wait
+}
+
+fn Run.count_oldest(edit self, edit record: Record, wait: Duration, watching_since: MonotonicTime) {
   require @window.oldest() is not none
   spec oldest = (old @window).oldest() else never
-  spec is_watched = (old @baseline).due(oldest.sent) >= watching_since
   spec was_watched = old @last_closed_due is some(then) and then >= watching_since
   spec closed_before = old @window.last_closed else (oldest.number - 1)
+  spec has_arrived = oldest.fates.a is not :lost or oldest.fates.b is not :lost
+  spec heard = oldest.timing.heard
 
   claim @window.last_closed == oldest.number
   claim record.accounted_for() == (old record).accounted_for() + oldest.number - closed_before
 
-  // While the collector is watching, every number gets a fate.
-  claim if was_watched and is_watched { record.unobserved == old record.unobserved }
+  // While the collector is watching, every number gets a fate, whatever any stamp says.
+  claim if was_watched and heard >= watching_since { record.unobserved == old record.unobserved }
 
-  // No path is blamed for a number that was due while it wasn't.
-  claim if not is_watched { record.tally == old record.tally }
+  // No path is blamed for a number that was heard before the collector last missed something.
+  claim if heard < watching_since { record.tally == old record.tally }
+
+  // Nor for one that was due before then, until it has counted one that was due afterward.
+  claim if not was_watched and oldest.timing.due < watching_since {
+    record.tally == old record.tally
+  }
+
+  // Nor, just after then, for one that a quicker probe has since shown to be that old.
+  spec seems_older = (old @baseline).due(oldest.timing.sent) < watching_since
+  claim if not was_watched and seems_older and heard - wait < watching_since {
+    record.tally.a.lost == old record.tally.a.lost
+      and record.tally.b.lost == old record.tally.b.lost
+  }
 
   // A run's first number brings no losses before it, and nor does the first after downtime.
   claim if not was_watched { record.tally.numbers <= old record.tally.numbers + 1 }
 
   // If a number arrived and follows straight on from the last, nothing is lost on both paths.
-  spec has_arrived = oldest.fates.a is not :lost or oldest.fates.b is not :lost
   claim if has_arrived and oldest.number == closed_before + 1 {
     record.tally.either.lost == old record.tally.either.lost
   }
 
   closed = @window.close_oldest()
-  due = @baseline.due(closed.slot.sent)
+  Slot { timing, fates, .. } = closed.slot
+  due = @earliest_due(timing, wait)
   if @last_closed_due is some(before) and min(before, due) >= watching_since {
     record.count(edit @streaks, PerPath { a: :lost, b: :lost }, closed.missing)
   } else {
     record.skip(edit @streaks, closed.missing)
   }
 
-  if due >= watching_since {
-    record.count(edit @streaks, closed.slot.fates, 1)
+  // A leap casts no doubt on a number whose copies are both here.
+  is_whole = fates.a is not :lost and fates.b is not :lost
+  is_beyond_doubt = is_whole and timing.due >= watching_since and @has_leapt_past(timing, wait)
+  if due >= watching_since or is_beyond_doubt {
+    record.count(edit @streaks, fates, 1)
   } else {
     record.skip(edit @streaks, 1)
   }

@@ -22,7 +22,7 @@ fn Bench.arrive(edit self, side: Side, nth: Size, delay: Duration = 0s) {
 }
 
 fn Bench.settle(edit self, now: Duration = 1000h, watching_since: Duration = 0s) {
-  @run.settle(edit @record, start + now - periods.wait, start + watching_since)
+  @run.settle(edit @record, start + now, periods.wait, start + watching_since)
 }
 
 test "a copy is timely through 100 ms, late until 2 s, and lost from then on" {
@@ -97,4 +97,50 @@ test "copies that passed just before the collector started aren't losses" {
 
   bench.settle(watching_since: 50ms)
   expect bench.record.tally.a == FateCounts { timely: 5 } and bench.record.unobserved == 5
+}
+
+// Sends A's copy of a number, with a stamp that's ahead of the time at which it arrives.
+fn Bench.leap(edit self, nth: Size, leap: Duration) {
+  probe = nth_probe(@first, :a, nth)
+  @run.receive(
+    edit @record,
+    Probe { ..probe, sent: probe.sent + leap },
+    start + probe.sent,
+    periods,
+  )
+}
+
+test "a stamp that leaps ahead leaves earlier numbers their fates and their waiting periods" {
+  leap = each(2s, 30s, 1_000_000s, 300_000_000h)
+  var bench = Bench()
+  for nth in 0..50 { bench.arrive(:a, nth) }
+  bench.leap(50, leap)
+  bench.settle(500ms)
+  for nth in 0..50 { bench.arrive(:b, nth, 500ms) }
+  bench.settle()
+  expect bench.record.tally.a == FateCounts { timely: 51 } and bench.record.unobserved == 0
+  expect bench.record.tally.b == FateCounts { late: 50, lost: 1 }
+}
+
+test "a stamp that leaps ahead hides no loss from a collector that has been watching" {
+  var bench = Bench()
+  for nth in [0, 3] { bench.arrive(:a, nth) }
+  bench.leap(6, each(1s, 30s, 1_000_000s))
+  bench.settle(watching_since: -2s)
+  expect bench.record.tally.either == FateCounts { timely: 3, lost: 4 }
+  expect bench.record.unobserved == 0
+}
+
+test "a slow copy that's the first thing a new collector hears isn't the other path's loss" {
+  slowness = each(50, 500)
+  var bench = Bench()
+  for nth in 0..slowness {
+    bench.arrive(:b, nth, slowness * 10ms)
+    bench.arrive(:a, nth + slowness)
+    bench.settle((slowness + nth) * 10ms, watching_since: slowness * 10ms)
+  }
+
+  bench.settle(watching_since: slowness * 10ms)
+  expect bench.record.tally.a == FateCounts { timely: slowness }
+  expect bench.record.unobserved == slowness
 }

@@ -21,8 +21,12 @@ pub fn unwrap(counter: u32, near: Number) -> Int {
   near - half_lap + (Int(counter) - near + half_lap).floor_mod(2 * half_lap)
 }
 
+// A number's stamp, when its first copy was heard, and when it was then taken to be due. These are
+// fixed, so that no later probe can move its waiting period.
+pub data Timing { sent: Duration, heard: MonotonicTime, due: MonotonicTime } where due <= heard
+
 // A number that has been heard of. Its fate on a path is `lost` until it arrives there.
-pub data Slot { number: Number, sent: Duration, fates: PerPath<Fate> }
+pub data Slot { number: Number, timing: Timing, fates: PerPath<Fate> }
 
 // A slot that has left the window, and how many numbers just before it never arrived at all.
 pub data Closed { missing: Count, slot: Slot }
@@ -79,8 +83,14 @@ fn Window.position(self, number: Number) -> Size {
   low
 }
 
+// Returns this number's slot, if it's waiting.
+pub fn Window.find(self, number: Number) -> Slot? {
+  slot = try @waiting.get(@position(number))
+  if slot.number == number { slot } else { none }
+}
+
 // Notes that a copy of a number arrived. Only the first on each path sets its fate there.
-pub fn Window.mark(edit self, number: Number, sent: Duration, side: Side, fate: Fate) -> Arrival {
+pub fn Window.mark(edit self, number: Number, timing: Timing, side: Side, fate: Fate) -> Arrival {
   claim @last_closed == old @last_closed
   claim if result is :first { @holds(number, side, fate) }
   claim (result is :expired) == (fate is :lost or @is_closed(number))
@@ -91,7 +101,7 @@ pub fn Window.mark(edit self, number: Number, sent: Duration, side: Side, fate: 
   if @is_closed(number) { return :expired }
   at = @position(number)
   if @waiting.get(at)?.number != number {
-    @waiting.insert(at, Slot { number, sent, fates: PerPath { a: :lost, b: :lost } })
+    @waiting.insert(at, Slot { number, timing, fates: PerPath { a: :lost, b: :lost } })
   }
 
   is_new = @waiting[at].fates.on(side) is :lost
