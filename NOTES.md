@@ -16,7 +16,9 @@
 4. Too few losses give no verdict on independence.
 5. A number that arrived on either path is never counted as lost on both.
 6. What the collector itself missed is never counted as a path's loss.
-7. Nobody without the key changes a record, and nobody without a token reads one.
+7. Nobody without the key changes a record, and nobody without a token reads one. The one exception
+   is a replay, which looks like a network's own duplicate. Replaying a copy that the collector has
+   taken adds one to `repeated`, `expired` or `stray`, and changes nothing else in the record.
 
 ## Other rules
 - Rule 6 comes before rule 1. After the collector restarts, drops a datagram or stalls for over half

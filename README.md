@@ -35,7 +35,7 @@ between them. The connection isn't encrypted, so keep it on loopback or in a tun
 
 | Line of a report | What it says |
 |-|-|
-| `stream` | How many runs there have been, and when the last probe came |
+| `stream` | How many runs there have been, and when a probe last brought news. A spare copy brings none |
 | `numbers` | How many were counted, and how many were `unobserved` because the collector was down, paused or overrun |
 | `path_a`, `path_b` | Numbers that were `timely`, `late` and `lost`. Then copies that were `reordered` (behind a higher number on that path), `repeated`, `expired` (after the waiting period) or `stray` (counter and stamp disagree on its order) |
 | `either` | What survived for a receiver that takes the first copy from either path |

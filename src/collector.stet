@@ -38,7 +38,7 @@ type Stream {
   active_runs: Set<RunId> = Set(),  // those with numbers waiting, or with something to save
 }
 
-fn Stream.receive(edit self, probe: Probe, now: MonotonicTime, periods: Periods) {
+fn Stream.receive(edit self, probe: Probe, now: MonotonicTime, date: Moment, periods: Periods) {
   // A probe touches only its own run, so a restart can't open a gap in an earlier one.
   claim every id: RunId {
     if id != probe.run { identical(@runs.get(id), (old @runs).get(id)) }
@@ -48,7 +48,7 @@ fn Stream.receive(edit self, probe: Probe, now: MonotonicTime, periods: Periods)
 
   if not @runs.has(probe.run) { increase(edit @record.runs, 1) }
   edit run = @runs.get_or_insert(probe.run, Run.beginning_with(probe))
-  run.receive(edit @record, probe, now, periods)
+  if run.receive(edit @record, probe, now, periods) { @record.last_heard = date }
   @active_runs.add(probe.run)
 }
 
@@ -97,8 +97,7 @@ pub fn Collector.receive(edit self, probe: Probe, now: MonotonicTime, date: Mome
   if not @has_room_for(probe) { return increase(edit @counters.over_quota, 1) }
   increase(edit @counters.accepted, 1)
   edit stream = @streams.get_or_insert_by(probe.stream, () => Stream {})
-  stream.record.last_heard = date
-  stream.receive(probe, now, @periods)
+  stream.receive(probe, now, date, @periods)
 }
 
 pub fn Collector.reject(edit self) { increase(edit @counters.rejected, 1) }

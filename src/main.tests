@@ -109,6 +109,22 @@ test "one stamp of a million seconds doesn't unsettle the numbers before it" {
   })
 }
 
+test "a replay is counted as a spare copy, and doesn't make a stopped sender look alive" {
+  with_server(() => {
+    captured = Sender(1).datagram(:a, 0)
+    deliver(captured)
+    wait(1500ms)
+    heard = line_about("stream")
+    deliver(captured)
+    wait(3s)
+    for _ in 0..5 { deliver(captured) }
+    wait(4s)
+    expect line_about("stream") == heard
+    expect line_about("path_a")
+      == "timely=1 late=0 lost=0 loss=0.0000% reordered=0 repeated=1 expired=5 stray=0"
+  })
+}
+
 test "a verdict appears once there are enough losses" {
   with_server(() => {
     sender = Sender(1)

@@ -100,14 +100,14 @@ fn arrivals(runs: [RunPlan]) -> List<(Int, Probe)> {
   all.sorted_by(((ms, _)) => ms)
 }
 
-fn collect(runs: [RunPlan]) -> Record {
+fn collect(all: [(Int, Probe)]) -> Record {
   start = Clock.monotonic()
   var collector = Collector(Periods { timely: 100ms, wait: 300ms }, start)
-  var coming = Deque.of(arrivals(runs)), record = Record()
+  var coming = Deque.of(all), record = Record()
   end_ms = (coming.last()?.0 else 0) + 400
   for ms in 0..=end_ms {
     while coming.first() is some((at, probe)) and at == ms {
-      collector.receive(probe, start + ms * 1ms, Moment.epoch())
+      collector.receive(probe, start + ms * 1ms, Moment.epoch() + ms * 1ms)
       coming.pop_front()
     }
 
@@ -121,7 +121,7 @@ fn collect(runs: [RunPlan]) -> Record {
 }
 
 test "the collector recovers what the network did" (runs: List<RunPlan>) {
-  record = collect(runs)
+  record = collect(arrivals(runs))
   expect record.runs == runs.size and record.unobserved == 0
   expect record.tally.a == expected_fates(runs, [:a])
   expect record.tally.b == expected_fates(runs, [:b])
@@ -141,4 +141,31 @@ test "the collector recovers what the network did" (runs: List<RunPlan>) {
       == plans.sum(plan => max(plan.copies([side]).count(ms => ms < 300) - 1, 0))
     expect oddities.stray == 0
   }
+}
+
+// Someone without the key sends a copy again, this long after it reached the collector.
+data Replay { nth: u8, after_ms: u8, is_much_later: Bool }
+
+test "replays change nothing but the counts of spare copies" (
+  runs: List<RunPlan>,
+  replays: List<Replay>,
+) {
+  genuine = arrivals(runs)
+  if genuine.is_empty() { return }
+  replayed = replays.map(replay => {
+    (ms, probe) = genuine[Int(replay.nth) % genuine.size]
+    (ms + replay.after_ms + if replay.is_much_later { 1000 } else { 0 }, probe)
+  })
+
+  honest = collect(genuine)
+  var attacked = collect((genuine + replayed).sorted_by(((ms, _)) => ms))
+  for side in Side.all {
+    (before, after) = (honest.oddities.on(side), attacked.oddities.on(side))
+    expect after.reordered == before.reordered and after.stray == 0
+    expect after.repeated + after.expired
+      == before.repeated + before.expired + replayed.count(((_, probe)) => probe.side == side)
+  }
+
+  attacked.oddities = honest.oddities
+  expect attacked == honest
 }

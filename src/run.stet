@@ -58,32 +58,44 @@ fn time_first_copy(edit baseline: Baseline, sent: Duration, now: MonotonicTime) 
   Timing { sent, heard: now, due: min(baseline.due(sent), now) }
 }
 
+// Returns whether the copy was news. One that wasn't may be a replay, which needs no key.
 pub fn Run.receive(
   edit self,
   edit record: Record,
   probe: Probe,
   now: MonotonicTime,
   periods: Periods,
-) {
+) -> Bool {
   // An arrival never changes what has been counted.
   claim record.tally == old record.tally and @window.last_closed == old @window.last_closed
 
   edit oddities = record.oddities.on(probe.side)
-  number = @number_of(probe) else return increase(edit oddities.stray, 1)
-  if @window.is_closed(number) { return increase(edit oddities.expired, 1) }
+  number = @number_of(probe) else {
+    increase(edit oddities.stray, 1)
+    return false
+  }
+
+  if @window.is_closed(number) {
+    increase(edit oddities.expired, 1)
+    return false
+  }
 
   if number > @newest.number { @newest = Stamp { number, sent: probe.sent } }
-  timing = @window.find(number)?.timing else time_first_copy(edit @baseline, probe.sent, now)
+  known = @window.find(number)
+  timing = known?.timing else time_first_copy(edit @baseline, probe.sent, now)
 
   // The two stamps differ if this is a replay from an earlier lap of the counter.
   fate = periods.fate(now - timing.due + (timing.sent - probe.sent))
-  match @window.mark(number, timing, probe.side, fate) {
+  arrival = @window.mark(number, timing, probe.side, fate)
+  match arrival {
     :expired => increase(edit oddities.expired, 1)
     :repeated => increase(edit oddities.repeated, 1)
     :first if @highest.on(probe.side) is some(highest) and number < highest =>
       increase(edit oddities.reordered, 1)
     :first => @highest.on(probe.side) = number
   }
+
+  known is none or arrival is :first
 }
 
 // Counts every number whose waiting period has ended. The collector has missed nothing that reached

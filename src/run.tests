@@ -18,7 +18,7 @@ fn Bench.new(first: u32 = 0) -> Bench {
 
 fn Bench.arrive(edit self, side: Side, nth: Size, delay: Duration = 0s) {
   probe = nth_probe(@first, side, nth)
-  @run.receive(edit @record, probe, start + probe.sent + delay, periods)
+  _ = @run.receive(edit @record, probe, start + probe.sent + delay, periods)
 }
 
 fn Bench.settle(edit self, now: Duration = 1000h, watching_since: Duration = 0s) {
@@ -102,7 +102,7 @@ test "copies that passed just before the collector started aren't losses" {
 // Sends A's copy of a number, with a stamp that's ahead of the time at which it arrives.
 fn Bench.leap(edit self, nth: Size, leap: Duration) {
   probe = nth_probe(@first, :a, nth)
-  @run.receive(
+  _ = @run.receive(
     edit @record,
     Probe { ..probe, sent: probe.sent + leap },
     start + probe.sent,
