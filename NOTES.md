@@ -24,6 +24,7 @@
 - Rule 6 comes before rule 1. After the collector restarts, drops a datagram or stalls for over half
   of `--wait`, all that was due and not yet counted is `unobserved`, even in a real outage. A
   shorter stall can show as lateness on both paths.
+- A later copy of a number that was saved as waiting when the collector stopped is `expired`.
 - A run begins with the lowest number heard before any is counted, and ends with the highest.
 - A sender that's killed outright between a number's two copies shows as one loss on path B.
 - A delay that both paths keep up becomes normal after one to two minutes. A sender whose clock

@@ -147,6 +147,12 @@ pub fn Collector.put_back(edit self, changes: [StreamChange]) {
 pub fn Collector.note_save(edit self, has_succeeded: Bool) { @counters.is_saving = has_succeeded }
 
 pub fn Collector.restore(edit self, saved: StreamChange) {
-  runs = Map.of(saved.runs, ((id, progress)) => (id, Run.resume(progress)))
-  @streams[saved.name] = Stream { record: saved.record, runs }
+  var stream = Stream { record: saved.record }
+  for (id, progress) in saved.runs {
+    run = Run.resume(edit stream.record, progress)
+    if run.progress() != progress { stream.active_runs.add(id) }
+    stream.runs[id] = run
+  }
+
+  @streams[saved.name] = stream
 }

@@ -153,8 +153,22 @@ fn reconnect() {
   sign_in()
 }
 
+type Stop = sigterm | kill | power_loss
+
+fn restart(how: Stop, down_for: Duration) {
+  match how {
+    :sigterm => send_sigterm()
+    :kill => kill()
+    :power_loss => power_loss()
+  }
+
+  wait(down_for)
+  start([])
+  reconnect()
+}
+
 test "the collector's restart keeps the counts, repeats none, and isn't a loss" {
-  how = each(0..3)
+  how = each(Stop.all)
   with_server(() => {
     sender = Sender(1)
     first = sender.datagram(:a, 0)
@@ -162,15 +176,7 @@ test "the collector's restart keeps the counts, repeats none, and isn't a loss" 
     wait(4s)
     sender.send(3, [:a])  // Its other copy will come while the collector is down.
 
-    match how {
-      0 => send_sigterm()
-      1 => kill()
-      else => power_loss()
-    }
-
-    wait(10s)
-    start([])
-    reconnect()
+    restart(how, down_for: 10s)
     expect line_about("numbers") == "counted=3 unobserved=0"
 
     deliver(first)
@@ -180,6 +186,28 @@ test "the collector's restart keeps the counts, repeats none, and isn't a loss" 
     expect line_about("numbers") == "counted=6 unobserved=97"
     expect line_about("path_a")
       == "timely=5 late=0 lost=1 loss=16.6667% reordered=0 repeated=0 expired=1 stray=0"
+  })
+}
+
+test "numbers that were waiting at a restart are unobserved once, and a replay can't reopen them" {
+  counted = each(0, 1)
+  how = each(Stop.all)
+  with_server(() => {
+    sender = Sender(1)
+    if counted == 1 { sender.send(9) }
+    wait(4s)
+    captured = sender.datagram(:a, 11)
+    for counter in u32(10)..13 { sender.send(counter) }
+    wait(1200ms)  // long enough for a save, but not for the waiting period
+
+    for replays in 1..=2 {
+      restart(how, down_for: 1s)
+      deliver(captured)
+      wait(4s)
+      expect line_about("numbers") == "counted={counted} unobserved=3"
+      expect line_about("path_a").contains(" expired={replays} ")
+      expect line_about("path_b").contains(" lost=0 ")
+    }
   })
 }
 

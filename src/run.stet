@@ -19,10 +19,15 @@ fn Periods.fate(self, delay: Duration) -> Fate {
 pub data Stamp { number: Number, sent: Duration }
 
 // What the collector has to know after its own restart, to count no number again.
-pub data Progress { newest: Stamp, last_closed: Number? }
+pub data Progress {
+  newest: Stamp,
+  last_closed: Number?,
+  first: Number? = none,  // the number that the run began with, which older releases didn't save
+}
 
 pub type Run {
-  newest: Stamp,  // the highest number on either path
+  newest: Stamp,   // the highest number on either path
+  first: Number?,  // the first to be closed
   window: Window = Window(),
   baseline: Baseline = Baseline(),
   highest: PerPath<Number?> = PerPath { a: none, b: none },
@@ -31,15 +36,28 @@ pub type Run {
 }
 
 pub fn Run.beginning_with(first: Probe) -> Run {
-  Run { newest: Stamp { number: first.counter, sent: first.sent } }
+  Run { newest: Stamp { number: first.counter, sent: first.sent }, first: none }
 }
 
 pub fn Run.progress(self) -> Progress {
-  Progress { newest: @newest, last_closed: @window.last_closed }
+  first = if @window.last_closed is none { @window.oldest()?.number } else { @first }
+  Progress { newest: @newest, last_closed: @window.last_closed, first }
 }
 
-pub fn Run.resume(progress: Progress) -> Run {
-  Run { newest: progress.newest, window: Window(progress.last_closed) }
+// What became of the numbers that were waiting went with the collector's memory, so they're closed
+// as unobserved. If they stayed open, one more copy would look like the only one, and blame the
+// other path.
+pub fn Run.resume(edit record: Record, progress: Progress) -> Run {
+  Progress { newest, last_closed, first } = progress
+  lowest = first else newest.number
+  var run = Run {
+    newest,
+    first: if last_closed is none { lowest } else { first },
+    window: Window(newest.number),
+  }
+
+  record.skip(edit run.streaks, newest.number - (last_closed else (lowest - 1)))
+  run
 }
 
 pub fn Run.has_numbers_waiting(self) -> Bool { @window.oldest() is not none }
@@ -175,6 +193,7 @@ fn Run.count_oldest(edit self, edit record: Record, wait: Duration, watching_sin
     record.tally.either.lost == old record.tally.either.lost
   }
 
+  if @window.last_closed is none { @first = @window.oldest()?.number }
   closed = @window.close_oldest()
   Slot { timing, fates, .. } = closed.slot
   due = @earliest_due(timing, wait)

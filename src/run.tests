@@ -144,3 +144,11 @@ test "a slow copy that's the first thing a new collector hears isn't the other p
   expect bench.record.tally.a == FateCounts { timely: slowness }
   expect bench.record.unobserved == slowness
 }
+
+test "a run that an older release saved resumes without knowing its first number" {
+  (last_closed, unobserved) = each((Number.of(4), 5), (Number.of(9), 0), (none, 1))
+  var record = Record()
+  saved = Progress { newest: Stamp { number: 9, sent: 0s }, last_closed }
+  run = Run.resume(edit record, saved)
+  expect record.unobserved == unobserved and run.progress().last_closed == 9
+}
