@@ -31,7 +31,12 @@ pub Record is store.Row
 
 pub fn Record.new() -> Record { Record {} }
 
-pub spec fn Record.accounted_for(self) -> Int { @tally.numbers + @unobserved }
+pub fn Record.accounted_for(self) -> i128 { i128(@tally.numbers) + @unobserved }
+
+// Whether every run and every number in an earlier record is still here, with the fate that it had.
+pub fn Record.includes(self, earlier: Record) -> Bool {
+  @runs >= earlier.runs and @unobserved >= earlier.unobserved and @tally.includes(earlier.tally)
+}
 
 // How many of a run's latest numbers were lost in a row, or arrived. Each run has its own, so that
 // the losses on either side of a restart aren't joined into one burst.

@@ -25,6 +25,17 @@ pub data Progress {
   first: Number? = none,  // the number that the run began with, which older releases didn't save
 }
 
+// If the first number wasn't saved, this is out by a constant, and only its changes mean anything.
+pub fn Progress.numbers_closed(self) -> Int {
+  if @last_closed is some(last) { last - (@first else 0) + 1 } else { 0 }
+}
+
+// Whether a run could get from here to `later` without opening a closed number.
+pub fn Progress.leads_to(self, later: Progress) -> Bool {
+  from = @last_closed else return true
+  later.first == @first and later.last_closed is some(to) and to >= from
+}
+
 pub type Run {
   newest: Stamp,   // the highest number on either path
   first: Number?,  // the first to be closed

@@ -29,11 +29,34 @@ pub const database = saved_state.Database<State>.new()
 pub State is saved_state.Stored {
   fn rules(before: State, after: State, edit tx: saved_state.Tx) {
     only_grows = after.records.all_changes(before.records, (_, old_record, new_record) => {
-      (old_record?.tally.numbers else 0) <= (new_record?.tally.numbers else 0)
+      new_record is some(record) and record.includes(old_record else Record())
     })
 
     tx.guard_rule("a count is never taken back", only_grows)
+
+    only_advances = after.runs.all_changes(before.runs, (_, old_progress, new_progress) => {
+      new_progress is some(progress) and (old_progress?.leads_to(progress) else true)
+    })
+
+    tx.guard_rule("a closed number is never opened again", only_advances)
+    tx.guard_rule("a record grows by the numbers that its runs closed", adds_up(before, after))
   }
+}
+
+fn adds_up(before: State, after: State) -> Bool {
+  var surplus = Map<StreamName, i128>()
+  _ = after.records.all_changes(before.records, (name, old_record, new_record) => {
+    surplus[name] = (new_record?.accounted_for() else 0) - (old_record?.accounted_for() else 0)
+    true
+  })
+
+  _ = after.runs.all_changes(before.runs, ((name, _), old_progress, new_progress) => {
+    surplus.get_or_insert(name, 0) -= i128(new_progress?.numbers_closed() else 0)
+      - (old_progress?.numbers_closed() else 0)
+    true
+  })
+
+  surplus.all((_, numbers) => numbers == 0)
 }
 
 pub fn State.restore_into(self, edit collector: Collector) {

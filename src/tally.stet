@@ -29,6 +29,10 @@ spec fn grew_only_in(before: FateCounts, after: FateCounts, fate: Fate, amount: 
   }
 }
 
+fn FateCounts.includes(self, earlier: FateCounts) -> Bool {
+  @timely >= earlier.timely and @late >= earlier.late and @lost >= earlier.lost
+}
+
 fn FateCounts.add(edit self, fate: Fate, amount: Count) {
   match fate {
     :timely => increase(edit @timely, amount)
@@ -57,6 +61,10 @@ pub type Tally {
 pub Tally is store.Row
 
 pub fn Tally.new() -> Tally { Tally {} }
+
+pub fn Tally.includes(self, earlier: Tally) -> Bool {
+  @a.includes(earlier.a) and @b.includes(earlier.b) and @either.includes(earlier.either)
+}
 
 // Counts `amount` numbers that all met the same fates.
 pub fn Tally.add(edit self, fates: PerPath<Fate>, amount: Count) {

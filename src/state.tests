@@ -1,0 +1,138 @@
+import ./paths { Fate, PerPath, Side }
+import ./probe { Probe }
+import ./record { Streaks }
+import ./run { Periods, Stamp }
+import ./window { Number }
+
+// Makes a change as a save would, and returns the rule that it breaks.
+fn State.try_change(edit self, change: fn(edit State)) -> Text? {
+  before = copy self
+  var tx = saved_state.fake_tx("", Moment.epoch())
+  change(edit self)
+  saved_state.run_rules(before, self, edit tx)
+  tx.broken_rule.map(error => "{error}")
+}
+
+// ## Breaking each rule on purpose
+
+fn record_of(fates_on_a: [Fate], unobserved: Size = 0) -> Record {
+  var record = Record(), streaks = Streaks {}
+  for a in fates_on_a { record.count(edit streaks, PerPath { a, b: :timely }, 1) }
+  record.skip(edit streaks, unobserved)
+  record
+}
+
+fn closed(first: Number, last: Number) -> Progress {
+  Progress { newest: Stamp { number: 99, sent: 0s }, last_closed: last, first }
+}
+
+// The run has closed 10 and 11, of which one was late and one unobserved.
+fn rule_broken_by(change: fn(edit State)) -> Text? {
+  var state = State {}
+  state.records.put("pay", record_of([:late], 1))
+  state.runs.put(("pay", 1), closed(10, 11))
+  state.try_change(change)
+}
+
+fn rule_broken_by_saving(record: Record, runs: List<(RunId, Progress)>) -> Text? {
+  rule_broken_by((edit state) => state.apply([StreamChange { name: "pay", record, runs }]))
+}
+
+test "a save may repeat itself, close more numbers or begin a run" {
+  expect rule_broken_by_saving(record_of([:late], 1), [(1, closed(10, 11))]) is none
+  expect rule_broken_by_saving(record_of([:late, :lost], 2), [(1, closed(10, 13))]) is none
+  expect rule_broken_by_saving(record_of([:late, :lost], 1), [(2, closed(-7, -7))]) is none
+}
+
+test "a save can't change a fate, even if the total stays the same" {
+  rule = "a count is never taken back"
+  record = each(record_of([:timely], 1), record_of([:late, :late]), record_of([], 2))
+  expect rule_broken_by_saving(record, []) == rule
+  expect rule_broken_by((edit state) => { _ = state.records.remove("pay") }) == rule
+}
+
+test "a save can't open a closed number" {
+  rule = "a closed number is never opened again"
+  progress = each(closed(10, 10), closed(11, 12), Progress { ..closed(10, 11), last_closed: none })
+  expect rule_broken_by_saving(record_of([:late], 1), [(1, progress)]) == rule
+  expect rule_broken_by((edit state) => { _ = state.runs.remove(("pay", 1)) }) == rule
+}
+
+test "a save can't have a record without its runs' progress, or the other way around" {
+  rule = "a record grows by the numbers that its runs closed"
+  expect rule_broken_by_saving(record_of([:late, :late], 1), []) == rule
+  expect rule_broken_by_saving(record_of([:late], 1), [(1, closed(10, 12))]) == rule
+  expect rule_broken_by_saving(record_of([:late, :late], 1), [(2, closed(0, 1))]) == rule
+
+  in_another_stream = rule_broken_by((edit state) => {
+    state.records.put("other", record_of([:late]))
+    state.runs.put(("pay", 1), closed(10, 12))
+  })
+
+  expect in_another_stream == rule
+}
+
+// ## Crashing at any point
+
+type Nth = u8 where it < 12
+
+table Stamping  | ahead: Duration {
+  true_to_time  | 0s
+  a_little_fast | 1s
+  wild          | 1_000_000s
+}
+
+type Saving = works | fails_early | fails_but_is_saved
+
+type Step =
+  | hear(Bool, Side, Nth, Stamping)  // from one of two runs
+  | pass_a_second
+  | overflow
+  | save(Saving)
+  | crash
+
+type Rig { now: MonotonicTime, collector: Collector, disk: State = State {}, dropped: Int = 0 }
+
+const periods = Periods { timely: 100ms, wait: 2s }
+
+fn Rig.take_step(edit self, step: Step) {
+  match step {
+    :hear(is_second, side, nth, stamping) => {
+      (run, counter) = (if is_second { u64(2) } else { 1 }, u32.wrap(Int(nth) - 5))
+      probe = Probe { stream: "pay", side, run, counter, sent: Int(nth) * 500ms + stamping.ahead }
+      @collector.receive(probe, @now, Moment.epoch())
+    }
+    :pass_a_second => {
+      @now += 1s
+      @collector.tick(@now, @dropped)
+    }
+    :overflow => @dropped += 1
+    :save(saving) => {
+      changes = @collector.take_changes()
+      if saving is not :fails_early {
+        expect @disk.try_change((edit state) => state.apply(changes)) is none
+      }
+
+      if saving is not :works { @collector.put_back(changes) }
+    }
+    :crash => {
+      @collector = Collector(periods, @now)
+      @dropped = 0
+      @disk.restore_into(edit @collector)
+    }
+  }
+}
+
+test "through crashes and failed saves, each run's numbers end up on disk once" (
+  steps: List<Step>,
+) {
+  now = Clock.monotonic()
+  var rig = Rig { now, collector: Collector(periods, now) }
+  for step in steps + [:pass_a_second, :pass_a_second, :save(:works)] { rig.take_step(step) }
+
+  runs = rig.disk.runs.all().values()
+  record = rig.disk.records.get("pay") else Record()
+  expect record.runs == runs.size
+  expect runs.all(run => run.last_closed == run.newest.number)
+  expect record.accounted_for() == runs.sum(run => run.newest.number - (run.first else 0) + 1)
+}
