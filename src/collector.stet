@@ -75,6 +75,7 @@ pub type Collector {
   quotas: Quotas,
   watching_since: MonotonicTime,
   last_tick: MonotonicTime,
+  last_tick_date: Moment? = none,
   streams: Map<StreamName, Stream> = Map(),
   counters: Health = Health {},
 }
@@ -106,13 +107,16 @@ pub fn Collector.reject(edit self) { increase(edit @counters.rejected, 1) }
 //
 // A collector that's overrun or paused misses both copies of a number, which looks just like the
 // shared weak point that it's there to find. So it gives up on whatever was due before it noticed.
-pub fn Collector.tick(edit self, now: MonotonicTime, dropped: Int) {
+pub fn Collector.tick(edit self, now: MonotonicTime, date: Moment, dropped: Int) {
   claim if dropped != old @counters.dropped { @watching_since == now }
 
-  has_stalled = now - @last_tick > tick_interval + @periods.wait / 2
+  // The steady clock may stand still while the machine is suspended, and then only the date moves.
+  elapsed = max(now - @last_tick, date - (@last_tick_date else date))
+  has_stalled = elapsed > tick_interval + @periods.wait / 2
   if has_stalled { increase(edit @counters.stalls, 1) }
   if has_stalled or dropped != @counters.dropped { @watching_since = now }
   @last_tick = now
+  @last_tick_date = date
   @counters.dropped = dropped
 
   for _, edit stream in @streams { stream.settle(now, @periods.wait, @watching_since) }

@@ -9,7 +9,7 @@ fn Collector.hear(edit self, stream: StreamName, run: RunId, side: Side, counter
 }
 
 fn Collector.settled(edit self, name: StreamName) -> Record {
-  for tenth in 0..=20 { @tick(start + tenth * 100ms, 0) }
+  for tenth in 0..=20 { @tick(start + tenth * 100ms, Moment.epoch(), 0) }
   @streams.get(name)?.record else panic("the stream was heard")
 }
 
@@ -52,7 +52,7 @@ fn with_two_seconds_missing(is_paused: Bool, dropped: Int) -> Collector {
     }
 
     if not (is_missing and is_paused) {
-      collector.tick(start + sent, if counter < 60 { 0 } else { dropped })
+      collector.tick(start + sent, Moment.epoch(), if counter < 60 { 0 } else { dropped })
     }
   }
 

@@ -37,7 +37,7 @@ fn keep_time(socket: net.Socket) {
   }
 
   while tasks.sleep(tick_interval) is :woke {
-    Live.tick(Clock.monotonic(), dropped_datagrams(socket) else 0)
+    Live.tick(Clock.monotonic(), Clock.now(), dropped_datagrams(socket) else 0)
   }
 }
 

@@ -1,8 +1,8 @@
 // These tests run the real main on a simulated network, disk and clock.
 import tasks
 import server/scenarios {
-  checkpoint, close, kill, power_loss, run_command, set_disk_fault, start_command, start,
-  send_sigterm, udp_connect_to, wait, write_bytes,
+  checkpoint, close, kill, move_clock, power_loss, run_command, set_disk_fault, start_command,
+  start, send_sigterm, udp_connect_to, wait, write_bytes,
 }
 import ./paths { Side }
 import ./probe { Probe, RunId, StreamName }
@@ -208,6 +208,24 @@ test "numbers that were waiting at a restart are unobserved once, and a replay c
       expect line_about("path_a").contains(" expired={replays} ")
       expect line_about("path_b").contains(" lost=0 ")
     }
+  })
+}
+
+test "numbers sent while the collector's machine was suspended aren't losses" {
+  with_server(() => {
+    Sender(1).send(0)
+    wait(4s)
+    move_clock(1h)
+    wait(500ms)
+    for side in Side.all {
+      deliver(
+        probe.encode(Probe { ..first_probe("pay"), side, counter: 1000, sent: 1h + 4.5s }, key)
+      )
+    }
+
+    wait(4s)
+    expect line_about("numbers") == "counted=2 unobserved=999"
+    expect line_about("collector", "status") == "stalls=1 saving=ok"
   })
 }
 
