@@ -17,6 +17,16 @@ pub type Baseline {
 pub fn Baseline.new() -> Baseline { Baseline {} }
 
 pub fn Baseline.observe(edit self, sent: Duration, now: MonotonicTime) {
+  // A probe is never due after it arrives, and one that's on its own is due just then.
+  spec is_on_the_clock = 0s <= sent <= now - MonotonicTime.distant_past()
+  claim if is_on_the_clock { @due(sent) <= now }
+  claim if is_on_the_clock and old self == Baseline() { @due(sent) == now }
+
+  // In a period, it's due at the speed of the quickest probe, which is this or an earlier one.
+  claim if is_on_the_clock and now - old @period_began < period {
+    @due(sent) == min((old self).due(sent), now)
+  }
+
   age = now - @period_began
   if age < period {
     @this_period = min(@this_period, now - sent)

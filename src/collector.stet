@@ -38,6 +38,17 @@ type Stream {
   active_runs: Set<RunId> = Set(),  // those with numbers waiting, or with something to save
 }
 
+spec fn Stream.has_taken_in(
+  self,
+  before: Stream,
+  probe: Probe,
+  now: MonotonicTime,
+  periods: Periods,
+) -> Bool {
+  earlier = before.runs.get(probe.run) else Run.beginning_with(probe)
+  @runs.get(probe.run) is some(run) and run.has_taken_in(earlier, probe, now, periods)
+}
+
 fn Stream.receive(edit self, probe: Probe, now: MonotonicTime, date: Moment, periods: Periods) {
   // A probe touches only its own run, so a restart can't open a gap in an earlier one.
   claim every id: RunId {
@@ -45,6 +56,7 @@ fn Stream.receive(edit self, probe: Probe, now: MonotonicTime, date: Moment, per
   }
 
   claim @record.tally == old @record.tally
+  claim @has_taken_in(old self, probe, now, periods)
 
   if not @runs.has(probe.run) { increase(edit @record.runs, 1) }
   edit run = @runs.get_or_insert(probe.run, Run.beginning_with(probe))
@@ -95,6 +107,19 @@ fn Collector.has_room_for(self, probe: Probe) -> Bool {
 
 // `date` is only for showing to readers.
 pub fn Collector.receive(edit self, probe: Probe, now: MonotonicTime, date: Moment) {
+  // Within the quotas, a probe always reaches its own run of its own stream.
+  spec before = (old @streams).get(probe.stream) else Stream {}
+  spec quotas = old @quotas
+  spec has_stream = (old @streams).has(probe.stream) or old @streams.size < quotas.streams
+  spec has_run = before.runs.has(probe.run) or before.runs.size < quotas.runs_per_stream
+  claim if has_stream and has_run {
+    @streams.get(probe.stream) is some(stream) and stream.has_taken_in(before, probe, now, @periods)
+  }
+
+  claim every name: StreamName {
+    name == probe.stream or identical(@streams.get(name), (old @streams).get(name))
+  }
+
   if not @has_room_for(probe) { return increase(edit @counters.over_quota, 1) }
   increase(edit @counters.accepted, 1)
   edit stream = @streams.get_or_insert_by(probe.stream, () => Stream {})

@@ -3,16 +3,19 @@
 must only panic explicitly
 
 import ./baseline { Baseline }
-import ./paths { Fate, PerPath }
+import ./paths { Fate, PerPath, Side }
 import ./probe { Probe }
 import ./record { Record, Streaks }
-import ./tally { increase }
+import ./tally { Count, increase }
 import ./window { Number, Slot, Timing, Window }
 
 // Both are measured from when a number was due.
 pub data Periods { timely: Duration, wait: Duration }
 
 fn Periods.fate(self, delay: Duration) -> Fate {
+  claim (result is :lost) == (delay >= @wait)
+  claim (result is :timely) == (delay <= @timely and delay < @wait)
+
   if delay >= @wait { :lost } else if delay > @timely { :late } else { :timely }
 }
 
@@ -45,6 +48,9 @@ pub type Run {
   streaks: Streaks = Streaks {},
   last_closed_due: MonotonicTime? = none,  // at the earliest
 }
+  claim every number: Number {
+    number <= @newest.number or (@window.find(number) is none and not @window.is_closed(number))
+  }
 
 pub fn Run.beginning_with(first: Probe) -> Run {
   Run { newest: Stamp { number: first.counter, sent: first.sent }, first: none }
@@ -67,11 +73,53 @@ pub fn Run.resume(edit record: Record, progress: Progress) -> Run {
     window: Window(newest.number),
   }
 
-  record.skip(edit run.streaks, newest.number - (last_closed else (lowest - 1)))
+  waiting = Count.of(newest.number - (last_closed else (lowest - 1)))
+  record.skip(edit run.streaks, waiting else panic("no number is above the newest"))
   run
 }
 
 pub fn Run.has_numbers_waiting(self) -> Bool { @window.oldest() is not none }
+
+// Whether this is a probe for a number that's still open, with a stamp that's in order.
+spec fn Run.is_open_to(self, probe: Probe) -> Bool {
+  number = window.unwrap(probe.counter, @newest.number)
+  is_in_order = if number > @newest.number {
+    probe.sent >= @newest.sent
+  } else {
+    number == @newest.number or probe.sent <= @newest.sent
+  }
+
+  is_in_order and Number.of(number) is not none and not @window.is_closed(number)
+}
+
+// Whether this run is `before` with one more copy in it. If that's its number's first on its path,
+// its delay sets the number's fate there. No other fate changes, and no waiting period moves.
+pub spec fn Run.has_taken_in(
+  self,
+  before: Run,
+  probe: Probe,
+  now: MonotonicTime,
+  periods: Periods,
+) -> Bool {
+  if not before.is_open_to(probe) { return identical(self, before) }
+  number = Number.of(window.unwrap(probe.counter, before.newest.number)) else return false
+  slot = @window.find(number) else return false
+  is_timed = if before.window.find(number) is some(known) {
+    slot.timing == known.timing
+  } else {
+    slot.timing == Timing { sent: probe.sent, heard: now, due: min(@baseline.due(probe.sent), now) }
+  }
+
+  earned = periods.fate(now - slot.timing.due + (slot.timing.sent - probe.sent))
+  has_fates = every side: Side {
+    earlier = before.window.fate(number, side)
+    slot.fates.on(side) == if side == probe.side and earlier is :lost { earned } else { earlier }
+  }
+
+  is_timed and has_fates and every other: Number {
+    other == number or @window.find(other) == before.window.find(other)
+  }
+}
 
 // Returns none if the counter puts the probe on one side of the newest, and its stamp on the other.
 // A replay from half a lap ago looks like that, and would otherwise open a gap of billions.
@@ -95,6 +143,8 @@ pub fn Run.receive(
   now: MonotonicTime,
   periods: Periods,
 ) -> Bool {
+  claim @has_taken_in(old self, probe, now, periods)
+
   // An arrival never changes what has been counted.
   claim record.tally == old record.tally and @window.last_closed == old @window.last_closed
 

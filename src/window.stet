@@ -50,7 +50,17 @@ pub fn Window.new(last_closed: Number? = none) -> Window { Window { last_closed 
 
 pub fn Window.is_closed(self, number: Int) -> Bool { not is_after(number, @last_closed) }
 
-pub fn Window.oldest(self) -> Slot? { @waiting.first() }
+pub fn Window.oldest(self) -> Slot? {
+  claim every number: Number {
+    if result is some(slot) and number >= slot.number {
+      number > slot.number or @find(number) == slot
+    } else {
+      @find(number) is none
+    }
+  }
+
+  @waiting.first()
+}
 
 // Whether this number is waiting, and has arrived on this path with this fate.
 pub spec fn Window.holds(self, number: Int, side: Side, fate: Fate) -> Bool {
@@ -85,8 +95,17 @@ fn Window.position(self, number: Number) -> Size {
 
 // Returns this number's slot, if it's waiting.
 pub fn Window.find(self, number: Number) -> Slot? {
+  claim every i in 0..@waiting.size { @waiting[i].number != number or result == @waiting[i] }
+  claim if result is some(slot) {
+    slot.number == number and any i in 0..@waiting.size { @waiting[i] == slot }
+  }
+
   slot = try @waiting.get(@position(number))
   if slot.number == number { slot } else { none }
+}
+
+pub spec fn Window.fate(self, number: Number, side: Side) -> Fate {
+  if @find(number) is some(slot) { slot.fates.on(side) } else { :lost }
 }
 
 // Notes that a copy of a number arrived. Only the first on each path sets its fate there.
@@ -97,6 +116,23 @@ pub fn Window.mark(edit self, number: Number, timing: Timing, side: Side, fate: 
 
   // No earlier arrival is forgotten or changed.
   claim every i in 0..old @waiting.size { @keeps((old @waiting)[i]) }
+
+  // The first copy on a path sets the number's fate on that path, and nothing else changes.
+  spec is_first = not (old self).is_closed(number) and (old self).fate(number, side) is :lost
+  claim (result is :first) == (is_first and fate is not :lost)
+  claim every path: Side {
+    @fate(number, path)
+      == if is_first and path == side { fate } else { (old self).fate(number, path) }
+  }
+
+  claim if not @is_closed(number) {
+    @find(number)?.timing == ((old self).find(number)?.timing else timing)
+  }
+
+  claim every other: Number { other == number or @find(other) == (old self).find(other) }
+  claim if (old self).find(number) is not none and result is not :first {
+    identical(self, old self)
+  }
 
   if @is_closed(number) { return :expired }
   at = @position(number)
@@ -127,6 +163,9 @@ pub fn Window.close_oldest(edit self) -> Closed {
 
   // Every other slot stays, so no number that arrived is among the missing.
   claim [result.slot] + @waiting.items() == (old @waiting).items()
+  claim every number: Number {
+    @find(number) == if number == result.slot.number { none } else { (old self).find(number) }
+  }
 
   // Nothing is missing before a run's first number, whatever that number is.
   claim if old @last_closed is none { result.missing == 0 }
