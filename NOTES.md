@@ -14,7 +14,8 @@
 2. A sender's restart never appears as a burst of loss.
 3. A counter that wraps around is just the next number.
 4. Too few losses give no verdict on independence.
-5. A number that arrived on either path is never counted as lost on both.
+5. A number that arrived on either path within its waiting period is never counted as lost on both.
+   A copy that's `expired` or `stray` hasn't arrived.
 6. What the collector itself missed is never counted as a path's loss.
 7. Nobody without the key changes a record, and nobody without a token reads one. The one exception
    is a replay, which looks like a network's own duplicate. Replaying a copy that the collector has

@@ -50,9 +50,15 @@ pub data Streaks {
 pub fn Record.count(edit self, edit streaks: Streaks, fates: PerPath<Fate>, amount: Count) {
   require amount <= 1 or (fates.a is :lost and fates.b is :lost)
   claim @tally.numbers == old @tally.numbers + amount and @unobserved == old @unobserved
-  claim if fates.a is not :lost or fates.b is not :lost {
-    @tally.either.lost == old @tally.either.lost
+  claim every side: Side {
+    every fate: Fate {
+      @tally.of(side, fate)
+        == (old @tally).of(side, fate) + if fate == fates.on(side) { amount } else { 0 }
+    }
   }
+
+  spec is_lost_on_both = fates.a is :lost and fates.b is :lost
+  claim @tally.either.lost == old @tally.either.lost + if is_lost_on_both { amount } else { 0 }
 
   if amount == 0 { return }
   @tally.add(fates, amount)

@@ -177,6 +177,26 @@ pub fn Run.receive(
   known is none or arrival is :first
 }
 
+spec fn Run.is_watching(self, watching_since: MonotonicTime) -> Bool {
+  @last_closed_due is some(due) and due >= watching_since
+}
+
+// Whether the collector has missed nothing of this run since a number that it counted, or since a
+// whole `wait` before the run began. What later stamps say plays no part.
+pub spec fn Run.is_in_view(self, wait: Duration, watching_since: MonotonicTime) -> Bool {
+  is_watching = @is_watching(watching_since)
+  (is_watching or @window.last_closed is none) and every number: Number {
+    if @window.find(number)?.timing is some(timing) {
+      timing.heard >= watching_since
+        and (is_watching
+          or (timing.heard - timing.due < wait and timing.heard - watching_since >= wait))
+    }
+  }
+}
+
+// How many of the run's numbers arrived with this fate, and aren't yet counted.
+pub spec fn Run.waiting(self, side: Side, fate: Fate) -> Int { @window.count(side, fate) }
+
 // Counts every number whose waiting period has ended. The collector has missed nothing that reached
 // it since `watching_since`, and can't answer for what was due before that.
 pub fn Run.settle(
@@ -188,6 +208,37 @@ pub fn Run.settle(
 ) {
   // It doesn't stop while the oldest number is overdue.
   claim if @window.oldest() is some(slot) { now - slot.timing.due < wait }
+
+  // A number leaves only once its waiting period has ended, and until then it's left as it is.
+  claim every number: Number {
+    before = (old @window).find(number)
+    @window.find(number) == before
+      or (@window.is_closed(number) and before is some(slot) and now - slot.timing.due >= wait)
+  }
+
+  // Each arrival that leaves is counted under its own path and fate, unless it's unobserved, and
+  // nothing else is counted as timely or late.
+  claim record.unobserved >= old record.unobserved
+  claim every side: Side {
+    every fate: Fate {
+      counted = record.tally.of(side, fate) - (old record).tally.of(side, fate)
+      left = (old self).waiting(side, fate) - @waiting(side, fate)
+      fate is :lost
+        or counted == left
+        or (counted < left and record.unobserved > old record.unobserved)
+    }
+  }
+
+  // None of the numbers that had arrived, on either path, is among those lost on both.
+  claim record.tally.either.lost - old record.tally.either.lost
+    <= record.accounted_for()
+      - (old record).accounted_for()
+      - ((old @window).count_arrived() - @window.count_arrived())
+
+  // Nothing is unobserved while the run is in view.
+  claim if (old self).is_in_view(wait, watching_since) {
+    @is_in_view(wait, watching_since) and record.unobserved == old record.unobserved
+  }
 
   // The record grows by exactly the numbers that were closed.
   claim if old @window.last_closed is some(from) {
@@ -220,8 +271,9 @@ fn Run.has_leapt_past(self, timing: Timing, wait: Duration) -> Bool {
 fn Run.count_oldest(edit self, edit record: Record, wait: Duration, watching_since: MonotonicTime) {
   require @window.oldest() is not none
   spec oldest = (old @window).oldest() else never
-  spec was_watched = old @last_closed_due is some(then) and then >= watching_since
+  spec was_watched = (old self).is_watching(watching_since)
   spec closed_before = old @window.last_closed else (oldest.number - 1)
+  spec gap = oldest.number - closed_before - 1
   spec has_arrived = oldest.fates.a is not :lost or oldest.fates.b is not :lost
   spec heard = oldest.timing.heard
 
@@ -230,6 +282,12 @@ fn Run.count_oldest(edit self, edit record: Record, wait: Duration, watching_sin
 
   // While the collector is watching, every number gets a fate, whatever any stamp says.
   claim if was_watched and heard >= watching_since { record.unobserved == old record.unobserved }
+
+  // It's watching, by its own clock, once a copy comes in time a whole `wait` after its last miss.
+  spec begins_watch = heard - oldest.timing.due < wait and heard - watching_since >= wait
+  claim if begins_watch or (was_watched and heard >= watching_since) {
+    @is_watching(watching_since) and record.unobserved <= old record.unobserved + gap
+  }
 
   // No path is blamed for a number that was heard before the collector last missed something.
   claim if heard < watching_since { record.tally == old record.tally }
@@ -249,9 +307,20 @@ fn Run.count_oldest(edit self, edit record: Record, wait: Duration, watching_sin
   // A run's first number brings no losses before it, and nor does the first after downtime.
   claim if not was_watched { record.tally.numbers <= old record.tally.numbers + 1 }
 
-  // If a number arrived and follows straight on from the last, nothing is lost on both paths.
-  claim if has_arrived and oldest.number == closed_before + 1 {
-    record.tally.either.lost == old record.tally.either.lost
+  // Only the gap is lost on both paths, if the number itself arrived on either.
+  claim if has_arrived {
+    record.tally.either.lost <= old record.tally.either.lost + gap
+  }
+
+  // Unless it's unobserved, the number is counted on each path with the fate that it has there, and
+  // the gap as lost.
+  claim every side: Side {
+    every fate: Fate {
+      own = if fate == oldest.fates.on(side) { 1 } else { 0 }
+      earned = own + if fate is :lost { gap } else { 0 }
+      counted = record.tally.of(side, fate) - (old record).tally.of(side, fate)
+      0 <= counted <= earned and (counted == earned or record.unobserved > old record.unobserved)
+    }
   }
 
   if @window.last_closed is none { @first = @window.oldest()?.number }

@@ -152,3 +152,14 @@ test "a run that an older release saved resumes without knowing its first number
   run = Run.resume(edit record, saved)
   expect record.unobserved == unobserved and run.progress().last_closed == 9
 }
+
+test "one copy within the waiting period keeps a number from being lost on both, and no later one does" {
+  side = each(Side.all)
+  (delay, lost) = each((2s - 1us, 0), (2s, 1))
+  var bench = Bench()
+  bench.arrive(:a, 0)
+  bench.arrive(side, 1, delay)
+  for path in Side.all { bench.arrive(path, 1, 2s) }
+  bench.settle()
+  expect bench.record.tally.either == FateCounts { timely: 1, late: 1 - lost, lost }
+}

@@ -2,7 +2,7 @@
 must only panic explicitly
 
 import server/store
-import ./paths { Fate, PerPath }
+import ./paths { Fate, PerPath, Side }
 
 pub type Count = Int where it >= 0
 
@@ -62,6 +62,10 @@ pub Tally is store.Row
 
 pub fn Tally.new() -> Tally { Tally {} }
 
+pub spec fn Tally.of(self, side: Side, fate: Fate) -> Int {
+  if side is :a { @a.of(fate) } else { @b.of(fate) }
+}
+
 pub fn Tally.includes(self, earlier: Tally) -> Bool {
   @a.includes(earlier.a) and @b.includes(earlier.b) and @either.includes(earlier.either)
 }
@@ -74,6 +78,10 @@ pub fn Tally.add(edit self, fates: PerPath<Fate>, amount: Count) {
   // A number is lost on both paths exactly when it arrived on neither.
   spec is_lost_on_both = fates.a is :lost and fates.b is :lost
   claim @either.lost == old @either.lost + if is_lost_on_both { amount } else { 0 }
+
+  // It's timely on either exactly when it's timely on one.
+  spec is_timely = fates.a is :timely or fates.b is :timely
+  claim @either.timely == old @either.timely + if is_timely { amount } else { 0 }
 
   increase(edit @numbers, amount)
   @a.add(fates.a, amount)

@@ -108,6 +108,15 @@ pub spec fn Window.fate(self, number: Number, side: Side) -> Fate {
   if @find(number) is some(slot) { slot.fates.on(side) } else { :lost }
 }
 
+// How many waiting numbers have this fate so far.
+pub spec fn Window.count(self, side: Side, fate: Fate) -> Int {
+  @waiting.items().count(slot => slot.fates.on(side) == fate)
+}
+
+pub spec fn Window.count_arrived(self) -> Int {
+  @waiting.items().count(slot => slot.fates.a is not :lost or slot.fates.b is not :lost)
+}
+
 // Notes that a copy of a number arrived. Only the first on each path sets its fate there.
 pub fn Window.mark(edit self, number: Number, timing: Timing, side: Side, fate: Fate) -> Arrival {
   claim @last_closed == old @last_closed
@@ -165,6 +174,13 @@ pub fn Window.close_oldest(edit self) -> Closed {
   claim [result.slot] + @waiting.items() == (old @waiting).items()
   claim every number: Number {
     @find(number) == if number == result.slot.number { none } else { (old self).find(number) }
+  }
+
+  claim every side: Side {
+    every fate: Fate {
+      @count(side, fate)
+        == (old self).count(side, fate) - if result.slot.fates.on(side) == fate { 1 } else { 0 }
+    }
   }
 
   // Nothing is missing before a run's first number, whatever that number is.
