@@ -1,6 +1,7 @@
 // Every stream that the collector knows, and each one's runs. Nothing here waits or reads a clock.
 must only panic explicitly
 
+import ./paths { Fate, Side }
 import ./probe { Probe, RunId, StreamName }
 import ./record { Record }
 import ./run { Periods, Progress, Run }
@@ -37,6 +38,7 @@ type Stream {
   runs: Map<RunId, Run> = Map(),
   active_runs: Set<RunId> = Set(),  // those with numbers waiting, or with something to save
 }
+  claim every id, run in @runs { @active_runs.has(id) or not run.has_numbers_waiting() }
 
 spec fn Stream.has_taken_in(
   self,
@@ -64,8 +66,55 @@ fn Stream.receive(edit self, probe: Probe, now: MonotonicTime, date: Moment, per
   @active_runs.add(probe.run)
 }
 
+spec fn Stream.waiting(self, side: Side, fate: Fate) -> Int {
+  @runs.values().sum(run => run.waiting(side, fate))
+}
+
+// Whether the arrivals that have left the runs since `before` are in the record, under their own
+// path and fate. Only unobserved numbers can make up a shortfall.
+spec fn Stream.has_counted_since(self, before: Stream) -> Bool {
+  skipped = @record.unobserved - before.record.unobserved
+  skipped >= 0 and every side: Side {
+    every fate: Fate {
+      counted = @record.tally.of(side, fate) - before.record.tally.of(side, fate)
+      left = before.waiting(side, fate) - @waiting(side, fate)
+      fate is :lost or counted == left or (counted < left and skipped > 0)
+    }
+  }
+}
+
+spec fn Stream.is_settled(self, before: Stream, now: MonotonicTime, wait: Duration) -> Bool {
+  @has_counted_since(before) and every id, earlier in before.runs {
+    @runs.get(id) is some(run) and run.is_settled(earlier, now, wait)
+  }
+}
+
+spec fn Stream.is_in_view(self, wait: Duration, watching_since: MonotonicTime) -> Bool {
+  every _, run in @runs { run.is_in_view(wait, watching_since) }
+}
+
 fn Stream.settle(edit self, now: MonotonicTime, wait: Duration, watching_since: MonotonicTime) {
-  for id in @active_runs.keys() {
+  claim @is_settled(old self, now, wait)
+  claim if (old self).is_in_view(wait, watching_since) {
+    @record.unobserved == old @record.unobserved
+  }
+
+  for id in @active_runs {
+    invariant @has_counted_since(old self)
+    invariant every other, earlier in old @runs {
+      @runs.get(other) is some(run)
+        and if _rest.has(other) {
+          identical(run, earlier)
+        } else {
+          run.is_settled(earlier, now, wait)
+        }
+    }
+
+    invariant every other, _ in @runs { (old @runs).has(other) }
+    invariant if (old self).is_in_view(wait, watching_since) {
+      @record.unobserved == old @record.unobserved
+    }
+
     edit run = @runs.get(id) else panic("a run is never removed")
     run.settle(edit @record, now, wait, watching_since)
   }
@@ -133,7 +182,24 @@ pub fn Collector.reject(edit self) { increase(edit @counters.rejected, 1) }
 // A collector that's overrun or paused misses both copies of a number, which looks just like the
 // shared weak point that it's there to find. So it gives up on whatever was due before it noticed.
 pub fn Collector.tick(edit self, now: MonotonicTime, date: Moment, dropped: Int) {
-  claim if dropped != old @counters.dropped { @watching_since == now }
+  // It stops answering for the past exactly when it has dropped a datagram or been held up.
+  spec longest_pause = 100ms + old @periods.wait / 2
+  spec has_missed = dropped != old @counters.dropped
+    or now - old @last_tick > longest_pause
+    or (old @last_tick_date is some(then) and date - then > longest_pause)
+  claim @watching_since == if has_missed { now } else { old @watching_since }
+  claim @last_tick == now and @last_tick_date == date and @counters.dropped == dropped
+
+  // It reaches every run of every stream.
+  claim every name, before in old @streams {
+    @streams.get(name) is some(stream) and stream.is_settled(before, now, @periods.wait)
+  }
+
+  claim every name, before in old @streams {
+    if before.is_in_view(@periods.wait, @watching_since) {
+      @streams.get(name)?.record.unobserved == before.record.unobserved
+    }
+  }
 
   // The steady clock may stand still while the machine is suspended, and then only the date moves.
   elapsed = max(now - @last_tick, date - (@last_tick_date else date))

@@ -10,11 +10,11 @@ import ./tally { Count, increase }
 import ./window { Number, Slot, Timing, Window }
 
 // Both are measured from when a number was due.
-pub data Periods { timely: Duration, wait: Duration }
+pub data Periods { timely: Duration, wait: Duration } where 0s <= timely < wait
 
 fn Periods.fate(self, delay: Duration) -> Fate {
   claim (result is :lost) == (delay >= @wait)
-  claim (result is :timely) == (delay <= @timely and delay < @wait)
+  claim (result is :timely) == (delay <= @timely)
 
   if delay >= @wait { :lost } else if delay > @timely { :late } else { :timely }
 }
@@ -197,6 +197,17 @@ pub spec fn Run.is_in_view(self, wait: Duration, watching_since: MonotonicTime) 
 // How many of the run's numbers arrived with this fate, and aren't yet counted.
 pub spec fn Run.waiting(self, side: Side, fate: Fate) -> Int { @window.count(side, fate) }
 
+// Whether this run is `before` without the numbers that are ready to be counted. The oldest that's
+// left isn't overdue, and a number that's still in its waiting period is just as it was.
+pub spec fn Run.is_settled(self, before: Run, now: MonotonicTime, wait: Duration) -> Bool {
+  is_overdue = @window.oldest() is some(oldest) and now - oldest.timing.due >= wait
+  not is_overdue and every number: Number {
+    earlier = before.window.find(number)
+    @window.find(number) == earlier
+      or (@window.is_closed(number) and earlier is some(slot) and now - slot.timing.due >= wait)
+  }
+}
+
 // Counts every number whose waiting period has ended. The collector has missed nothing that reached
 // it since `watching_since`, and can't answer for what was due before that.
 pub fn Run.settle(
@@ -206,15 +217,7 @@ pub fn Run.settle(
   wait: Duration,
   watching_since: MonotonicTime,
 ) {
-  // It doesn't stop while the oldest number is overdue.
-  claim if @window.oldest() is some(slot) { now - slot.timing.due < wait }
-
-  // A number leaves only once its waiting period has ended, and until then it's left as it is.
-  claim every number: Number {
-    before = (old @window).find(number)
-    @window.find(number) == before
-      or (@window.is_closed(number) and before is some(slot) and now - slot.timing.due >= wait)
-  }
+  claim @is_settled(old self, now, wait)
 
   // Each arrival that leaves is counted under its own path and fate, unless it's unobserved, and
   // nothing else is counted as timely or late.
