@@ -40,6 +40,21 @@ type Stream {
 }
   claim every id, run in @runs { @active_runs.has(id) or not run.has_numbers_waiting() }
 
+  // The record and the runs' progress keep in step, so saving both at once counts no number twice.
+  claim every method { @surplus() == (old self).surplus() }
+
+  // A run that has moved stays active until its progress is taken for saving.
+  claim every method except [take_progress] {
+    every id, run in @runs {
+      @active_runs.has(id)
+        or (not (old @active_runs).has(id) and identical((old @runs).get(id), some(run)))
+    }
+  }
+
+spec fn Stream.surplus(self) -> Int {
+  @record.accounted_for() - @runs.values().sum(run => run.progress().numbers_closed())
+}
+
 spec fn Stream.has_taken_in(
   self,
   before: Stream,
@@ -121,6 +136,11 @@ fn Stream.settle(edit self, now: MonotonicTime, wait: Duration, watching_since: 
 }
 
 fn Stream.take_progress(edit self) -> List<(RunId, Progress)> {
+  claim identical(@runs, old @runs) and @record == old @record
+  claim every id, run in @runs {
+    result.has((id, run.progress())) == (old @active_runs).has(id)
+  }
+
   var progress = List<(RunId, Progress)>()
   for id in @active_runs.keys() {
     run = @runs.get(id) else panic("a run is never removed")
@@ -220,12 +240,37 @@ pub fn Collector.health(self) -> Health { @counters }
 // A stream's record, with the progress of each run that may have moved since it was last saved.
 pub data StreamChange { name: StreamName, record: Record, runs: List<(RunId, Progress)> }
 
+spec fn StreamChange.is_of(self, name: StreamName, stream: Stream) -> Bool {
+  opaque
+  @name == name and @record == stream.record and every id, run in stream.runs {
+    @runs.has((id, run.progress())) == stream.active_runs.has(id)
+  }
+}
+
 pub fn Collector.take_changes(edit self) -> List<StreamChange> {
+  // Each active run's progress is taken, in the same change as its stream's record.
+  claim every name, stream in old @streams {
+    stream.active_runs.is_empty() or any change in result { change.is_of(name, stream) }
+  }
+
   var changes = List<StreamChange>()
   for name, edit stream in @streams {
+    invariant every done, before in old @streams {
+      _rest.has(done)
+        or before.active_runs.is_empty()
+        or any change in changes { change.is_of(done, before) }
+    }
+
+    invariant every later: StreamName {
+      if _rest.has(later) { identical(@streams.get(later), (old @streams).get(later)) }
+    }
+
+    spec before = stream
+    prove identical((old @streams).get(name), some(before))
     if stream.active_runs.is_empty() { continue }
     runs = stream.take_progress()
     changes.push(StreamChange { name, record: stream.record, runs })
+    prove changes[changes.size - 1].is_of(name, before)
   }
 
   changes

@@ -57,14 +57,25 @@ pub fn Run.beginning_with(first: Probe) -> Run {
 }
 
 pub fn Run.progress(self) -> Progress {
+  claim result.last_closed == @window.last_closed and result.newest == @newest
+
   first = if @window.last_closed is none { @window.oldest()?.number } else { @first }
   Progress { newest: @newest, last_closed: @window.last_closed, first }
+}
+
+// Whether this run has closed just this many more numbers than it had then, and reopened none.
+pub spec fn Run.has_gone_on_from(self, then: Progress, numbers: Int) -> Bool {
+  then.leads_to(@progress()) and @progress().numbers_closed() == then.numbers_closed() + numbers
 }
 
 // What became of the numbers that were waiting went with the collector's memory, so they're closed
 // as unobserved. If they stayed open, one more copy would look like the only one, and blame the
 // other path.
 pub fn Run.resume(edit record: Record, progress: Progress) -> Run {
+  claim record.tally == old record.tally and not result.has_numbers_waiting()
+  claim result.progress().last_closed == progress.newest.number
+  claim result.has_gone_on_from(progress, record.accounted_for() - (old record).accounted_for())
+
   Progress { newest, last_closed, first } = progress
   lowest = first else newest.number
   var run = Run {
@@ -244,6 +255,10 @@ pub fn Run.settle(
   }
 
   // The record grows by exactly the numbers that were closed.
+  claim @has_gone_on_from(
+    (old self).progress(),
+    record.accounted_for() - (old record).accounted_for(),
+  )
   claim if old @window.last_closed is some(from) {
     @window.last_closed is some(to)
       and record.accounted_for() == (old record).accounted_for() + to - from
