@@ -29,6 +29,9 @@ pub fn Bursts.by_group(self) -> List<Int> {
 // Takes a run's next `amount` numbers. `current` is the length of the burst that the run is in.
 pub fn Bursts.add(edit self, edit current: Count, is_lost: Bool, amount: Count) {
   require amount > 0
+  claim current == if is_lost { old current + amount } else { 0 }
+  claim @longest == max(old @longest, current)
+  claim @total() == (old self).total() + if is_lost and old current == 0 { 1 } else { 0 }
 
   if not is_lost {
     current = 0

@@ -42,6 +42,11 @@ pub fn Onsets.add(
 
 // Every number, by which paths lost it.
 pub fn losses(tally: Tally) -> Crosstab {
+  claim result.both == tally.either.lost
+  claim result.both + result.first_only == tally.a.lost
+    and result.both + result.second_only == tally.b.lost
+  claim result.both + result.first_only + result.second_only + result.neither == tally.numbers
+
   both = tally.either.lost
   first_only = tally.a.lost - both
   Crosstab {
@@ -63,6 +68,21 @@ pub data Verdict { finding: Finding, p_value: F64 }
 
 pub fn verdict(tally: Tally, onsets: PerPath<Onsets>) -> Verdict? {
   claim (result is none) == (onsets.a.incidents() < 10 or onsets.b.incidents() < 10)
+
+  // The finding is the one that its p-value earns.
+  claim if result is some(verdict) { (verdict.finding is :dependent) == (verdict.p_value < 0.001) }
+  claim if result is some(verdict) {
+    identical(
+      verdict.p_value,
+      min(2 * min(onsets.a.trials.p_value(), onsets.b.trials.p_value()), 1.0),
+    )
+  }
+
+  // Paths are called independent exactly when neither test is significant.
+  claim if result is some(verdict) {
+    (verdict.finding is :independent)
+      == not (verdict.p_value < 0.001 or losses(tally).p_value() < 0.001)
+  }
 
   if min(onsets.a.incidents(), onsets.b.incidents()) < min_incidents { return none }
 

@@ -46,6 +46,27 @@ pub data Streaks {
   arrived: PerPath<Count> = PerPath { a: 0, b: 0 },
 }
 
+pub spec fn Streaks.longest(self) -> Int {
+  max(max(max(@lost.a, @lost.b), @lost_on_both), max(@arrived.a, @arrived.b))
+}
+
+// Whether what has been counted since `before` owes nothing to earlier numbers: each loss is a new
+// burst of one, and nothing is a trial of incidents, for which it would have to follow a calm.
+pub spec fn Record.starts_afresh(self, before: Record) -> Bool {
+  @onsets == before.onsets
+    and are_single(before.bursts.a, @bursts.a, @tally.a.lost - before.tally.a.lost)
+    and are_single(before.bursts.b, @bursts.b, @tally.b.lost - before.tally.b.lost)
+    and are_single(
+      before.joint_bursts,
+      @joint_bursts,
+      @tally.either.lost - before.tally.either.lost,
+    )
+}
+
+spec fn are_single(before: Bursts, after: Bursts, losses: Int) -> Bool {
+  after.total() == before.total() + losses and after.longest <= max(before.longest, 1)
+}
+
 // Counts a run's next `amount` numbers, which all met the same fates. Only a gap has several.
 pub fn Record.count(edit self, edit streaks: Streaks, fates: PerPath<Fate>, amount: Count) {
   require amount <= 1 or (fates.a is :lost and fates.b is :lost)
@@ -59,6 +80,9 @@ pub fn Record.count(edit self, edit streaks: Streaks, fates: PerPath<Fate>, amou
 
   spec is_lost_on_both = fates.a is :lost and fates.b is :lost
   claim @tally.either.lost == old @tally.either.lost + if is_lost_on_both { amount } else { 0 }
+
+  claim if old streaks == Streaks {} and amount == 1 { @starts_afresh(old self) }
+  claim if old streaks == Streaks {} { streaks.longest() <= amount }
 
   if amount == 0 { return }
   @tally.add(fates, amount)
@@ -82,6 +106,7 @@ pub fn Record.skip(edit self, edit streaks: Streaks, amount: Count) {
 pub fn Record.verdict(self) -> Verdict? {
   // Too few losses give no verdict.
   claim if @tally.a.lost < 10 or @tally.b.lost < 10 { result is none }
+  claim identical(result, independence.verdict(@tally, @onsets))
 
   independence.verdict(@tally, @onsets)
 }

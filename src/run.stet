@@ -52,6 +52,9 @@ pub type Run {
     number <= @newest.number or (@window.find(number) is none and not @window.is_closed(number))
   }
 
+  // Nothing carries over from before the sender's restart, or the collector's.
+  claim if @last_closed_due is none { @streaks == Streaks {} }
+
 pub fn Run.beginning_with(first: Probe) -> Run {
   Run { newest: Stamp { number: first.counter, sent: first.sent }, first: none }
 }
@@ -339,6 +342,13 @@ fn Run.count_oldest(edit self, edit record: Record, wait: Duration, watching_sin
       counted = record.tally.of(side, fate) - (old record).tally.of(side, fate)
       0 <= counted <= earned and (counted == earned or record.unobserved > old record.unobserved)
     }
+  }
+
+  // No burst or incident reaches across unobserved numbers, or back past a restart.
+  spec is_fresh = old @last_closed_due is none or (old @streaks == Streaks {} and gap == 0)
+  claim if is_fresh or record.unobserved > old record.unobserved {
+    record.starts_afresh(old record)
+      and @streaks.longest() <= record.tally.numbers - old record.tally.numbers
   }
 
   if @window.last_closed is none { @first = @window.oldest()?.number }

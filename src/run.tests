@@ -163,3 +163,21 @@ test "one copy within the waiting period keeps a number from being lost on both,
   bench.settle()
   expect bench.record.tally.either == FateCounts { timely: 1, late: 1 - lost, lost }
 }
+
+test "a burst doesn't reach across unobserved numbers, and nor does the calm before an incident" {
+  var bench = Bench()
+  for nth in 0..10 { bench.arrive(:a, nth) }
+  bench.settle()
+  bench.arrive(:b, 20)
+  for nth in 21..24 { bench.arrive(:a, nth) }
+  bench.settle(watching_since: 150ms)
+  expect bench.record.unobserved == 10
+  expect bench.record.tally.a.lost == 1 and bench.record.onsets.a.incidents() == 0
+
+  var lossy = Bench()
+  lossy.arrive(:a, 0)
+  lossy.settle()
+  lossy.arrive(:a, 20)
+  lossy.settle(watching_since: 150ms)
+  expect lossy.record.bursts.b.total() == 2 and lossy.record.bursts.b.longest == 1
+}
