@@ -66,6 +66,15 @@ spec fn Stream.has_taken_in(
   @runs.get(probe.run) is some(run) and run.has_taken_in(earlier, probe, now, periods)
 }
 
+spec fn Stream.is_spare(self, probe: Probe, now: MonotonicTime, wait: Duration) -> Bool {
+  @runs.get(probe.run) is some(run) and run.is_spare(probe, now, wait)
+}
+
+spec fn Stream.has_only_noted(self, before: Stream, spare: Probe) -> Bool {
+  @record.has_one_more_spare(before.record, spare.side)
+    and every id: RunId { identical(@runs.get(id), before.runs.get(id)) }
+}
+
 fn Stream.receive(edit self, probe: Probe, now: MonotonicTime, date: Moment, periods: Periods) {
   // A probe touches only its own run, so a restart can't open a gap in an earlier one.
   claim every id: RunId {
@@ -74,6 +83,7 @@ fn Stream.receive(edit self, probe: Probe, now: MonotonicTime, date: Moment, per
 
   claim @record.tally == old @record.tally
   claim @has_taken_in(old self, probe, now, periods)
+  claim if (old self).is_spare(probe, now, periods.wait) { @has_only_noted(old self, probe) }
 
   if not @runs.has(probe.run) { increase(edit @record.runs, 1) }
   edit run = @runs.get_or_insert(probe.run, Run.beginning_with(probe))
@@ -185,6 +195,11 @@ pub fn Collector.receive(edit self, probe: Probe, now: MonotonicTime, date: Mome
     @streams.get(probe.stream) is some(stream) and stream.has_taken_in(before, probe, now, @periods)
   }
 
+  // A replay adds one to a count of spare copies, and changes nothing else in its stream.
+  claim if before.is_spare(probe, now, @periods.wait) {
+    @streams.get(probe.stream) is some(stream) and stream.has_only_noted(before, probe)
+  }
+
   claim every name: StreamName {
     name == probe.stream or identical(@streams.get(name), (old @streams).get(name))
   }
@@ -195,7 +210,11 @@ pub fn Collector.receive(edit self, probe: Probe, now: MonotonicTime, date: Mome
   stream.receive(probe, now, date, @periods)
 }
 
-pub fn Collector.reject(edit self) { increase(edit @counters.rejected, 1) }
+pub fn Collector.reject(edit self) {
+  claim identical(@streams, old @streams)
+
+  increase(edit @counters.rejected, 1)
+}
 
 // Counts the numbers whose waiting period has ended. `dropped` is the socket's running count.
 //

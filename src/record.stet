@@ -38,6 +38,20 @@ pub fn Record.includes(self, earlier: Record) -> Bool {
   @runs >= earlier.runs and @unobserved >= earlier.unobserved and @tally.includes(earlier.tally)
 }
 
+// Whether this is `before` with one more repeated, expired or stray copy on this path, and no other
+// change at all.
+pub spec fn Record.has_one_more_spare(self, before: Record, side: Side) -> Bool {
+  identical(Record { ..self, oddities: before.oddities }, before) and every path: Side {
+    (now, was) = (@oddities.on(path), before.oddities.on(path))
+    now.reordered == was.reordered
+      and now.repeated >= was.repeated
+      and now.expired >= was.expired
+      and now.stray >= was.stray
+      and now.repeated + now.expired + now.stray
+        == was.repeated + was.expired + was.stray + if path == side { 1 } else { 0 }
+  }
+}
+
 // How many of a run's latest numbers were lost in a row, or arrived. Each run has its own, so that
 // the losses on either side of a restart aren't joined into one burst.
 pub data Streaks {

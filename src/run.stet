@@ -55,6 +55,15 @@ pub type Run {
   // Nothing carries over from before the sender's restart, or the collector's.
   claim if @last_closed_due is none { @streaks == Streaks {} }
 
+  // A copy that has had its chance never gets another.
+  claim every method {
+    every number: Number {
+      every side: Side {
+        not (old self).has_had(number, side) or @has_had(number, side)
+      }
+    }
+  }
+
 pub fn Run.beginning_with(first: Probe) -> Run {
   Run { newest: Stamp { number: first.counter, sent: first.sent }, first: none }
 }
@@ -135,6 +144,19 @@ pub spec fn Run.has_taken_in(
   }
 }
 
+spec fn Run.has_had(self, number: Number, side: Side) -> Bool {
+  @window.is_closed(number) or @window.fate(number, side) is not :lost
+}
+
+// Whether a copy has nothing to add: it's out of order, its number has already had one on this
+// path, or it's too late for a number that's known.
+pub spec fn Run.is_spare(self, probe: Probe, now: MonotonicTime, wait: Duration) -> Bool {
+  if not @is_open_to(probe) { return true }
+  number = Number.of(window.unwrap(probe.counter, @newest.number)) else return true
+  timing = @window.find(number)?.timing else return false
+  @has_had(number, probe.side) or now - timing.due + (timing.sent - probe.sent) >= wait
+}
+
 // Returns none if the counter puts the probe on one side of the newest, and its stamp on the other.
 // A replay from half a lap ago looks like that, and would otherwise open a gap of billions.
 fn Run.number_of(self, probe: Probe) -> Number? {
@@ -158,6 +180,11 @@ pub fn Run.receive(
   periods: Periods,
 ) -> Bool {
   claim @has_taken_in(old self, probe, now, periods)
+
+  // Sending the same copy again, at any later time, makes it a spare, and a spare is only counted.
+  claim every later: MonotonicTime { later < now or @is_spare(probe, later, periods.wait) }
+  claim result == not (old self).is_spare(probe, now, periods.wait)
+  claim result or (identical(self, old self) and record.has_one_more_spare(old record, probe.side))
 
   // An arrival never changes what has been counted.
   claim record.tally == old record.tally and @window.last_closed == old @window.last_closed
