@@ -7,6 +7,9 @@ import ./collector { Live, tick_interval }
 import ./probe { SigningKey }
 
 fn handle_datagram(datagram: [u8], key: SigningKey) {
+  // Every valid probe is passed on, once.
+  claim Live.receive.calls.size == if probe.decode(datagram, key) is none { 0 } else { 1 }
+
   received = probe.decode(datagram, key) else return Live.reject()
   Live.receive(received, Clock.monotonic(), Clock.now())
 }
@@ -43,8 +46,11 @@ fn keep_time(socket: net.Socket) {
 
 // Runs until it's canceled.
 pub fn run(socket: net.Socket, key: SigningKey) {
-  // The collector is given a probe only straight after a signature has been checked with this key.
-  claim before Live.receive(_, _, _) { last probe.decode(_, key) returned some(_) }
+  // The collector is given a probe only if it's the one whose signature has just been checked with
+  // this key.
+  claim before Live.receive(given, _, _) {
+    last probe.decode(_, key) returned some(checked) and checked == given
+  }
 
   _ = tasks.all(() => receive_probes(socket, key), () => keep_time(socket))
 }

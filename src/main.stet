@@ -18,6 +18,15 @@ import ./sender
 import ./state { database }
 import ./talk
 
+// Probes get in only through the check of their signatures, and records get out only in answer to a
+// command, which comes after the check of a token.
+claim never uses Live.receive except [intake.run]
+claim never uses saved_state.Database.change except [state.save]
+claim never uses Live.take_changes except [state.save]
+claim never uses saved_state.Database.state except [talk.respond, state.restore]
+claim never uses Live.health except [talk.respond]
+claim never uses talk.respond except [talk.handle_connection]
+
 data ServeOptions is cli.Cli {
   probes: net.Address,       // where probes arrive, over UDP
   reports: net.Address,      // where readers connect, over TCP
@@ -52,7 +61,7 @@ fn collect(options: ServeOptions, key: SigningKey, tokens: config.Tokens) {
   socket = net.listen_udp(options.probes.host, options.probes.port)
   var collector =
     Collector(Periods { timely: options.timely, wait: options.wait }, Clock.monotonic())
-  database.state().restore_into(edit collector)
+  state.restore(edit collector)
   with Live = take collector {
     has_listened = listener.serve(
       options.reports.host,

@@ -358,8 +358,17 @@ test "a stream is listed once a signed probe has named it" {
 }
 
 test "a reader without a token is told nothing" {
-  (greeting, refusal) = each(("streams", "token first"), ("token {key_text}", "wrong token"))
+  (greeting, refusal) = each(
+    ("streams", "token first"),
+    ("report pay", "token first"),
+    ("status", "token first"),
+    ("token ", "wrong token"),
+    ("token {key_text}", "wrong token"),
+  )
+  has_records = each(true, false)
   with_server(() => {
+    if has_records { Sender(1).send(0) }
+    wait(4s)
     reply = write_bytes("stranger", "{greeting}\nstreams\n", 1s)
     expect reply.bytes() == "error {refusal}\n\n" and reply.is_closed()
   })

@@ -51,6 +51,15 @@ pub fn decode(datagram: [u8], key: SigningKey) -> Probe? {
     sha256.hmac(key, datagram[..datagram.size - 32]).matches(datagram[datagram.size - 32..])
   }
 
+  // Every field comes from its own place in the signed bytes.
+  claim if result is some(probe) {
+    datagram[4] == (if probe.side is :a { 'A' } else { 'B' })
+      and probe.run == big_endian(datagram[5..13])
+      and probe.counter == big_endian(datagram[13..17])
+      and probe.sent.micros() == big_endian(datagram[17..25])
+      and probe.stream.bytes == datagram[25..datagram.size - 32]
+  }
+
   body_size = datagram.size - signature_size
   if body_size < header_size or not datagram.starts_with(magic) { return none }
   body = datagram[..body_size]

@@ -59,12 +59,14 @@ fn adds_up(before: State, after: State) -> Bool {
   surplus.all((_, numbers) => numbers == 0)
 }
 
-pub fn State.restore_into(self, edit collector: Collector) {
+fn State.restore_into(self, edit collector: Collector) {
   for row in @records.all() {
     runs = @runs.all().under(row.key()).to_list().map((((_, id), progress)) => (id, progress))
     collector.restore(StreamChange { name: row.key(), record: row.value(), runs })
   }
 }
+
+pub fn restore(edit collector: Collector) { database.state().restore_into(edit collector) }
 
 fn State.apply(edit self, changes: [StreamChange]) {
   for change in changes {
