@@ -118,14 +118,20 @@ spec fn Stream.is_in_view(self, wait: Duration, watching_since: MonotonicTime) -
   every _, run in @runs { run.is_in_view(wait, watching_since) }
 }
 
+spec fn Stream.predates(self, time: MonotonicTime) -> Bool {
+  every _, run in @runs { run.predates(time) }
+}
+
 fn Stream.settle(edit self, now: MonotonicTime, wait: Duration, watching_since: MonotonicTime) {
   claim @is_settled(old self, now, wait)
+  claim if (old self).predates(watching_since) { @record.tally == old @record.tally }
   claim if (old self).is_in_view(wait, watching_since) {
     @record.unobserved == old @record.unobserved
   }
 
   for id in @active_runs {
     invariant @has_counted_since(old self)
+    invariant if (old self).predates(watching_since) { @record.tally == old @record.tally }
     invariant every other, earlier in old @runs {
       @runs.get(other) is some(run)
         and if _rest.has(other) {
@@ -232,6 +238,11 @@ pub fn Collector.tick(edit self, now: MonotonicTime, date: Moment, dropped: Int)
   // It reaches every run of every stream.
   claim every name, before in old @streams {
     @streams.get(name) is some(stream) and stream.is_settled(before, now, @periods.wait)
+  }
+
+  // What was waiting at its last miss is blamed on no path, and what's in view is never unobserved.
+  claim every name, before in old @streams {
+    if before.predates(@watching_since) { @streams.get(name)?.record.tally == before.record.tally }
   }
 
   claim every name, before in old @streams {

@@ -235,6 +235,13 @@ pub spec fn Run.is_in_view(self, wait: Duration, watching_since: MonotonicTime) 
   }
 }
 
+// Whether all of the run's waiting numbers were heard before this time.
+pub spec fn Run.predates(self, time: MonotonicTime) -> Bool {
+  every number: Number {
+    not (@window.find(number) is some(slot) and slot.timing.heard >= time)
+  }
+}
+
 // How many of the run's numbers arrived with this fate, and aren't yet counted.
 pub spec fn Run.waiting(self, side: Side, fate: Fate) -> Int { @window.count(side, fate) }
 
@@ -279,6 +286,9 @@ pub fn Run.settle(
       - (old record).accounted_for()
       - ((old @window).count_arrived() - @window.count_arrived())
 
+  // No path is blamed for what was waiting when the collector last missed something.
+  claim if (old self).predates(watching_since) { record.tally == old record.tally }
+
   // Nothing is unobserved while the run is in view.
   claim if (old self).is_in_view(wait, watching_since) {
     @is_in_view(wait, watching_since) and record.unobserved == old record.unobserved
@@ -310,8 +320,7 @@ fn Run.earliest_due(self, timing: Timing, wait: Duration) -> MonotonicTime {
   min(max(revised, @last_closed_due else revised), timing.heard)
 }
 
-// Whether stamps have leapt so far ahead since this number was heard that they say nothing about
-// it.
+// Whether later stamps have leapt so far ahead that they say nothing about this number.
 fn Run.has_leapt_past(self, timing: Timing, wait: Duration) -> Bool {
   timing.heard - @baseline.due(timing.sent) >= wait
 }
@@ -340,7 +349,11 @@ fn Run.count_oldest(edit self, edit record: Record, wait: Duration, watching_sin
   // No path is blamed for a number that was heard before the collector last missed something.
   claim if heard < watching_since { record.tally == old record.tally }
 
-  // Nor for one that was due before then, until it has counted one that was due afterward.
+  // So that a later miss always ends the watch.
+  claim @last_closed_due is some(due) and due <= heard
+
+  // No path is blamed for a number that was due before the miss, until it has counted one that was
+  // due afterward.
   claim if not was_watched and oldest.timing.due < watching_since {
     record.tally == old record.tally
   }
