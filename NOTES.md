@@ -6,6 +6,11 @@
 - **Is silence a loss?** A stopped sender and two dead paths look the same. A missing number counts
   only once a later number of the same run shows that it was sent. So an outage of both paths goes
   uncounted if the sender restarts during it.
+- **Can a captured copy be played to a collector that never took it?** Yes, as it can't be told from
+  a slow one. It counts if its number is still open, and once a run has gone silent, every number
+  above the last one heard stays open. The numbers and copies that it shows to be missing are then
+  losses. That applies to copies that were lost on the way, or sent during downtime or just before
+  a crash. Ruling it out would take clocks that agree.
 - **Does "failed together" include being late?** The report shows that, but the verdict uses only loss.
 - **How few losses are too few?** Fewer than ten separate incidents on either path.
 
@@ -19,7 +24,8 @@
 6. What the collector itself missed is never counted as a path's loss.
 7. Nobody without the key changes a record, and nobody without a token reads one. The one exception
    is a replay, which looks like a network's own duplicate. Replaying a copy that the collector has
-   taken adds one to `repeated`, `expired` or `stray`, and changes nothing else in the record.
+   taken adds one to `repeated`, `expired` or `stray`, and changes nothing else in the record. For
+   a copy that it never took, see the open question.
 
 ## Other rules
 - Rule 6 comes before rule 1. After the collector restarts, drops a datagram or stalls for over half
@@ -31,6 +37,7 @@
 - A sender that's killed outright between a number's two copies shows as one loss on path B.
 - A delay that both paths keep up becomes normal after one to two minutes. A sender whose clock
   stops, as in a suspended machine, looks like such a delay.
+- Numbers are counted in order, so one whose first copy was slow holds up those after it.
 - A number's waiting period is fixed when its first copy arrives. A stamp that leaps ahead is taken
   for a quicker route: it leaves those numbers alone, but any earlier number that's first heard
   afterward looks delayed by the leap. If the stamps then fall back, they're `stray` until they
@@ -40,6 +47,7 @@
   that came on both paths.
 - A copy that comes after the waiting period is `expired`, even if it's also a repeat.
 - Bursts and incidents don't reach across a restart or unobserved numbers.
+- A flood that overruns the socket needs no key, and makes numbers `unobserved` like any other drop.
 - Reports show what's on disk, which is about a second behind, and more while saving fails.
 - Records cover a stream's whole life and are never removed. To start afresh, use a new name.
 - There's room for 10,000 streams, and 100,000 runs of each. Probes for more are ignored.

@@ -44,8 +44,9 @@ between them. The connection isn't encrypted, so keep it on loopback or in a tun
 | `independence` | The verdict |
 
 A number is *due* when it would have arrived at the speed of the run's quickest probe of the last
-minute or two, so the clocks needn't agree. It's timely up to `--timely` (100ms) after that, late
-until its waiting period ends at `--wait` (2s), and otherwise lost.
+minute or two, so the clocks needn't agree. That's fixed when its first copy arrives. It's timely
+up to `--timely` (100ms) after that, late until its waiting period ends at `--wait` (2s), and
+otherwise lost.
 
 Two long outages that overlap once by chance shouldn't count as thousands of coincidences, so the
 verdict rests on *incidents*. An incident begins with a loss that follows eight arrivals in a row.
@@ -76,21 +77,51 @@ To write your own sender, put these fields in one datagram. Numbers are unsigned
 
 ## What's proved, and what isn't
 
-Proved:
-- On each path, timely, late and lost add up to the numbers counted.
-- Once a run has begun counting, it accounts for each number in turn, with none repeated or skipped.
-  An arrival never changes the fates that have been counted.
-- A probe leaves every other run's numbers alone, and no loss is counted before a run's first number.
-- A counter is read as the number that the sender meant, if that's less than 2^31 from the newest.
-- Fewer than ten losses on either path give no verdict, and ten incidents on both always give one.
-- A number is tallied as lost on both paths exactly when it's tallied as lost on each.
-- A number that arrived, but was due while the collector wasn't watching, is blamed on neither
-  path, and nor is the gap before it. Noticing that it wasn't watching is only tested.
-- No probe is taken without a valid signature, and no command is answered without a valid token.
+Proved, of the collector's counting in memory:
+- **Arriving.** Within the quotas, a probe reaches its own run and leaves every other alone. The
+  first copy on a path gives its number the fate that its delay earns, on that path. No other fate
+  changes, and no waiting period moves. A counter is read as the number that the sender meant, if
+  that's less than 2^31 from the newest.
+- **Waiting.** A tick reaches every run, and leaves none whose oldest number is overdue. No number
+  that has been heard is counted before its waiting period ends.
+- **Counting.** Once a run has begun counting, it accounts for each number in turn, with none
+  repeated or skipped. Unless it's unobserved, a number is counted on each path with the fate that
+  it has there, and one that never came is lost. On each path, the three fates add up to the numbers
+  counted.
+- **Both paths.** A number is lost on both exactly when it's lost on each, so never if a copy came
+  within its waiting period and wasn't stray.
+- **Restarts.** No loss is counted before a run's first number. No burst or incident reaches back
+  past that, or across unobserved numbers or the collector's restart.
+- **The collector's own misses.** When a tick finds a drop or a stall, no number that was heard
+  before then and is still waiting is blamed on a path, and nor is the gap after the last one
+  counted. If a run begins a whole `--wait` after the last such miss, with copies that come in time,
+  none of its numbers is unobserved until the next miss, however far later stamps leap.
+- **Saving.** A record grows by exactly the numbers that its runs close, and a run that has moved
+  is handed over for saving together with its record. A resumed run reopens no number that it had
+  saved as heard.
+- **Replays.** A copy that the collector has taken adds one to `repeated`, `expired` or `stray` if
+  it comes again, and changes nothing else in its stream. That stops at a crash, which forgets what
+  wasn't saved. A replay from over 2^31 numbers ago is only tested.
+- **The verdict.** Fewer than ten losses on either path give none, and ten incidents on both always
+  give one. It's `dependent` exactly when its `p` is below 0.001, and `independent` exactly when
+  neither that nor the test on lost numbers is. Working out those p-values is only tested.
 
-Checked at every save: a stream's count of numbers never goes down.
+Proved, of the whole program: the collector is given only probes that were signed with the key, with
+the fields that were signed. The records and the status are read only to save them, to restore them
+or to answer a command, and no command is answered without a valid token. That takes the word of
+Stet's libraries for signatures, tokens and the store.
 
-Only tested: which fate an arrival gets, reordering, repeats and bursts (against generated networks);
-the statistics (against exact values and simulated links); the reports' text; the sender; and
-recovery from crashes and disk faults. test/run.py tries the built program on real sockets, and
-slow/quotas.py fills its quotas.
+Checked at every save, which is refused otherwise: no count of fates, runs or unobserved numbers
+goes down, no closed number is opened again, and a record grows by exactly what its runs closed.
+
+Only tested:
+- which probe is the quickest as the minutes pass, and which numbers are unobserved in the first
+  `--wait` after a miss
+- that ticks and saves happen on time, and that the machine reports its drops
+- that each start of a sender is a new run, and the rest of the sender
+- reordering, the split of spare copies into three kinds, and the bursts' groups (against generated
+  networks), and the statistics (against exact values and simulated links)
+- the reports' text
+- writing to the disk, trying a failed save again, and reading it back after a crash
+
+test/run.py tries the built program on real sockets, and slow/quotas.py fills its quotas.
