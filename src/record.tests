@@ -51,6 +51,14 @@ test "a single long overlap among separate incidents is inconclusive" {
   expect finding == :inconclusive
 }
 
+test "one lossy spell that overlaps one outage of the other path is inconclusive" {
+  finding = finding_for(100_000, n => {
+    ((5000 < n < 6000 and n % 20 == 0) or n % 500 == 100, 5200 < n < 5700 or n % 500 == 300)
+  })
+
+  expect finding == :inconclusive
+}
+
 test "separate paths aren't found dependent, even when their losses are bursty" {
   seed = each(0..20)
   burst = each(1, 30)
