@@ -67,6 +67,62 @@ test "separate paths aren't found dependent, even when their losses are bursty" 
     and (finding is :independent or (burst > 1 and finding is :inconclusive))
 }
 
+// Every 10,000 numbers or so, it has a spell in which it loses one in `one_in`.
+type Spells { spell: Link, glitch: Link, rng: random.Rng, one_in: Int }
+
+fn Spells.new(seed: Int, one_in: Int) -> Spells {
+  Spells {
+    spell: Link(seed, 10_000, 500),
+    glitch: Link(seed + 1000, 1000, 1),
+    rng: random.new(seed + 2000),
+    one_in,
+  }
+}
+
+fn Spells.drops_next(edit self) -> Bool {
+  (@spell.drops_next() and @rng.below(@one_in) == 0) or @glitch.drops_next()
+}
+
+test "separate paths aren't found dependent when one has lossy spells and the other outages" {
+  seed = each(0..10)
+  (on_a, on_b) = each((5, 1), (20, 1), (1, 10), (2, 20))
+  var a = Spells(seed, on_a), b = Spells(seed + 100, on_b)
+  expect finding_for(50_000, _ => (a.drops_next(), b.drops_next()))
+    is some(:independent | :inconclusive)
+}
+
+type Gap = u8 where 1 <= it <= 20
+
+test "whatever one path does during a single outage of the other, that isn't dependence" (
+  gaps: List<Gap>,
+  is_a_out: Bool,
+) {
+  var lost_in_outage = Set<Int>(), end = 10_000
+  for gap in gaps {
+    end += gap
+    lost_in_outage.add(end)
+  }
+
+  finding = finding_for(end + 1, n => {
+    is_out = n >= 10_000 or n % 900 == 30
+    is_other_lost = if n >= 10_000 { lost_in_outage.has(n) } else { n % 900 == 70 }
+    if is_a_out { (is_out, is_other_lost) } else { (is_other_lost, is_out) }
+  })
+
+  expect finding is some(:independent | :inconclusive)
+}
+
+test "a shared fault is found even if it stops one path and only makes the other lossy" {
+  seed = each(0..10)
+  var a = Link(seed, 1000, 1), b = Link(seed + 100, 1000, 1), rng = random.new(seed + 200)
+  finding = finding_for(50_000, n => {
+    is_faulty = n % 2500 >= 2300
+    (a.drops_next() or (is_faulty and rng.below(10) == 0), b.drops_next() or is_faulty)
+  })
+
+  expect finding == :dependent
+}
+
 test "a shared link is found beneath the paths' own losses, even if it reaches one of them later" {
   seed = each(0..10)
   lag = each(0, 3)
