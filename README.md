@@ -49,7 +49,9 @@ up to `--timely` (100ms) after that, late until its waiting period ends at `--wa
 otherwise lost.
 
 Two long outages that overlap once by chance shouldn't count as thousands of coincidences, so the
-verdict rests on *incidents*. An incident begins with a loss that follows eight arrivals in a row.
+verdict rests on *incidents*. An incident begins with a loss that follows eight arrivals in a row,
+and lasts until there are eight again. It counts as one coincidence at most, however many incidents
+the other path begins meanwhile.
 
 | Verdict | Meaning |
 |-|-|

@@ -3,6 +3,7 @@
 // Losses come in bursts, so it won't do to treat each number as a separate trial: two long outages
 // that happen to overlap once would look like overwhelming proof. The test for dependence counts
 // incidents instead, and asks whether one path begins them more often while the other is losing.
+// A lossy spell holds many incidents, so only the first that falls in an outage is a coincidence.
 must only panic explicitly
 
 import server/store
@@ -15,8 +16,14 @@ const calm_length = 8
 pub const min_incidents = 10
 const significance = 0.001
 
+// How one path of a run has fared lately.
+pub data Recovery {
+  arrived: Count = 0,           // numbers in a row
+  has_coincided: Bool = false,  // whether the other path began an incident during this one's
+}
+
 // One path's incidents. Each number that follows a calm is a trial of two things: whether this path
-// lost it, and whether the other did.
+// lost it, and whether the other did, in an incident that hasn't yet had a coincidence.
 pub type Onsets { trials: Crosstab = Crosstab {} }
 
 pub Onsets is store.Row
@@ -25,19 +32,33 @@ pub fn Onsets.new() -> Onsets { Onsets {} }
 
 pub fn Onsets.incidents(self) -> i128 { @trials.first() }
 
-// Takes a run's next `amount` numbers. `calm` is how many have now arrived in a row on this path.
+// Takes a run's next `amount` numbers.
 pub fn Onsets.add(
   edit self,
-  edit calm: Count,
+  edit own: Recovery,
+  edit other: Recovery,
   is_lost: Bool,
   is_lost_on_other: Bool,
   amount: Count,
 ) {
   require amount == 1 or (is_lost and amount > 0)
-  claim @incidents() == (old self).incidents() + if is_lost and old calm >= 8 { 1 } else { 0 }
+  spec begins_incident = is_lost and old own.arrived >= 8
+  claim @incidents() == (old self).incidents() + if begins_incident { 1 } else { 0 }
 
-  if calm >= calm_length { @trials.add(is_lost, is_lost_on_other, 1) }
-  if is_lost { calm = 0 } else { increase(edit calm, 1) }
+  // An incident has at most one coincidence, and lasts until eight numbers arrive in a row.
+  spec coincides = begins_incident and is_lost_on_other and not old other.has_coincided
+  claim @trials.both == old @trials.both + if coincides { 1 } else { 0 }
+  claim other.has_coincided == (old other.has_coincided or coincides)
+  claim own.has_coincided == (old own.has_coincided and own.arrived < 8)
+
+  if own.arrived >= calm_length {
+    could_coincide = is_lost_on_other and not other.has_coincided
+    @trials.add(is_lost, could_coincide, 1)
+    if is_lost and could_coincide { other.has_coincided = true }
+  }
+
+  if is_lost { own.arrived = 0 } else { increase(edit own.arrived, 1) }
+  if own.arrived >= calm_length { own.has_coincided = false }
 }
 
 // Every number, by which paths lost it.

@@ -3,7 +3,7 @@ must only panic explicitly
 
 import server/store
 import ./bursts { Bursts }
-import ./independence { Onsets, Verdict }
+import ./independence { Onsets, Recovery, Verdict }
 import ./paths { Fate, PerPath, Side }
 import ./tally { Count, Tally, increase }
 
@@ -57,11 +57,11 @@ pub spec fn Record.has_one_more_spare(self, before: Record, side: Side) -> Bool 
 pub data Streaks {
   lost: PerPath<Count> = PerPath { a: 0, b: 0 },
   lost_on_both: Count = 0,
-  arrived: PerPath<Count> = PerPath { a: 0, b: 0 },
+  recovery: PerPath<Recovery> = PerPath { a: Recovery {}, b: Recovery {} },
 }
 
 pub spec fn Streaks.longest(self) -> Int {
-  max(max(max(@lost.a, @lost.b), @lost_on_both), max(@arrived.a, @arrived.b))
+  max(max(max(@lost.a, @lost.b), @lost_on_both), max(@recovery.a.arrived, @recovery.b.arrived))
 }
 
 // Whether what has been counted since `before` owes nothing to earlier numbers: each loss is a new
@@ -106,8 +106,8 @@ pub fn Record.count(edit self, edit streaks: Streaks, fates: PerPath<Fate>, amou
   @bursts.a.add(edit streaks.lost.a, a_lost, amount)
   @bursts.b.add(edit streaks.lost.b, b_lost, amount)
   @joint_bursts.add(edit streaks.lost_on_both, a_lost and b_lost, amount)
-  @onsets.a.add(edit streaks.arrived.a, a_lost, b_lost, amount)
-  @onsets.b.add(edit streaks.arrived.b, b_lost, a_lost, amount)
+  @onsets.a.add(edit streaks.recovery.a, edit streaks.recovery.b, a_lost, b_lost, amount)
+  @onsets.b.add(edit streaks.recovery.b, edit streaks.recovery.a, b_lost, a_lost, amount)
 }
 
 // Passes over a run's next `amount` numbers, whose fates aren't known.
