@@ -1,8 +1,8 @@
 // These tests run the real main on a simulated network, disk and clock.
 import tasks
 import server/scenarios {
-  checkpoint, close, kill, move_clock, power_loss, run_command, set_disk_fault, start_command,
-  start, send_sigterm, udp_connect_to, wait, write_bytes,
+  checkpoint, close, host, kill, main_host, move_clock, power_loss, run_command, set_disk_fault,
+  start_command, start, send_sigterm, udp_connect_to, wait, write_bytes,
 }
 import ./paths { Side }
 import ./probe { Probe, RunId, StreamName }
@@ -13,26 +13,14 @@ const key_text = "0123456789abcdef"
 const key: SigningKey = copy key_text.bytes
 const token = "the-network-team-token"
 
-fn with_server(scenario: fn()) {
-  scenarios.run(
-    main,
-    settings: [
-      "serve",
-      "--probes",
-      "127.0.0.1:9000",
-      "--reports",
-      "127.0.0.1:8090",
-      "--data",
-      "data",
-      "PROBE_KEY={key_text}",
-      "TOKENS=team:{token}",
-    ],
-    () => {
-      udp_connect_to("network", 9000)
-      sign_in()
-      scenario()
-    },
-  )
+fn with_server(options: Str = "", scenario: fn()) {
+  command = "serve --probes 0.0.0.0:9000 --reports 127.0.0.1:8090 --data data {options}"
+  settings = "{command} PROBE_KEY={key_text} TOKENS=team:{token}"
+  scenarios.run(main, settings: settings.words().list(), () => {
+    udp_connect_to("network", 9000)
+    sign_in()
+    scenario()
+  })
 }
 
 fn deliver(datagram: [u8]) { _ = write_bytes("network", datagram, 0s) }
@@ -296,6 +284,23 @@ test "the sender is stopped and started again without a loss" {
     for path in ["path_a", "path_b"] {
       expect line_about(path).starts_with("timely=160 late=0 lost=0 ")
     }
+  })
+}
+
+// Runs the real sender on a machine of its own.
+fn start_branch(count: Size) {
+  send = "send --stream pay --path-a server:9000 --path-b server:9000 --interval 10ms"
+  _ = host("branch").start_command("PROBE_KEY={key_text} {send} --count {count}")
+}
+
+test "a pause that outlasts a short waiting period isn't a loss, wherever it falls between ticks" {
+  offset = each(0ms, 25ms, 50ms, 75ms)
+  with_server("--timely 20ms --wait 50ms", () => {
+    start_branch(100)
+    wait(400ms + offset)
+    main_host().pause(70ms)
+    wait(3s)
+    expect line_about("either").contains(" lost=0 ")
   })
 }
 
