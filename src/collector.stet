@@ -227,8 +227,9 @@ pub fn Collector.reject(edit self) {
 // A collector that's overrun or paused misses both copies of a number, which looks just like the
 // shared weak point that it's there to find. So it gives up on whatever was due before it noticed.
 pub fn Collector.tick(edit self, now: MonotonicTime, date: Moment, dropped: Int) {
-  // It stops answering for the past exactly when it has dropped a datagram or been held up.
-  spec longest_pause = 100ms + old @periods.wait / 2
+  // It stops answering for the past exactly when it has dropped a datagram, or may have been held
+  // up for over half of the waiting period. A pause can take up all of the time between two ticks.
+  spec longest_pause = old @periods.wait / 2
   spec has_missed = dropped != old @counters.dropped
     or now - old @last_tick > longest_pause
     or (old @last_tick_date is some(then) and date - then > longest_pause)
