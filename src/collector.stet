@@ -17,7 +17,8 @@ pub shared port Live = Collector {
   note_save,
 }
 
-pub const tick_interval = 100ms
+// A stall shows only as a long time between two ticks, so they come well within the limit on one.
+pub fn tick_interval(wait: Duration) -> Duration { min(100ms, wait / 4) }
 
 pub data Quotas { streams: Size = 10_000, runs_per_stream: Size = 100_000 }
 
@@ -254,7 +255,7 @@ pub fn Collector.tick(edit self, now: MonotonicTime, date: Moment, dropped: Int)
 
   // The steady clock may stand still while the machine is suspended, and then only the date moves.
   elapsed = max(now - @last_tick, date - (@last_tick_date else date))
-  has_stalled = elapsed > tick_interval + @periods.wait / 2
+  has_stalled = elapsed > @periods.wait / 2
   if has_stalled { increase(edit @counters.stalls, 1) }
   if has_stalled or dropped != @counters.dropped { @watching_since = now }
   @last_tick = now

@@ -3,7 +3,7 @@
 import net
 import sockets { Datagrams }
 import tasks
-import ./collector { Live, tick_interval }
+import ./collector { Live }
 import ./probe { SigningKey }
 
 fn handle_datagram(datagram: [u8], key: SigningKey) {
@@ -34,7 +34,7 @@ fn dropped_datagrams(socket: net.Socket) -> Int? {
   if Datagrams.get_option(socket, :dropped) is :ok(:number(count)) { count } else { none }
 }
 
-fn keep_time(socket: net.Socket) {
+fn keep_time(socket: net.Socket, tick_interval: Duration) {
   if dropped_datagrams(socket) is none {
     Log.line("this system doesn't count dropped datagrams, so an overload would look like loss")
   }
@@ -45,12 +45,12 @@ fn keep_time(socket: net.Socket) {
 }
 
 // Runs until it's canceled.
-pub fn run(socket: net.Socket, key: SigningKey) {
+pub fn run(socket: net.Socket, key: SigningKey, tick_interval: Duration) {
   // The collector is given a probe only if it's the one whose signature has just been checked with
   // this key.
   claim before Live.receive(given, _, _) {
     last probe.decode(_, key) returned some(checked) and checked == given
   }
 
-  _ = tasks.all(() => receive_probes(socket, key), () => keep_time(socket))
+  _ = tasks.all(() => receive_probes(socket, key), () => keep_time(socket, tick_interval))
 }

@@ -9,7 +9,7 @@ import server/config
 import server/listener
 import server/saved_state
 import ./baseline
-import ./collector { Collector, Live }
+import ./collector { Collector, Live, tick_interval }
 import ./intake
 import ./paths { PerPath }
 import ./probe { SigningKey, StreamName }
@@ -71,7 +71,7 @@ fn collect(options: ServeOptions, key: SigningKey, tokens: config.Tokens) {
       connection => talk.handle_connection(edit connection, tokens),
       talk.send_goodbye,
       background: () => {
-        _ = tasks.all(() => intake.run(socket, key), state.keep_saving)
+        _ = tasks.all(() => intake.run(socket, key, tick_interval(options.wait)), state.keep_saving)
       },
     )
     if not has_listened or not state.save() { tasks.quit(1) }

@@ -301,6 +301,7 @@ test "a pause that outlasts a short waiting period isn't a loss, wherever it fal
     main_host().pause(70ms)
     wait(3s)
     expect line_about("either").contains(" lost=0 ")
+    expect line_about("collector", "status") == "stalls=1 saving=ok"
   })
 }
 
