@@ -217,6 +217,21 @@ test "numbers sent while the collector's machine was suspended aren't losses" {
   })
 }
 
+test "a copy that came in time isn't lost or late because the collector was slow to read it" {
+  with_server(() => {
+    sender = Sender(1)
+    slow_copy = sender.datagram(:b, 0)
+    sender.send(0, [:a])
+    wait(1400ms)
+    main_host().pause(900ms)
+    deliver(slow_copy)
+    sender.send(1)
+    wait(5s)
+    expect line_about("path_a").starts_with("timely=2 late=0 lost=0 ")
+    expect line_about("path_b").starts_with("timely=1 late=1 lost=0 ")
+  })
+}
+
 test "a shutdown saves what has been counted" {
   offset = each(0ms, 500ms)
   with_server(() => {
