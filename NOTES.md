@@ -29,8 +29,9 @@
 
 ## Other rules
 - Rule 6 comes before rule 1. After the collector restarts, drops a datagram or stalls for over half
-  of `--wait`, all that was due and not yet counted is `unobserved`, even in a real outage. A
-  shorter stall can show as lateness on both paths. A date that steps forward counts as a stall,
+  of `--wait`, all that was due and not yet counted is `unobserved`, even in a real outage. Probes
+  are timed as they reach its machine, so a shorter stall does no harm unless the whole machine is
+  paused. A date that steps forward counts as a stall,
   since that's how a suspended machine shows.
 - A later copy of a number that was saved as waiting when the collector stopped is `expired`.
 - A run begins with the lowest number heard before any is counted, and ends with the highest.

@@ -191,7 +191,7 @@ fn Collector.has_room_for(self, probe: Probe) -> Bool {
   stream.runs.size < @quotas.runs_per_stream or stream.runs.has(probe.run)
 }
 
-// `date` is only for showing to readers.
+// `now` is when the probe reached this machine. `date` is only for showing to readers.
 pub fn Collector.receive(edit self, probe: Probe, now: MonotonicTime, date: Moment) {
   // Within the quotas, a probe always reaches its own run of its own stream.
   spec before = (old @streams).get(probe.stream) else Stream {}
@@ -223,11 +223,18 @@ pub fn Collector.reject(edit self) {
   increase(edit @counters.rejected, 1)
 }
 
-// Counts the numbers whose waiting period has ended. `dropped` is the socket's running count.
+// Counts the numbers whose waiting period ended by `read_through`, since a copy that arrived after
+// that may be unread. `dropped` is the socket's running count.
 //
 // A collector that's overrun or paused misses both copies of a number, which looks just like the
 // shared weak point that it's there to find. So it gives up on whatever was due before it noticed.
-pub fn Collector.tick(edit self, now: MonotonicTime, date: Moment, dropped: Int) {
+pub fn Collector.tick(
+  edit self,
+  now: MonotonicTime,
+  date: Moment,
+  dropped: Int,
+  read_through: MonotonicTime,
+) {
   // It stops answering for the past exactly when it has dropped a datagram, or may have been held
   // up for over half of the waiting period. A pause can take up all of the time between two ticks.
   spec longest_pause = old @periods.wait / 2
@@ -239,7 +246,7 @@ pub fn Collector.tick(edit self, now: MonotonicTime, date: Moment, dropped: Int)
 
   // It reaches every run of every stream.
   claim every name, before in old @streams {
-    @streams.get(name) is some(stream) and stream.is_settled(before, now, @periods.wait)
+    @streams.get(name) is some(stream) and stream.is_settled(before, read_through, @periods.wait)
   }
 
   // What was waiting at its last miss is blamed on no path, and what's in view is never unobserved.
@@ -262,7 +269,7 @@ pub fn Collector.tick(edit self, now: MonotonicTime, date: Moment, dropped: Int)
   @last_tick_date = date
   @counters.dropped = dropped
 
-  for _, edit stream in @streams { stream.settle(now, @periods.wait, @watching_since) }
+  for _, edit stream in @streams { stream.settle(read_through, @periods.wait, @watching_since) }
 }
 
 pub fn Collector.health(self) -> Health { @counters }

@@ -8,8 +8,12 @@ fn Collector.hear(edit self, stream: StreamName, run: RunId, side: Side, counter
   @receive(Probe { stream, side, run, counter, sent: 0s }, start, Moment.epoch())
 }
 
+fn Collector.tick_at(edit self, time: Duration, dropped: Int = 0) {
+  @tick(start + time, Moment.epoch(), dropped, read_through: start + time)
+}
+
 fn Collector.settled(edit self, name: StreamName) -> Record {
-  for tenth in 0..=20 { @tick(start + tenth * 100ms, Moment.epoch(), 0) }
+  for tenth in 0..=20 { @tick_at(tenth * 100ms) }
   @streams.get(name)?.record else panic("the stream was heard")
 }
 
@@ -52,7 +56,7 @@ fn with_two_seconds_missing(is_paused: Bool, dropped: Int) -> Collector {
     }
 
     if not (is_missing and is_paused) {
-      collector.tick(start + sent, Moment.epoch(), if counter < 60 { 0 } else { dropped })
+      collector.tick_at(sent, if counter < 60 { 0 } else { dropped })
     }
   }
 

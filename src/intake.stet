@@ -3,25 +3,40 @@
 import net
 import sockets { Datagrams }
 import tasks
+import ./backlog { Unread }
+import ./clocks
 import ./collector { Live }
 import ./probe { SigningKey }
 
-fn handle_datagram(datagram: [u8], key: SigningKey) {
+pub fn listen(address: net.Address) -> net.Socket {
+  socket = net.listen_udp(address.host, address.port)
+  if Datagrams.set_option(socket, :timestamps, :on) is not :done {
+    Log.line("this system doesn't say when a datagram arrived, so a pause would look like delay")
+  }
+
+  socket
+}
+
+fn handle_datagram(datagram: [u8], key: SigningKey, arrived: MonotonicTime, date: Moment) {
   // Every valid probe is passed on, once.
   claim Live.receive.calls.size == if probe.decode(datagram, key) is none { 0 } else { 1 }
 
   received = probe.decode(datagram, key) else return Live.reject()
-  Live.receive(received, Clock.monotonic(), Clock.now())
+  Live.receive(received, arrived, date)
 }
 
 fn receive_probes(socket: net.Socket, key: SigningKey) {
   var datagram = List<u8>()
   while not tasks.is_canceled() {
     datagram.clear()
-    match Udp.receive(socket, edit datagram, probe.max_size) {
-      :ok(_, _) => handle_datagram(datagram, key)
-      :refused | :timed_out | :canceled => {}
-      :closed | :malformed => {
+    match Datagrams.receive(socket, edit datagram, probe.max_size) {
+      :ok(received) => {
+        now = clocks.read()
+        age = now.date - (received.time else now.date)
+        handle_datagram(datagram, key, Unread.note_read(age, now.steady), now.date)
+      }
+      :failed(:refused) | :timed_out | :canceled => {}
+      :failed(_) | :malformed => {
         Log.line("the socket for probes failed")
         tasks.quit(1)
       }
@@ -40,7 +55,8 @@ fn keep_time(socket: net.Socket, tick_interval: Duration) {
   }
 
   while tasks.sleep(tick_interval) is :woke {
-    Live.tick(Clock.monotonic(), Clock.now(), dropped_datagrams(socket) else 0)
+    now = clocks.read()
+    Live.tick(now.steady, now.date, dropped_datagrams(socket) else 0, Unread.note_tick(now.steady))
   }
 }
 

@@ -8,6 +8,7 @@ import tasks
 import server/config
 import server/listener
 import server/saved_state
+import ./backlog { Backlog, Unread }
 import ./baseline
 import ./collector { Collector, Live, tick_interval }
 import ./intake
@@ -58,11 +59,11 @@ fn signing_key() -> SigningKey {
 
 // Returns when the server has been told to stop.
 fn collect(options: ServeOptions, key: SigningKey, tokens: config.Tokens) {
-  socket = net.listen_udp(options.probes.host, options.probes.port)
-  var collector =
-    Collector(Periods { timely: options.timely, wait: options.wait }, Clock.monotonic())
+  socket = intake.listen(options.probes)
+  began = Clock.monotonic()
+  var collector = Collector(Periods { timely: options.timely, wait: options.wait }, began)
   state.restore(edit collector)
-  with Live = take collector {
+  with Live = take collector, Unread = Backlog(began) {
     has_listened = listener.serve(
       options.reports.host,
       options.reports.port,

@@ -217,59 +217,6 @@ test "numbers sent while the collector's machine was suspended aren't losses" {
   })
 }
 
-test "a copy that came in time isn't lost or late because the collector was slow to read it" {
-  with_server(() => {
-    sender = Sender(1)
-    slow_copy = sender.datagram(:b, 0)
-    sender.send(0, [:a])
-    wait(1400ms)
-    main_host().pause(900ms)
-    deliver(slow_copy)
-    sender.send(1)
-    wait(5s)
-    expect line_about("path_a").starts_with("timely=2 late=0 lost=0 ")
-    expect line_about("path_b").starts_with("timely=1 late=1 lost=0 ")
-  })
-}
-
-table Lag | delay: Duration {
-  quick   | 0s
-  slow    | 700ms
-  slowest | 1800ms
-}
-
-type Tenths = u8 where it <= 9
-
-test "a pause that's too short to be a stall changes nothing in a report" (
-  lags: [Lag; 4],
-  pause_after: Tenths,
-  pause_for: Tenths,
-) {
-  with_server(() => {
-    began = Clock.monotonic()
-    var events: List<(Duration, Probe?)> = [(Int(pause_after) * 300ms, none)]
-    for counter, lag in lags {
-      sent = counter * 300ms
-      quick_copy = Probe { ..first_probe("pay"), counter: u32(counter), sent }
-      events += [(sent, quick_copy), (sent + lag.delay, Probe { ..quick_copy, side: :b })]
-    }
-
-    for (at, event) in events.sorted_by(((at, _)) => at) {
-      wait(max(began + at - Clock.monotonic(), 0s))
-      if event is some(arriving) {
-        deliver(probe.encode(arriving, key))
-      } else {
-        main_host().pause(Int(pause_for) * 90ms)
-      }
-    }
-
-    wait(4s)
-    timely = lags.count(lag => lag is :quick)
-    expect line_about("path_a").starts_with("timely=4 late=0 lost=0 ")
-    expect line_about("path_b").starts_with("timely={timely} late={4 - timely} lost=0 ")
-  })
-}
-
 test "a shutdown saves what has been counted" {
   offset = each(0ms, 500ms)
   with_server(() => {

@@ -112,7 +112,7 @@ fn collect(all: [(Int, Probe)]) -> Record {
     }
 
     if ms % 100 == 0 {
-      collector.tick(start + ms * 1ms, Moment.epoch(), 0)
+      collector.tick(start + ms * 1ms, Moment.epoch(), 0, start + ms * 1ms)
       for change in collector.take_changes() { record = change.record }
     }
   }

@@ -104,7 +104,7 @@ fn Rig.take_step(edit self, step: Step) {
     }
     :pass_a_second => {
       @now += 1s
-      @collector.tick(@now, Moment.epoch(), @dropped)
+      @collector.tick(@now, Moment.epoch(), @dropped, @now)
     }
     :overflow => @dropped += 1
     :save(saving) => {

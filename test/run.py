@@ -1,5 +1,5 @@
 #!/usr/bin/env python3
-"""Tries the built program on real sockets, with a long run, a restart and a real overflow."""
+"""Tries the built program on real sockets, with a long run, a pause, a restart and a real overflow."""
 import random
 import signal
 import subprocess
@@ -42,6 +42,21 @@ def check_sender(collector):
     assert report["path_a.lost"] == report["path_b.lost"] == 0, report
 
 
+def check_pause(collector):
+    """A copy that came in time isn't lost or late because the collector was slow to read it."""
+    began = time.monotonic()
+    collector.deliver([probe("paused", "A", 1, 0, 0)])
+    time.sleep(3)
+    collector.process.send_signal(signal.SIGSTOP)
+    for datagram in [probe("paused", "B", 1, 0, 0), *probes("paused", began, [(1, "AB")])]:
+        collector.network.send(datagram)
+    time.sleep(1.2)
+    collector.process.send_signal(signal.SIGCONT)
+
+    report = collector.report_after("paused", 2)
+    assert report["path_a.timely"] == 2 and report["path_b.timely"] == report["path_b.late"] == 1, report
+
+
 def check_overflow(collector):
     began = time.monotonic()
 
@@ -61,10 +76,11 @@ def check_overflow(collector):
     assert report["path_a.lost"] == report["path_b.lost"] == 0, report
 
 
-with running("--wait", "4s") as collector:
+with running("--timely", "1s", "--wait", "4s") as collector:
     check_lossy_paths(collector, "separate", 0, "independent")
     check_lossy_paths(collector, "shared", 0.001, "dependent")
     check_sender(collector)
+    check_pause(collector)
     check_overflow(collector)
     before = collector.ask("report shared")
 
