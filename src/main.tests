@@ -199,6 +199,20 @@ test "numbers that were waiting at a restart are unobserved once, and a replay c
   })
 }
 
+test "a sender's last copies on the slower path, just after a restart, aren't the other's losses" {
+  with_server(() => {
+    sender = Sender(1)
+    sender.send(0)
+    wait(4s)
+    slow_copies = List.filled_by(10, nth => sender.datagram(:b, u32(nth + 1)))
+    restart(:sigterm, down_for: 500ms)  // Their copies on path A come meanwhile.
+    for datagram in slow_copies { deliver(datagram) }
+    wait(4s)
+    expect line_about("path_a").starts_with("timely=1 late=0 lost=0 ")
+    expect line_about("numbers") == "counted=1 unobserved=10"
+  })
+}
+
 test "numbers sent while the collector's machine was suspended aren't losses" {
   with_server(() => {
     Sender(1).send(0)
