@@ -1,7 +1,7 @@
 // Plans what a network does to each probe, and checks that the collector works that out again from
 // the arrivals alone. The expected counts come straight from the plan.
 import ./collector { Collector }
-import ./paths { Side }
+import ./paths { PerPath, Side }
 import ./probe { Probe }
 import ./record { Record }
 import ./run { Periods }
@@ -168,4 +168,58 @@ test "replays change nothing but the counts of spare copies" (
 
   attacked.oddities = honest.oddities
   expect attacked == honest
+}
+
+// ## What the collector misses
+
+table Pace | ms: Int {
+  steady   | 70
+  sparse   | 1000
+}
+
+type Lag = u16 where it < 300
+type Numbers = u8 where 1 <= it <= 8
+
+// The collector is deaf for a time, because it has yet to start or because its socket overflows.
+data Deafness { is_start: Bool, from_ms: u8, for_ms: u8 }
+
+test "paths that lose nothing are blamed for nothing, whatever the collector misses" (
+  lags: PerPath<Lag>,
+  pace: Pace,
+  numbers: Numbers,
+  deafness: Deafness,
+) {
+  var all = List<(Int, Probe)>()
+  for nth in 0..numbers {
+    for side in Side.all {
+      sent_ms = Int(nth) * pace.ms
+      probe = Probe { stream: "s", side, run: 1, counter: u32(nth), sent: sent_ms * 1ms }
+      all.push((sent_ms + lags.on(side), probe))
+    }
+  }
+
+  start = Clock.monotonic()
+  periods = Periods { timely: 100ms, wait: 300ms }
+  hears_from_ms = Int(deafness.from_ms) + deafness.for_ms
+  first_ms = if deafness.is_start { hears_from_ms } else { -1000 }
+  var collector = Collector(periods, start + first_ms * 1ms), dropped = 0
+  var coming = Deque.of(all.filter(((ms, _)) => ms >= first_ms).sorted_by(((ms, _)) => ms))
+  for ms in first_ms..Int(numbers) * pace.ms + 1000 {
+    now = start + ms * 1ms
+    while coming.first() is some((at, probe)) and at == ms {
+      if deafness.from_ms <= ms < hears_from_ms {
+        dropped += 1
+      } else {
+        collector.receive(probe, now, Moment.epoch())
+      }
+
+      coming.pop_front()
+    }
+
+    if ms % 50 == 0 { collector.tick(now, Moment.epoch(), dropped, now) }
+  }
+
+  for change in collector.take_changes() {
+    expect change.record.tally.a.lost == 0 and change.record.tally.b.lost == 0
+  }
 }
