@@ -44,7 +44,7 @@
   afterward looks delayed by the leap. If the stamps then fall back, they're `stray` until they
   pass it, and lost after that, so restart such a sender.
 - For one `--wait` after the collector begins watching, a number is also `unobserved` if a quicker
-  probe shows that it was due before then. A leap of `--wait` or more doesn't do that to a number
+  probe shows that it was due before then, or if one path has delivered nothing since. A leap of `--wait` or more doesn't do that to a number
   that came on both paths.
 - A copy that comes after the waiting period is `expired`, even if it's also a repeat.
 - Bursts and incidents don't reach across a restart or unobserved numbers.

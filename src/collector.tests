@@ -12,6 +12,13 @@ fn Collector.tick_at(edit self, time: Duration, dropped: Int = 0) {
   @tick(start + time, Moment.epoch(), dropped, read_through: start + time)
 }
 
+// It has been watching for a whole waiting period by `start`.
+fn watchful(quotas: Quotas = Quotas {}) -> Collector {
+  var collector = Collector(periods, start - 2s, quotas)
+  for tenth in -20..0 { collector.tick_at(tenth * 100ms) }
+  collector
+}
+
 fn Collector.settled(edit self, name: StreamName) -> Record {
   for tenth in 0..=20 { @tick_at(tenth * 100ms) }
   @streams.get(name)?.record else panic("the stream was heard")
@@ -32,7 +39,7 @@ test "a restart is no loss, wherever the new counter begins and while old copies
 }
 
 test "losses on either side of a restart aren't joined into one burst" {
-  var collector = Collector(periods, start)
+  var collector = watchful()
   collector.hear("pay", 1, :a, 7)
   collector.hear("pay", 2, :a, 8)
   bursts = collector.settled("pay").bursts.b
@@ -83,7 +90,7 @@ test "a pause or an overflow in the collector isn't blamed on the paths" {
 }
 
 test "streams are counted apart" {
-  var collector = Collector(periods, start)
+  var collector = watchful()
   collector.hear("east", 1, :a, 0)
   collector.hear("west", 1, :b, 0)
   expect collector.settled("east").tally.a == FateCounts { timely: 1 }
@@ -91,7 +98,7 @@ test "streams are counted apart" {
 }
 
 test "a quota turns away new streams and runs, but not those already known" {
-  var collector = Collector(periods, start, Quotas { streams: 1, runs_per_stream: 1 })
+  var collector = watchful(Quotas { streams: 1, runs_per_stream: 1 })
   collector.hear("east", 1, :a, 0)
   collector.hear("east", 2, :a, 0)
   collector.hear("west", 1, :a, 0)

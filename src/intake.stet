@@ -55,8 +55,9 @@ fn keep_time(socket: net.Socket, tick_interval: Duration) {
   }
 
   while tasks.sleep(tick_interval) is :woke {
+    dropped = dropped_datagrams(socket) else 0  // first, so that every drop in it is before `now`
     now = clocks.read()
-    Live.tick(now.steady, now.date, dropped_datagrams(socket) else 0, Unread.note_tick(now.steady))
+    Live.tick(now.steady, now.date, dropped, Unread.note_tick(now.steady))
   }
 }
 

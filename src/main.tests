@@ -31,6 +31,9 @@ fn ask(command: Str) -> Text {
 
 fn sign_in() { expect ask("token {token}") == "ok\n\n" }
 
+// Until a waiting period has passed, a new collector doesn't blame a path that's silent.
+fn warm_up() { wait(2s) }
+
 fn first_probe(stream: StreamName) -> Probe {
   Probe { stream, side: :a, run: 1, counter: 0, sent: 0s }
 }
@@ -99,6 +102,7 @@ test "one stamp of a million seconds doesn't unsettle the numbers before it" {
 
 test "a replay is counted as a spare copy, and doesn't make a stopped sender look alive" {
   with_server(() => {
+    warm_up()
     captured = Sender(1).datagram(:a, 0)
     deliver(captured)
     wait(1500ms)
@@ -321,6 +325,7 @@ test "a pause that outlasts a short waiting period isn't a loss, wherever it fal
 
 test "a path that refuses every probe doesn't hold up the other" {
   with_server(() => {
+    warm_up()
     _ = run_command("send --stream pay --path-a 127.0.0.1:9001 --path-b 127.0.0.1:9000 --count 20")
     wait(4s)
     expect line_about("path_a").starts_with("timely=0 late=0 lost=20 ")

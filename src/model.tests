@@ -102,10 +102,10 @@ fn arrivals(runs: [RunPlan]) -> List<(Int, Probe)> {
 
 fn collect(all: [(Int, Probe)]) -> Record {
   start = Clock.monotonic()
-  var collector = Collector(Periods { timely: 100ms, wait: 300ms }, start)
+  var collector = Collector(Periods { timely: 100ms, wait: 300ms }, start - 300ms)
   var coming = Deque.of(all), record = Record()
   end_ms = (coming.last()?.0 else 0) + 400
-  for ms in 0..=end_ms {
+  for ms in -300..=end_ms {
     while coming.first() is some((at, probe)) and at == ms {
       collector.receive(probe, start + ms * 1ms, Moment.epoch() + ms * 1ms)
       coming.pop_front()
@@ -205,7 +205,9 @@ test "paths that lose nothing are blamed for nothing, whatever the collector mis
   var collector = Collector(periods, start + first_ms * 1ms), dropped = 0
   var coming = Deque.of(all.filter(((ms, _)) => ms >= first_ms).sorted_by(((ms, _)) => ms))
   for ms in first_ms..Int(numbers) * pace.ms + 1000 {
+    // A tick is told of the drops before it, as in src/intake.stet.
     now = start + ms * 1ms
+    if ms % 50 == 0 { collector.tick(now, Moment.epoch(), dropped, now) }
     while coming.first() is some((at, probe)) and at == ms {
       if deafness.from_ms <= ms < hears_from_ms {
         dropped += 1
@@ -215,8 +217,6 @@ test "paths that lose nothing are blamed for nothing, whatever the collector mis
 
       coming.pop_front()
     }
-
-    if ms % 50 == 0 { collector.tick(now, Moment.epoch(), dropped, now) }
   }
 
   for change in collector.take_changes() {

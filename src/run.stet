@@ -45,6 +45,7 @@ pub type Run {
   window: Window = Window(),
   baseline: Baseline = Baseline(),
   highest: PerPath<Number?> = PerPath { a: none, b: none },
+  last_delivery: PerPath<MonotonicTime?> = PerPath { a: none, b: none },  // of a first copy
   streaks: Streaks = Streaks {},
   last_closed_due: MonotonicTime? = none,  // at the earliest
 }
@@ -215,6 +216,7 @@ pub fn Run.receive(
     :first => @highest.on(probe.side) = number
   }
 
+  if arrival is :first { @last_delivery.on(probe.side) = now }
   known is none or arrival is :first
 }
 
@@ -309,12 +311,23 @@ pub fn Run.settle(
   }
 }
 
-// The earliest that the oldest number can have been due. A quicker probe may since have shown that
-// its first copy was slow, and then the other may have passed while the collector wasn't watching.
-// But only the sender's stamps say so, and the collector's own clock limits how far they're
-// believed.
-fn Run.earliest_due(self, timing: Timing, wait: Duration) -> MonotonicTime {
-  revised = min(max(@baseline.due(timing.sent), timing.heard - wait), timing.due)
+fn Run.has_delivered_since(self, side: Side, time: MonotonicTime) -> Bool {
+  @last_delivery.on(side) is some(latest) and latest >= time
+}
+
+// The earliest that the oldest number can have been due. Its first copy may have been slow, and
+// then the other may have passed while the collector wasn't watching. Once both paths have
+// delivered, the stamps say how slow, and the collector's own clock limits how far they're
+// believed. Until then, the silent path may be the quicker by up to `wait`.
+fn Run.earliest_due(
+  self,
+  timing: Timing,
+  wait: Duration,
+  watching_since: MonotonicTime,
+) -> MonotonicTime {
+  limit = timing.heard - wait
+  knows_both = @has_delivered_since(:a, watching_since) and @has_delivered_since(:b, watching_since)
+  revised = min(if knows_both { max(@baseline.due(timing.sent), limit) } else { limit }, timing.due)
 
   // It was sent after the number before it.
   min(max(revised, @last_closed_due else revised), timing.heard)
@@ -365,6 +378,14 @@ fn Run.count_oldest(edit self, edit record: Record, wait: Duration, watching_sin
       and record.tally.b.lost == old record.tally.b.lost
   }
 
+  // Nor, just after then, is a path that has delivered nothing since, as it may be the quicker.
+  claim every side: Side {
+    is_silent = not (old self).has_delivered_since(side, watching_since)
+    if not was_watched and is_silent and heard - wait < watching_since {
+      record.tally.of(side, :lost) == (old record).tally.of(side, :lost)
+    }
+  }
+
   // A run's first number brings no losses before it, and nor does the first after downtime.
   claim if not was_watched { record.tally.numbers <= old record.tally.numbers + 1 }
 
@@ -394,7 +415,7 @@ fn Run.count_oldest(edit self, edit record: Record, wait: Duration, watching_sin
   if @window.last_closed is none { @first = @window.oldest()?.number }
   closed = @window.close_oldest()
   Slot { timing, fates, .. } = closed.slot
-  due = @earliest_due(timing, wait)
+  due = @earliest_due(timing, wait, watching_since)
   if @last_closed_due is some(before) and min(before, due) >= watching_since {
     record.count(edit @streaks, PerPath { a: :lost, b: :lost }, closed.missing)
   } else {

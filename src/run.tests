@@ -21,7 +21,8 @@ fn Bench.arrive(edit self, side: Side, nth: Size, delay: Duration = 0s) {
   _ = @run.receive(edit @record, probe, start + probe.sent + delay, periods)
 }
 
-fn Bench.settle(edit self, now: Duration = 1000h, watching_since: Duration = 0s) {
+// By default, the collector was watching for a whole waiting period before the run began.
+fn Bench.settle(edit self, now: Duration = 1000h, watching_since: Duration = -2s) {
   @run.settle(edit @record, start + now, periods.wait, start + watching_since)
 }
 
@@ -99,6 +100,13 @@ test "copies that passed just before the collector started aren't losses" {
   expect bench.record.tally.a == FateCounts { timely: 5 } and bench.record.unobserved == 5
 }
 
+test "a path that's dead from the collector's start is blamed after one waiting period" {
+  var bench = Bench()
+  for nth in 0..300 { bench.arrive(:a, nth) }
+  bench.settle(watching_since: 0s)
+  expect bench.record.unobserved == 200 and bench.record.tally.b == FateCounts { lost: 100 }
+}
+
 // Sends A's copy of a number, with a stamp that's ahead of the time at which it arrives.
 fn Bench.leap(edit self, nth: Size, leap: Duration) {
   probe = nth_probe(@first, :a, nth)
@@ -115,9 +123,9 @@ test "a stamp that leaps ahead leaves earlier numbers their fates and their wait
   var bench = Bench()
   for nth in 0..50 { bench.arrive(:a, nth) }
   bench.leap(50, leap)
-  bench.settle(500ms)
+  bench.settle(500ms, watching_since: 0s)
   for nth in 0..50 { bench.arrive(:b, nth, 500ms) }
-  bench.settle()
+  bench.settle(watching_since: 0s)
   expect bench.record.tally.a == FateCounts { timely: 51 } and bench.record.unobserved == 0
   expect bench.record.tally.b == FateCounts { late: 50, lost: 1 }
 }
@@ -126,7 +134,7 @@ test "a stamp that leaps ahead hides no loss from a collector that has been watc
   var bench = Bench()
   for nth in [0, 3] { bench.arrive(:a, nth) }
   bench.leap(6, each(1s, 30s, 1_000_000s))
-  bench.settle(watching_since: -2s)
+  bench.settle()
   expect bench.record.tally.either == FateCounts { timely: 3, lost: 4 }
   expect bench.record.unobserved == 0
 }
@@ -177,7 +185,7 @@ test "a burst doesn't reach across unobserved numbers, and nor does the calm bef
   var lossy = Bench()
   lossy.arrive(:a, 0)
   lossy.settle()
-  lossy.arrive(:a, 20)
+  lossy.arrive(:a, 220)
   lossy.settle(watching_since: 150ms)
   expect lossy.record.bursts.b.total() == 2 and lossy.record.bursts.b.longest == 1
 }
