@@ -1,0 +1,29 @@
+import fake_net
+
+with fake_net
+
+const key: SigningKey = copy "0123456789abcdef".bytes
+
+fn new_socket() -> net.Socket {
+  :ok(socket) = Udp.connect("127.0.0.1", 9000) else panic("loopback can be reached")
+  socket
+}
+
+// Sends one number, and returns the paths of the copies that came out.
+fn paths_taken() -> List<Side> {
+  collector = net.listen_udp("127.0.0.1", 9000)
+  run(PerPath { a: new_socket(), b: new_socket() }, "pay", key, 20ms, 1)
+
+  var sides = List<Side>(), datagram = List<u8>()
+  while Udp.receive_now(collector, edit datagram, probe.max_size) is :ok(_, _) {
+    sides.push(probe.decode(datagram, key)?.side else panic("it was signed with the key"))
+    datagram.clear()
+  }
+
+  sides
+}
+
+test "a copy is sent even if the sender is held up past its time limit just before the write" {
+  Udp.write.answer_next(:timed_out)
+  expect paths_taken() == [:a, :b]
+}
