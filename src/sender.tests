@@ -27,3 +27,20 @@ test "a copy is sent even if the sender is held up past its time limit just befo
   Udp.write.answer_next(:timed_out)
   expect paths_taken() == [:a, :b]
 }
+
+// A write that sends nothing, though its path works. A refusal may be about an earlier datagram.
+type Hiccup = nothing | held_up | stale_refusal
+
+test "a working path gets each copy once, whatever passing trouble the sender has" (
+  hiccups: [Hiccup; 3],
+) {
+  for hiccup in hiccups {
+    match hiccup {
+      :nothing => {}
+      :held_up => Udp.write.answer_next(:timed_out)
+      :stale_refusal => Udp.write.answer_next(:refused)
+    }
+  }
+
+  expect paths_taken() == [:a, :b]
+}
