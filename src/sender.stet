@@ -5,8 +5,11 @@ import tasks
 import ./paths { PerPath, Side }
 import ./probe { Probe, SigningKey, StreamName }
 
-// A path that can't take a probe at once loses it, so that it doesn't hold up the other.
-const write_timeout = 5ms
+// A path that can't take a probe at once loses it, so that it doesn't hold up the other. But one
+// failed write doesn't show that: the sender may have been held up until its time had run out, or a
+// refusal may be about an earlier datagram.
+const write_tries = 5
+const write_timeout = 1ms
 
 // Every run wraps around early, so that wraparound is an everyday event and not a rare one.
 const first_counter = u32.wrap(-100)
@@ -24,11 +27,10 @@ pub fn connect(side: Side, to: settings.Peer) -> net.Socket {
 
 // A probe that can't be sent is lost on that path, which is for the collector to count.
 fn transmit(socket: net.Socket, datagram: [u8]) {
-  // Stopping between a number's two copies would look like a loss on the second path.
-  tasks.uncanceled(write_timeout, () => {
-    // A refusal may be about an earlier datagram, and then this one wasn't tried.
-    if Udp.write(socket, datagram) is :refused { _ = Udp.write(socket, datagram) }
-  })
+  for _ in 0..write_tries {
+    // Stopping between a number's two copies would look like a loss on the second path.
+    if tasks.uncanceled(write_timeout, () => Udp.write(socket, datagram) is :sent) { return }
+  }
 }
 
 // Sends one run, until it has sent `count` numbers or is canceled.
