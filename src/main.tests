@@ -323,6 +323,26 @@ test "a pause that outlasts a short waiting period isn't a loss, wherever it fal
   })
 }
 
+// The machine's steady clock stands still meanwhile, and its date catches up when it wakes.
+fn suspend_branch(time: Duration) {
+  branch = host("branch")
+  branch.set_clock_speed(0)
+  branch.pause(time)
+  wait(time)
+  branch.move_clock(time)
+  branch.set_clock_speed(100)
+}
+
+test "a sender whose machine is suspended doesn't look like an outage of both paths" {
+  with_server(() => {
+    start_branch(100)
+    wait(500ms)
+    suspend_branch(3s)
+    wait(5s)
+    expect line_about("either") == "timely=100 late=0 lost=0 loss=0.0000%"
+  })
+}
+
 test "a path that refuses every probe doesn't hold up the other" {
   with_server(() => {
     warm_up()
