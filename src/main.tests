@@ -343,6 +343,39 @@ test "a sender whose machine is suspended doesn't look like an outage of both pa
   })
 }
 
+table Upset | time: Duration {
+  blink     | 5ms
+  brief     | 150ms
+  long      | 3s
+  very_long | 90s
+}
+
+type Mishap = suspended(Upset) | paused(Upset) | date_forward(Upset) | date_back(Upset)
+
+test "whatever happens to the sender's clocks, perfect paths look perfect" (mishaps: [Mishap; 2]) {
+  with_server(() => {
+    start_branch(30)
+    for mishap in mishaps {
+      wait(105ms)
+      match mishap {
+        :suspended(upset) => suspend_branch(upset.time)
+        :paused(upset) => {
+          host("branch").pause(upset.time)
+          wait(upset.time)
+        }
+        :date_forward(upset) => host("branch").move_clock(upset.time)
+        :date_back(upset) => host("branch").move_clock(-upset.time)
+      }
+    }
+
+    wait(4s)
+    reconnect()
+    for path in ["path_a", "path_b"] {
+      expect line_about(path).starts_with("timely=30 late=0 lost=0 ")
+    }
+  })
+}
+
 test "a path that refuses every probe doesn't hold up the other" {
   with_server(() => {
     warm_up()
