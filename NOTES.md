@@ -36,8 +36,8 @@
 - A later copy of a number that was saved as waiting when the collector stopped is `expired`.
 - A run begins with the lowest number heard before any is counted, and ends with the highest.
 - A sender that's killed outright between a number's two copies shows as one loss on path B.
-- A delay that both paths keep up becomes normal after one to two minutes. A sender whose clock
-  stops, as in a suspended machine, looks like such a delay.
+- A delay that both paths keep up becomes normal after one to two minutes. A sender whose date steps
+  forward by 10 ms, as when its machine wakes, begins a new run so as not to look like such a delay.
 - Numbers are counted in order, so one whose first copy was slow holds up those after it.
 - A number's waiting period is fixed when its first copy arrives. A stamp that leaps ahead is taken
   for a quicker route: it leaves those numbers alone, but any earlier number that's first heard

@@ -2,8 +2,9 @@
 import net
 import settings
 import tasks
+import ./clocks { Now }
 import ./paths { PerPath, Side }
-import ./probe { Probe, SigningKey, StreamName }
+import ./probe { Probe, RunId, SigningKey, StreamName }
 
 // A path that can't take a probe at once loses it, so that it doesn't hold up the other. But one
 // failed write doesn't show that: the sender may have been held up until its time had run out, or a
@@ -11,7 +12,7 @@ import ./probe { Probe, SigningKey, StreamName }
 const write_tries = 5
 const write_timeout = 1ms
 
-// Every run wraps around early, so that wraparound is an everyday event and not a rare one.
+// A sender wraps around early, so that wraparound is an everyday event and not a rare one.
 const first_counter = u32.wrap(-100)
 
 pub type Unreachable { side: Side }
@@ -33,7 +34,14 @@ fn transmit(socket: net.Socket, datagram: [u8]) {
   }
 }
 
-// Sends one run, until it has sent `count` numbers or is canceled.
+fn new_run_id() -> RunId { Random.bytes(8).be64(0) else panic("there are eight bytes") }
+
+// The steady clock may stand still while the machine is suspended, and then only the date moves.
+fn may_have_slept(before: Now, after: Now) -> Bool {
+  (after.date - before.date) - (after.steady - before.steady) >= clocks.tolerance * 10
+}
+
+// Goes on until it has sent `count` numbers or is canceled.
 pub fn run(
   sockets: PerPath<net.Socket>,
   stream: StreamName,
@@ -41,12 +49,18 @@ pub fn run(
   interval: Duration,
   count: Size?,
 ) {
-  id = Random.bytes(8).be64(0) else panic("there are eight bytes")
-  began = Clock.monotonic()
-  var numbers_sent = 0
+  var last = clocks.read(), began = last.steady, id = new_run_id(), numbers_sent = 0
   while numbers_sent != count {
+    now = clocks.read()
+    if may_have_slept(last, now) {
+      // In the same run, every later probe would look delayed by that long.
+      id = new_run_id()
+      began = now.steady
+    }
+
+    last = now
     counter = first_counter +% u32.wrap(numbers_sent)
-    sent = Clock.monotonic() - began
+    sent = now.steady - began
     for side in Side.all {
       transmit(sockets.on(side), probe.encode(Probe { stream, side, run: id, counter, sent }, key))
     }
