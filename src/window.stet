@@ -188,6 +188,7 @@ pub fn Window.close_oldest(edit self) -> Closed {
 
   slot = @waiting.pop_front() else never
   prove every i in 0..@waiting.size { @waiting[i] == (old @waiting)[i + 1] }
+  if @waiting.is_empty() { @waiting.shrink_to_fit() }  // A run is kept long after it has ended.
   missing = if @last_closed is some(last) { slot.number - last - 1 } else { 0 }
   @last_closed = slot.number
   Closed { missing, slot }
