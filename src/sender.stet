@@ -9,8 +9,7 @@ import ./probe { Probe, RunId, SigningKey, StreamName }
 // A path that can't take a probe at once loses it, so that it doesn't hold up the other. But one
 // failed write doesn't show that: the sender may have been held up until its time had run out, or a
 // refusal may be about an earlier datagram.
-const write_tries = 5
-const write_timeout = 1ms
+const write_timeouts = [1ms, 1ms, 1ms, 5ms]
 
 // A sender wraps around early, so that wraparound is an everyday event and not a rare one.
 const first_counter = u32.wrap(-100)
@@ -28,9 +27,9 @@ pub fn connect(side: Side, to: settings.Peer) -> net.Socket {
 
 // A probe that can't be sent is lost on that path, which is for the collector to count.
 fn transmit(socket: net.Socket, datagram: [u8]) {
-  for _ in 0..write_tries {
+  for timeout in write_timeouts {
     // Stopping between a number's two copies would look like a loss on the second path.
-    if tasks.uncanceled(write_timeout, () => Udp.write(socket, datagram) is :sent) { return }
+    if tasks.uncanceled(timeout, () => Udp.write(socket, datagram) is :sent) { return }
   }
 }
 

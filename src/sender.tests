@@ -1,4 +1,5 @@
 import fake_net
+import sim
 
 with fake_net
 
@@ -43,4 +44,34 @@ test "a working path gets each copy once, whatever passing trouble the sender ha
   }
 
   expect paths_taken() == [:a, :b]
+}
+
+// Every write takes this long, and sends nothing if its time runs out first.
+data SlowWrites { delay: Duration }
+
+SlowWrites is Udp {
+  forward listen,
+    connect,
+    connect_public,
+    write_all,
+    send,
+    send_public,
+    receive,
+    receive_now,
+    reply,
+    reply_all,
+    close
+
+  fn write(self, _socket: net.Socket, _bytes: [u8]) -> Udp.write {
+    if tasks.sleep(@delay) is :woke { :sent } else { :timed_out }
+  }
+}
+
+test "a write that needs a few milliseconds is given them" {
+  sim.set_max_delay(0ms)
+  socket = new_socket()
+  with Udp = SlowWrites { delay: each(1ms, 3ms, 4ms) } {
+    transmit(socket, "probe")
+    expect Udp.write.calls.count(call => call.result is :sent) == 1
+  }
 }
