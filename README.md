@@ -60,6 +60,9 @@ the other path begins meanwhile.
 | `inconclusive` | The incidents don't show that, yet significantly many numbers were lost on both. Look at `bursts_both` |
 | `independent` | There's no sign of a shared weak point so far |
 
+A verdict can mislead in two ways. Long spells of partial loss on both paths can give `dependent` by
+overlapping just once. And a shared fault goes unseen if it takes different numbers from each path.
+
 `status` counts datagrams that were accepted, rejected, over a quota or dropped by the collector's
 own machine, and says whether the collector has stalled or is failing to save.
 
@@ -84,8 +87,9 @@ Proved, of the collector's counting in memory:
   first copy on a path gives its number the fate that its delay earns, on that path. No other fate
   changes, and no waiting period moves. A counter is read as the number that the sender meant, if
   that's less than 2^31 from the newest.
-- **Waiting.** A tick reaches every run, and leaves none whose oldest number is overdue. No number
-  that has been heard is counted before its waiting period ends.
+- **Waiting.** A tick reaches every run, and leaves none whose oldest number was overdue at the time
+  that the socket has been read up to. No number that has been heard is counted before its waiting
+  period ends.
 - **Counting.** Once a run has begun counting, it accounts for each number in turn, with none
   repeated or skipped. Unless it's unobserved, a number is counted on each path with the fate that
   it has there, and one that never came is lost. On each path, the three fates add up to the numbers
@@ -94,10 +98,11 @@ Proved, of the collector's counting in memory:
   within its waiting period and wasn't stray.
 - **Restarts.** No loss is counted before a run's first number. No burst or incident reaches back
   past that, or across unobserved numbers or the collector's restart.
-- **The collector's own misses.** When a tick finds a drop or a stall, no number that was heard
-  before then and is still waiting is blamed on a path, and nor is the gap after the last one
-  counted. If a run begins a whole `--wait` after the last such miss, with copies that come in time,
-  none of its numbers is unobserved until the next miss, however far later stamps leap.
+- **The collector's own misses.** A tick notices a reported drop, and any pause of over half of
+  `--wait`. No number that was heard before then and is still waiting is blamed on a path, and nor
+  is the gap after the last one counted. If a run begins a whole `--wait` after the last such miss,
+  with copies that come in time, none of its numbers is unobserved until the next miss, however far
+  later stamps leap.
 - **Saving.** A record grows by exactly the numbers that its runs close, and a run that has moved
   is handed over for saving together with its record. A resumed run reopens no number that it had
   saved as heard.
@@ -106,7 +111,8 @@ Proved, of the collector's counting in memory:
   wasn't saved. A replay from over 2^31 numbers ago is only tested.
 - **The verdict.** Fewer than ten losses on either path give none, and ten incidents on both always
   give one. It's `dependent` exactly when its `p` is below 0.001, and `independent` exactly when
-  neither that nor the test on lost numbers is. Working out those p-values is only tested.
+  neither that nor the test on lost numbers is. Working out those p-values is only tested,
+  and so is how seldom separate paths are called `dependent`.
 
 Proved, of the whole program: the collector is given only probes that were signed with the key, with
 the fields that were signed. The records and the status are read only to save them, to restore them
@@ -119,11 +125,13 @@ goes down, no closed number is opened again, and a record grows by exactly what 
 Only tested:
 - which probe is the quickest as the minutes pass, and which numbers are unobserved in the first
   `--wait` after a miss
-- that ticks and saves happen on time, and that the machine reports its drops
+- that ticks and saves happen on time, that the machine reports its drops and when each datagram
+  arrived, and that no tick gets ahead of what's unread
 - that each start of a sender is a new run, and the rest of the sender
 - reordering, the split of spare copies into three kinds, and the bursts' groups (against generated
   networks), and the statistics (against exact values and simulated links)
 - the reports' text
 - writing to the disk, trying a failed save again, and reading it back after a crash
 
-test/run.py tries the built program on real sockets, and slow/quotas.py fills its quotas.
+test/run.py tries the built program on real sockets, slow/quotas.py fills its quotas, and
+slow/memory.py measures what it keeps of a finished run.
