@@ -117,7 +117,8 @@ Proved, of the collector's counting in memory:
 Proved, of the whole program: the collector is given only probes that were signed with the key, with
 the fields that were signed. The records and the status are read only to save them, to restore them
 or to answer a command, and no command is answered without a valid token. That takes the word of
-Stet's libraries for signatures, tokens and the store.
+Stet's libraries for signatures, tokens and the store. Each tick is given the latest reckoning of
+how far the socket has been read, and no other time in its place.
 
 Checked at every save, which is refused otherwise: no count of fates, runs or unobserved numbers
 goes down, no closed number is opened again, and a record grows by exactly what its runs closed.
@@ -126,7 +127,7 @@ Only tested:
 - which probe is the quickest as the minutes pass, and which numbers are unobserved in the first
   `--wait` after a miss
 - that ticks and saves happen on time, that the machine reports its drops and when each datagram
-  arrived, and that no tick gets ahead of what's unread
+  arrived, and that the reckoning of how far the socket has been read never gets ahead of it
 - that each start of a sender is a new run, and the rest of the sender
 - reordering, the split of spare copies into three kinds, and the bursts' groups (against generated
   networks), and the statistics (against exact values and simulated links)

@@ -50,6 +50,12 @@ fn dropped_datagrams(socket: net.Socket) -> Int? {
 }
 
 fn keep_time(socket: net.Socket, tick_interval: Duration) {
+  // A tick counts numbers only up to where the socket has been read, since a copy that came in time
+  // may still be in it.
+  claim before Live.tick(_, _, _, read_through) {
+    last Unread.note_tick(_) returned read and read == read_through
+  }
+
   if dropped_datagrams(socket) is none {
     Log.line("this system doesn't count dropped datagrams, so an overload would look like loss")
   }

@@ -28,6 +28,9 @@ claim never uses saved_state.Database.state except [talk.respond, state.restore]
 claim never uses Live.health except [talk.respond]
 claim never uses talk.respond except [talk.handle_connection]
 
+// Numbers are counted only by a tick that knows how far the socket has been read.
+claim never uses Live.tick except [intake.keep_time]
+
 data ServeOptions is cli.Cli {
   probes: net.Address,       // where probes arrive, over UDP
   reports: net.Address,      // where readers connect, over TCP

@@ -1,4 +1,6 @@
 // These tests run the real main on a simulated network, disk and clock.
+import net
+import sockets { Datagrams, Received }
 import tasks
 import server/scenarios {
   checkpoint, close, host, kill, main_host, move_clock, power_loss, run_command, set_disk_fault,
@@ -466,4 +468,70 @@ test "a shutdown doesn't wait for an idle reader" {
     send_sigterm()
     expect since.exit_codes() == [0] and checkpoint().at - since.at < 1000
   })
+}
+
+// ## The collector's socket
+
+// What Linux knows of the socket, and a scene's network doesn't.
+type Kernel { arrivals: Deque<Moment> = Deque() }
+
+shared port Machine = Kernel { note_arrival, take_arrival }
+
+fn Kernel.note_arrival(edit self, date: Moment) { @arrivals.push_back(date) }
+
+fn Kernel.take_arrival(edit self) -> Moment? { @arrivals.pop_front() }
+
+data LinuxSocket { read_time: Duration }
+
+LinuxSocket is Datagrams {
+  forward open,
+    set_option,
+    get_option,
+    bind,
+    connect,
+    listen,
+    accept,
+    local_address,
+    accept_sender,
+    set_permissions,
+    join_multicast,
+    leave_multicast,
+    send,
+    send_path,
+    reply_from,
+    receive_local
+
+  fn receive(self, socket: net.Socket, edit into: List<u8>, limit: Int) -> Datagrams.receive {
+    _ = tasks.sleep(@read_time)
+    match Datagrams.receive(socket, edit into, limit) {
+      :ok(received) => :ok(Received { ..received, time: Machine.take_arrival() })
+      other => other
+    }
+  }
+}
+
+// Unlike `deliver`, this doesn't wait for the collector to read each one.
+fn arrive_at_once(probes: [Probe]) {
+  :ok(socket) = Udp.connect("127.0.0.1", 9000) else panic("loopback can be reached")
+  for sent in probes {
+    Machine.note_arrival(Clock.now())
+    expect Udp.write(socket, probe.encode(sent, key)) is :sent
+  }
+}
+
+test "a copy that came in time isn't lost by waiting behind others until its period has ended" {
+  with Machine = Kernel {} {
+    with Datagrams = LinuxSocket { read_time: 4ms } {
+      with_server(() => {
+        warm_up()
+        arrive_at_once([first_probe("pay")])
+        wait(1600ms)
+        others = List.filled_by(200, nth => Probe { ..first_probe("other"), counter: u32(nth) })
+        arrive_at_once(others + [Probe { ..first_probe("pay"), side: :b }])
+        wait(4s)
+        expect line_about("path_b").starts_with("timely=0 late=1 lost=0 ")
+        expect line_about("collector", "status") == "stalls=0 saving=ok"
+      })
+    }
+  }
 }

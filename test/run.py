@@ -15,6 +15,10 @@ def probes(stream, began, paths_by_counter):
             yield probe(stream, path, 1, counter, sent)
 
 
+def fates(report, path):
+    return tuple(report[f"{path}.{fate}"] for fate in ("timely", "late", "lost"))
+
+
 def check_lossy_paths(collector, stream, shared_loss, verdict):
     rng = random.Random(1)
 
@@ -57,6 +61,22 @@ def check_pause(collector):
     assert report["path_a.timely"] == 2 and report["path_b.timely"] == report["path_b.late"] == 1, report
 
 
+def check_backlog(collector):
+    """Nor is it lost if its waiting period ends while it's behind others. This needs the default --wait."""
+    collector.deliver([probe("behind", "A", 1, 0, 0)])
+    backlog = [*(probe("ahead", "A", 1, counter, 0) for counter in range(200)), probe("behind", "B", 1, 0, 0)]
+    time.sleep(1.6)
+    collector.process.send_signal(signal.SIGSTOP)
+    for datagram in backlog:
+        collector.network.send(datagram)
+    time.sleep(0.7)
+    collector.process.send_signal(signal.SIGCONT)
+
+    report = collector.report_after("behind", 1)
+    assert fates(report, "path_b") == (0, 1, 0), report
+    assert collector.fields("status")["collector.stalls"] == 0
+
+
 def check_overflow(collector):
     began = time.monotonic()
 
@@ -86,3 +106,5 @@ with running("--timely", "1s", "--wait", "4s") as collector:
 
 with running() as collector:
     assert collector.ask("report shared") == before
+    time.sleep(2)  # Until then, a path that's silent leaves its numbers unobserved.
+    check_backlog(collector)
