@@ -1,11 +1,15 @@
 #!/usr/bin/env python3
-"""Tries the built program on real sockets, with a long run, a pause, a restart and a real overflow."""
+"""Tries the built program on real sockets, with long runs, pauses, a restart, damage and real overflows."""
+import os
+import pathlib
 import random
 import signal
 import subprocess
 import time
 
-from support.harness import ADDRESS_TEXT, ENVIRONMENT, PROGRAM, probe, running, wait_until
+from support.harness import (
+    ADDRESS_TEXT, ENVIRONMENT, PROGRAM, open_raw_socket, probe, running, send_damaged, wait_until,
+)
 
 
 def probes(stream, began, paths_by_counter):
@@ -96,6 +100,59 @@ def check_overflow(collector):
     assert report["path_a.lost"] == report["path_b.lost"] == 0, report
 
 
+def paced(numbers):
+    """Yields each counter and its stamp, 20 ms apart."""
+    began = time.monotonic()
+    for counter in range(numbers):
+        time.sleep(max(began + counter * 0.02 - time.monotonic(), 0))
+        yield counter, time.monotonic() - began
+
+
+def check_damage(collector, raw):
+    """One stream has ten of path A's copies damaged. Another has none, and a stranger sends one a second."""
+    dropped = collector.fields("status")["datagrams.dropped"]
+    for counter, sent in paced(500):
+        for path in "AB":
+            collector.network.send(probe("bystander", path, 1, counter, sent))
+
+            # With a short name, Linux would discard a damaged copy before it reached the socket.
+            datagram = probe("payments-london", path, 1, counter, sent)
+            if path == "A" and counter % 50 == 25:
+                send_damaged(raw, datagram)
+            else:
+                collector.network.send(datagram)
+        if counter % 50 == 0:
+            send_damaged(raw, bytes(100))
+
+    for stream, lost_on_a in ("payments-london", 10), ("bystander", 0):
+        report = collector.report_after(stream, 500)
+        assert report["numbers.counted"] == 500, report
+        assert fates(report, "path_a") == (500 - lost_on_a, 0, lost_on_a), report
+        assert fates(report, "path_b") == (500, 0, 0), report
+    assert collector.fields("status")["datagrams.dropped"] == dropped + 20
+
+
+def check_overflow_amid_damage(collector, raw):
+    """The machine counts more damaged datagrams than the socket drops, since most are short."""
+    for counter, sent in paced(150):
+        if counter == 50:
+            collector.process.send_signal(signal.SIGSTOP)
+            send_damaged(raw, bytes(100))
+            for _ in range(2000):
+                collector.network.send(bytes(100))
+            for _ in range(3000):
+                send_damaged(raw, bytes(10))
+        if counter == 60:
+            collector.process.send_signal(signal.SIGCONT)
+        for path in "AB":
+            collector.network.send(probe("overrun", path, 1, counter, sent))
+
+    report = collector.report_after("overrun", 150)
+    assert report["numbers.unobserved"] > 0 and report["numbers.counted"] > 0, report
+    assert report["path_a.lost"] == report["path_b.lost"] == 0, report
+    assert collector.fields("status")["collector.stalls"] == 0
+
+
 with running("--timely", "1s", "--wait", "4s") as collector:
     check_lossy_paths(collector, "separate", 0, "independent")
     check_lossy_paths(collector, "shared", 0.001, "dependent")
@@ -108,3 +165,10 @@ with running() as collector:
     assert collector.ask("report shared") == before
     time.sleep(2)  # Until then, a path that's silent leaves its numbers unobserved.
     check_backlog(collector)
+
+    # These can't be a script of their own, since it would run beside this one's overflow.
+    if raw := open_raw_socket():
+        check_damage(collector, raw)
+        check_overflow_amid_damage(collector, raw)
+    else:
+        pathlib.Path(os.environ["SKIP_FILE"]).write_text("the rest passed, but damage takes a raw socket")

@@ -21,6 +21,23 @@ def probe(stream, path, run, counter, sent_seconds):
     return body + hmac.digest(KEY.encode(), body, "sha256")
 
 
+def open_raw_socket():
+    """Returns none if this user may not have one."""
+    try:
+        return socket.socket(socket.AF_INET, socket.SOCK_RAW, socket.IPPROTO_UDP)
+    except PermissionError:
+        return None
+
+
+def send_damaged(raw, payload):
+    """Sends the collector a datagram with a bad UDP checksum."""
+    size = 8 + len(payload)
+    header = struct.pack(">HHH", 9, ADDRESS[1], size)
+    covered = socket.inet_aton(ADDRESS[0]) * 2 + struct.pack(">HH", socket.IPPROTO_UDP, size) + header + payload
+    right = -int.from_bytes(covered + bytes(len(covered) % 2), "big") % 0xFFFF
+    raw.sendto(header + struct.pack(">H", right + 1) + payload, (ADDRESS[0], 0))
+
+
 def wait_until(condition):
     deadline = time.monotonic() + 30
     while not condition():
