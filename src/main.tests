@@ -1,24 +1,24 @@
 // These tests run the real main on a simulated network, disk and clock.
 import net
-import sockets { Datagrams, Received }
+import sockets { Datagrams, Received, SocketOption }
 import tasks
 import server/scenarios {
   checkpoint, close, host, kill, main_host, move_clock, power_loss, run_command, set_disk_fault,
-  start_command, start, send_sigterm, udp_connect_to, wait, write_bytes,
+  start_command, start, send_sigterm, udp_connect_to, wait, write_bytes, write_file,
 }
 import ./paths { Side }
 import ./probe { Probe, RunId, StreamName }
 
-with scenarios
+with scenarios, Machine = Kernel {}
 
 const key_text = "0123456789abcdef"
 const key: SigningKey = copy key_text.bytes
 const token = "the-network-team-token"
 
-fn with_server(options: Str = "", scenario: fn()) {
+fn with_server(options: Str = "", files: [(Str, [u8])] = [], scenario: fn()) {
   command = "serve --probes 0.0.0.0:9000 --reports 127.0.0.1:8090 --data data {options}"
   settings = "{command} PROBE_KEY={key_text} TOKENS=team:{token}"
-  scenarios.run(main, settings: settings.words().list(), () => {
+  scenarios.run(main, settings: settings.words().list(), files: files, () => {
     udp_connect_to("network", 9000)
     sign_in()
     scenario()
@@ -473,20 +473,23 @@ test "a shutdown doesn't wait for an idle reader" {
 // ## The collector's socket
 
 // What Linux knows of the socket, and a scene's network doesn't.
-type Kernel { arrivals: Deque<Moment> = Deque() }
+type Kernel { arrivals: Deque<Moment> = Deque(), drops: Int = 0 }
 
-shared port Machine = Kernel { note_arrival, take_arrival }
+shared port Machine = Kernel { note_arrival, take_arrival, note_drops, dropped }
 
 fn Kernel.note_arrival(edit self, date: Moment) { @arrivals.push_back(date) }
 
 fn Kernel.take_arrival(edit self) -> Moment? { @arrivals.pop_front() }
 
-data LinuxSocket { read_time: Duration }
+fn Kernel.note_drops(edit self, count: Int) { @drops += count }
+
+fn Kernel.dropped(self) -> Int { @drops }
+
+data LinuxSocket { read_time: Duration = 0s }
 
 LinuxSocket is Datagrams {
   forward open,
     set_option,
-    get_option,
     bind,
     connect,
     listen,
@@ -500,6 +503,14 @@ LinuxSocket is Datagrams {
     send_path,
     reply_from,
     receive_local
+
+  fn get_option(self, socket: net.Socket, what: SocketOption) -> Datagrams.get_option {
+    if what is :dropped {
+      :ok(:number(Machine.dropped()))
+    } else {
+      Datagrams.get_option(socket, what)
+    }
+  }
 
   fn receive(self, socket: net.Socket, edit into: List<u8>, limit: Int) -> Datagrams.receive {
     _ = tasks.sleep(@read_time)
@@ -519,19 +530,85 @@ fn arrive_at_once(probes: [Probe]) {
   }
 }
 
-test "a copy that came in time isn't lost by waiting behind others until its period has ended" {
-  with Machine = Kernel {} {
+test "a copy that came in time isn't lost by waiting behind others until its period has ended"
     with Datagrams = LinuxSocket { read_time: 4ms } {
-      with_server(() => {
-        warm_up()
-        arrive_at_once([first_probe("pay")])
-        wait(1600ms)
-        others = List.filled_by(200, nth => Probe { ..first_probe("other"), counter: u32(nth) })
-        arrive_at_once(others + [Probe { ..first_probe("pay"), side: :b }])
-        wait(4s)
-        expect line_about("path_b").starts_with("timely=0 late=1 lost=0 ")
-        expect line_about("collector", "status") == "stalls=0 saving=ok"
-      })
+  with_server(() => {
+    warm_up()
+    arrive_at_once([first_probe("pay")])
+    wait(1600ms)
+    others = List.filled_by(200, nth => Probe { ..first_probe("other"), counter: u32(nth) })
+    arrive_at_once(others + [Probe { ..first_probe("pay"), side: :b }])
+    wait(4s)
+    expect line_about("path_b").starts_with("timely=0 late=1 lost=0 ")
+    expect line_about("collector", "status") == "stalls=0 saving=ok"
+  })
+}
+
+// What happens as a number is sent: how many of its copies are left, and what Linux adds to the
+// socket's count of drops and to the whole machine's three counts.
+table Trouble           | copies: Size | dropped: Int | damaged: Int | full: Int | no_memory: Int {
+  nothing               | 2            | 0            | 0            | 0         | 0
+  damaged_noise         | 2            | 3            | 3            | 0         | 0
+  damage_elsewhere      | 2            | 0            | 5            | 0         | 0
+  damaged_on_b          | 1            | 1            | 1            | 0         | 0
+  overflow              | 0            | 2            | 0            | 2         | 0
+  overflow_amid_damage  | 0            | 3            | 9            | 2         | 0
+  no_memory_amid_damage | 0            | 2            | 9            | 0         | 2
+  unexplained           | 0            | 200          | 0            | 0         | 0
+}
+
+const counter_names = ["InErrors", "RcvbufErrors", "SndbufErrors", "InCsumErrors", "MemErrors"]
+
+fn counters_after(troubles: [Trouble]) -> List<Text> {
+  damaged = troubles.sum(it => it.damaged)
+  full = troubles.sum(it => it.full)
+  no_memory = troubles.sum(it => it.no_memory)
+  [damaged + full + no_memory, full, 0, damaged, no_memory].map(count => "{70 + count}")
+}
+
+fn snmp_after(troubles: [Trouble]) -> Text {
+  "Tcp: InCsumErrors\nTcp: 4\nUdp: {counter_names.join(" ")}\nUdp: {counters_after(troubles).join(" ")}\n"
+}
+
+fn snmp6_after(troubles: [Trouble]) -> Text {
+  var text = "Icmp6InCsumErrors  \t4\n"
+  for at, count in counters_after(troubles) { text.add("Udp6{counter_names[at]}  \t{count}\n") }
+  text
+}
+
+table Pause    | time: Duration {
+  short        | 20ms
+  about_a_tick | 100ms
+  long         | 2500ms
+}
+
+data Event { trouble: Trouble, is_over_v6: Bool, pause: Pause }
+
+test "damage is never a miss of the collector's, and any other drop is" (events: [Event; 3])
+    with Datagrams = LinuxSocket {} {
+  (snmp, snmp6) = (snmp_after([]), snmp6_after([]))
+  with_server(files: [("/proc/net/snmp", snmp), ("/proc/net/snmp6", snmp6)], () => {
+    warm_up()
+    sender = Sender(1)
+    sender.send(0)
+    var over_v4 = List<Trouble>(), over_v6 = List<Trouble>()
+    for nth, event in events {
+      if event.is_over_v6 { over_v6.push(event.trouble) } else { over_v4.push(event.trouble) }
+      write_file("/proc/net/snmp", snmp_after(over_v4))
+      write_file("/proc/net/snmp6", snmp6_after(over_v6))
+      Machine.note_drops(event.trouble.dropped)
+      sender.send(u32(nth + 1), Side.all[..event.trouble.copies])
+      wait(event.pause.time)
     }
-  }
+
+    sender.send(4)
+    wait(4s)
+    troubles = over_v4 + over_v6
+    expect line_about("datagrams", "status").ends_with(" dropped={troubles.sum(it => it.dropped)}")
+    expect line_about("path_a").contains(" late=0 lost=0 ")
+    if troubles.all(it => it.copies > 0) {
+      expect line_about("numbers") == "counted=5 unobserved=0"
+      expect line_about("path_b").contains(" late=0 lost={troubles.count(it => it.copies == 1)} ")
+    }
+  })
 }
