@@ -7,10 +7,6 @@
 - **Do paths fail together if they lose nearby numbers, but not the same ones?** No. So a brief
   fault at a shared point that the two copies reach at different times gives `independent`. The
   alternative is to count losses within a few numbers of each other.
-- **Should anyone be able to stop the counting?** They can, without the key. Every datagram that the
-  socket drops is a miss for every stream, and Linux counts one with a bad checksum as dropped. So
-  one a second, from a stranger or a corrupting path, leaves everything `unobserved`. Ignoring drops
-  would count an overload as loss on both paths. For now, let only senders reach the port.
 
 ## Rules that must always hold
 1. Once its waiting period ends, each number is counted exactly once per path, as timely, late or lost.
@@ -28,11 +24,13 @@
    is a replay, which looks like a network's own duplicate. Replaying a copy that the collector has
    taken adds one to `repeated`, `expired` or `stray`, and changes nothing else in the record. A
    copy that it never took can't be told from a slow one, so it counts if its number is still open.
+8. Damaged datagrams alone leave nothing unobserved, and a real overflow is never blamed on a path.
+   Where the machine can't tell them apart, as README.md describes, a drop is a miss.
 
 ## Other rules
-- After the collector restarts, drops a datagram or stalls for over half of `--wait`, all that was
-  due and not yet counted is `unobserved`, even in a real outage. A date that steps forward counts
-  as a stall, since that's how a suspended machine shows.
+- After the collector restarts, drops a datagram that may be sound, or stalls for over half of
+  `--wait`, all that was due and not yet counted is `unobserved`, even in a real outage. A date that
+  steps forward counts as a stall, since that's how a suspended machine shows.
 - One such miss hides the whole of an outage of both paths, even the part after the collector came
   back, since nothing says when the missing numbers were sent.
 - Silence is no loss. A missing number counts only once a later number of the same run shows that it

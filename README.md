@@ -66,6 +66,15 @@ overlapping just once. And a shared fault goes unseen if it takes different numb
 `status` counts datagrams that were accepted, rejected, over a quota or dropped by the collector's
 own machine, and says whether the collector has stalled or is failing to save.
 
+A datagram with a bad UDP checksum never came, as far as the records go, though `status` may count
+it as dropped. Any other drop is the collector's own miss, and leaves numbers `unobserved`. Linux
+gives the causes of drops only for the whole machine, in /proc/net/snmp and /proc/net/snmp6, so:
+- A damaged datagram is still a miss if any UDP socket on the machine overflows within about 0.2 s
+  of it. So is every one if those files can't be read, or lack `MemErrors`, as before Linux 5.11.
+  The collector logs that as it starts.
+- A datagram that the machine's own policy turns away at the socket, as IPsec can, passes for
+  damaged if damaged ones arrive with it.
+
 ## A probe
 
 To write your own sender, put these fields in one datagram. Numbers are unsigned and big-endian.
@@ -98,11 +107,11 @@ Proved, of the collector's counting in memory:
   within its waiting period and wasn't stray.
 - **Restarts.** No loss is counted before a run's first number. No burst or incident reaches back
   past that, or across unobserved numbers or the collector's restart.
-- **The collector's own misses.** A tick notices a reported drop, and any pause of over half of
-  `--wait`. No number that was heard before then and is still waiting is blamed on a path, and nor
-  is the gap after the last one counted. If a run begins a whole `--wait` after the last such miss,
-  with copies that come in time, none of its numbers is unobserved until the next miss, however far
-  later stamps leap.
+- **The collector's own misses.** A tick takes two things for a miss, and no others: a reported
+  drop that it isn't told was damage, and a pause of over half of `--wait`. No number that was heard
+  before then and is still waiting is blamed on a path, and nor is the gap after the last one
+  counted. If a run begins a whole `--wait` after the last such miss, with copies that come in time,
+  none of its numbers is unobserved until the next miss, however far later stamps leap.
 - **Saving.** A record grows by exactly the numbers that its runs close, and a run that has moved
   is handed over for saving together with its record. A resumed run reopens no number that it had
   saved as heard.
@@ -128,11 +137,12 @@ Only tested:
   `--wait` after a miss
 - that ticks and saves happen on time, that the machine reports its drops and when each datagram
   arrived, and that the reckoning of how far the socket has been read never gets ahead of it
+- telling damaged datagrams from an overflow
 - that each start of a sender is a new run, and the rest of the sender
 - reordering, the split of spare copies into three kinds, and the bursts' groups (against generated
   networks), and the statistics (against exact values and simulated links)
 - the reports' text
 - writing to the disk, trying a failed save again, and reading it back after a crash
 
-test/run.py tries the built program on real sockets, slow/quotas.py fills its quotas, and
-slow/memory.py measures what it keeps of a finished run.
+test/run.py tries the built program on real sockets, and with damaged datagrams if it may open a raw
+one. slow/quotas.py fills its quotas, and slow/memory.py measures what it keeps of a finished run.

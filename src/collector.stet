@@ -27,7 +27,7 @@ pub data Health {
   accepted: Count = 0,
   rejected: Count = 0,     // not a probe, or not signed with the key
   over_quota: Count = 0,   // for a stream or a run that there was no room for
-  dropped: Int = 0,        // by this machine, because the socket's buffer was full
+  dropped: Int = 0,        // by this machine, because they were damaged or the socket was full
   stalls: Count = 0,       // times that the collector itself was held up
   is_saving: Bool = true,  // whether the latest save succeeded
 }
@@ -224,7 +224,8 @@ pub fn Collector.reject(edit self) {
 }
 
 // Counts the numbers whose waiting period ended by `read_through`, since a copy that arrived after
-// that may be unread. `dropped` is the socket's running count.
+// that may be unread. `dropped` is the socket's running count, and `is_damage` says that all of its
+// rise since the last tick is known to be damaged datagrams, which count as never having come.
 //
 // A collector that's overrun or paused misses both copies of a number, which looks just like the
 // shared weak point that it's there to find. So it gives up on whatever was due before it noticed.
@@ -234,11 +235,12 @@ pub fn Collector.tick(
   date: Moment,
   dropped: Int,
   read_through: MonotonicTime,
+  is_damage: Bool = false,
 ) {
-  // It stops answering for the past exactly when it has dropped a datagram, or may have been held
+  // It stops answering for the past exactly when it may have dropped a sound datagram, or been held
   // up for over half of the waiting period. A pause can take up all of the time between two ticks.
   spec longest_pause = old @periods.wait / 2
-  spec has_missed = dropped != old @counters.dropped
+  spec has_missed = (dropped != old @counters.dropped and not is_damage)
     or now - old @last_tick > longest_pause
     or (old @last_tick_date is some(then) and date - then > longest_pause)
   claim @watching_since == if has_missed { now } else { old @watching_since }
@@ -264,7 +266,7 @@ pub fn Collector.tick(
   elapsed = max(now - @last_tick, date - (@last_tick_date else date))
   has_stalled = elapsed > @periods.wait / 2
   if has_stalled { increase(edit @counters.stalls, 1) }
-  if has_stalled or dropped != @counters.dropped { @watching_since = now }
+  if has_stalled or (dropped != @counters.dropped and not is_damage) { @watching_since = now }
   @last_tick = now
   @last_tick_date = date
   @counters.dropped = dropped

@@ -6,15 +6,22 @@ import tasks
 import ./backlog { Unread }
 import ./clocks
 import ./collector { Live }
+import ./drops { Causes, Drops }
 import ./probe { SigningKey }
 
-pub fn listen(address: net.Address) -> net.Socket {
+// Also returns the causes of the machine's drops so far, none of which can be this socket's.
+pub fn listen(address: net.Address) -> (net.Socket, Causes?) {
+  causes = drops.read_causes()
+  if causes is none {
+    Log.line("this system doesn't say why it drops datagrams, so damage would look like overload")
+  }
+
   socket = net.listen_udp(address.host, address.port)
   if Datagrams.set_option(socket, :timestamps, :on) is not :done {
     Log.line("this system doesn't say when a datagram arrived, so a pause would look like delay")
   }
 
-  socket
+  (socket, causes)
 }
 
 fn handle_datagram(datagram: [u8], key: SigningKey, arrived: MonotonicTime, date: Moment) {
@@ -49,10 +56,10 @@ fn dropped_datagrams(socket: net.Socket) -> Int? {
   if Datagrams.get_option(socket, :dropped) is :ok(:number(count)) { count } else { none }
 }
 
-fn keep_time(socket: net.Socket, tick_interval: Duration) {
+fn keep_time(socket: net.Socket, first_causes: Causes?, tick_interval: Duration) {
   // A tick counts numbers only up to where the socket has been read, since a copy that came in time
   // may still be in it.
-  claim before Live.tick(_, _, _, read_through) {
+  claim before Live.tick(_, _, _, read_through, _) {
     last Unread.note_tick(_) returned read and read == read_through
   }
 
@@ -60,20 +67,25 @@ fn keep_time(socket: net.Socket, tick_interval: Duration) {
     Log.line("this system doesn't count dropped datagrams, so an overload would look like loss")
   }
 
+  var seen = Drops(first_causes)
   while tasks.sleep(tick_interval) is :woke {
     dropped = dropped_datagrams(socket) else 0  // first, so that every drop in it is before `now`
+    is_damage = seen.note(dropped, drops.read_causes())
     now = clocks.read()
-    Live.tick(now.steady, now.date, dropped, Unread.note_tick(now.steady))
+    Live.tick(now.steady, now.date, dropped, Unread.note_tick(now.steady), is_damage)
   }
 }
 
 // Runs until it's canceled.
-pub fn run(socket: net.Socket, key: SigningKey, tick_interval: Duration) {
+pub fn run(socket: net.Socket, first_causes: Causes?, key: SigningKey, tick_interval: Duration) {
   // The collector is given a probe only if it's the one whose signature has just been checked with
   // this key.
   claim before Live.receive(given, _, _) {
     last probe.decode(_, key) returned some(checked) and checked == given
   }
 
-  _ = tasks.all(() => receive_probes(socket, key), () => keep_time(socket, tick_interval))
+  _ = tasks.all(
+    () => receive_probes(socket, key),
+    () => keep_time(socket, first_causes, tick_interval),
+  )
 }

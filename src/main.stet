@@ -62,7 +62,7 @@ fn signing_key() -> SigningKey {
 
 // Returns when the server has been told to stop.
 fn collect(options: ServeOptions, key: SigningKey, tokens: config.Tokens) {
-  socket = intake.listen(options.probes)
+  (socket, first_causes) = intake.listen(options.probes)
   began = Clock.monotonic()
   var collector = Collector(Periods { timely: options.timely, wait: options.wait }, began)
   state.restore(edit collector)
@@ -75,7 +75,10 @@ fn collect(options: ServeOptions, key: SigningKey, tokens: config.Tokens) {
       connection => talk.handle_connection(edit connection, tokens),
       talk.send_goodbye,
       background: () => {
-        _ = tasks.all(() => intake.run(socket, key, tick_interval(options.wait)), state.keep_saving)
+        _ = tasks.all(
+          () => intake.run(socket, first_causes, key, tick_interval(options.wait)),
+          state.keep_saving,
+        )
       },
     )
     if not has_listened or not state.save() { tasks.quit(1) }
