@@ -1,16 +1,26 @@
 // Tries the verdict on made-up networks whose truth is known.
 import random
 import ./independence { Finding }
+import ./report
 
 // `losses` is called for each number in turn, and says whether A and B lost it.
-fn finding_for(numbers: Size, losses: fn(Int) -> (Bool, Bool)) -> Finding? {
+fn record_for(numbers: Size, losses: fn(Int) -> (Bool, Bool)) -> Record {
   var record = Record(), streaks = Streaks {}
   for number in 0..numbers {
     (a, b) = losses(number)
     record.count(edit streaks, PerPath { a: fate_if_lost(a), b: fate_if_lost(b) }, 1)
   }
 
-  record.verdict()?.finding
+  record
+}
+
+fn finding_for(numbers: Size, losses: fn(Int) -> (Bool, Bool)) -> Finding? {
+  record_for(numbers, losses).verdict()?.finding
+}
+
+fn Record.verdict_line(self) -> Text {
+  line = report.stream_lines("pay", self).last() else panic("a report has lines")
+  line.trim_prefix("independence ")
 }
 
 fn fate_if_lost(is_lost: Bool) -> Fate {
@@ -134,6 +144,18 @@ test "a shared link is found beneath the paths' own losses, even if it reaches o
   })
 
   expect finding == :dependent
+}
+
+test "a shared fault is found if the paths' losses are up to three numbers apart, but not four" {
+  (on_a, on_b) = each((700, 702), (703, 700), (700, 704), (704, 700))
+  record = record_for(30_000, n => (n % 1500 == on_a, n % 1500 == on_b))
+  expect record.tally.either.lost == 0
+  expect record.verdict_line()
+    == if (on_a - on_b).abs() <= 3 {
+      "verdict=dependent incidents_a=20 incidents_b=20 p=0.000000"
+    } else {
+      "verdict=independent incidents_a=20 incidents_b=20 p=1.000000"
+    }
 }
 
 test "a gap counts the same whole as it does a number at a time" (
