@@ -158,6 +158,24 @@ test "a shared fault is found if the paths' losses are up to three numbers apart
     }
 }
 
+type Lag = i8 where -3 <= it <= 3
+type Length = u8 where 1 <= it <= 5
+
+// One visit of a shared fault: how much later it reaches B, and how many numbers each path loses.
+data Visit { lag: Lag, length: PerPath<Length> }
+
+test "a fault that keeps reaching both paths within three numbers is found, whichever is first" (
+  visits: [Visit; 12],
+) {
+  finding = finding_for(visits.size * 1100, n => {
+    Visit { lag, length } = visits[n / 1100]
+    since = n % 1100 - 50
+    (0 <= since < length.a, 0 <= since - lag < length.b)
+  })
+
+  expect finding == :dependent
+}
+
 test "a gap counts the same whole as it does a number at a time" (
   steps: List<(u8, PerPath<Fate>)>,
 ) {
