@@ -4,9 +4,6 @@
 - **How far apart must two incidents be to count as separate?** Eight arrivals. So if both paths
   have spells of partial loss, one chance overlap can still give `dependent`: it did for 2 of 40
   separate pairs whose spells lost 10%. A longer calm would make that rarer, but slow every verdict.
-- **Do paths fail together if they lose nearby numbers, but not the same ones?** No. So a brief
-  fault at a shared point that the two copies reach at different times gives `independent`. The
-  alternative is to count losses within a few numbers of each other.
 
 ## Rules that must always hold
 1. Once its waiting period ends, each number is counted exactly once per path, as timely, late or lost.

@@ -50,18 +50,20 @@ otherwise lost.
 
 Two long outages that overlap once by chance shouldn't count as thousands of coincidences, so the
 verdict rests on *incidents*. An incident begins with a loss that follows eight arrivals in a row,
-and lasts until there are eight again. It counts as one coincidence at most, however many incidents
-the other path begins meanwhile.
+and lasts until there are eight again. It's a *coincidence* when one path begins an incident on a
+number, and the other lost that number or any of the three before it. The other's incident has one
+coincidence at most, however many incidents the first path begins meanwhile.
 
 | Verdict | Meaning |
 |-|-|
 | `none` | One of the paths has had fewer than ten incidents |
-| `dependent` | One path begins incidents too often on numbers that the other loses (Fisher's exact test, `p` < 0.001) |
+| `dependent` | One path's incidents are coincidences too often (Fisher's exact test, `p` < 0.001) |
 | `inconclusive` | The incidents don't show that, yet significantly many numbers were lost on both. Look at `bursts_both` |
 | `independent` | There's no sign of a shared weak point so far |
 
 A verdict can mislead in two ways. Long spells of partial loss on both paths can give `dependent` by
-overlapping just once. And a shared fault goes unseen if it takes different numbers from each path.
+overlapping just once. And a shared fault goes unseen if its losses on the two paths are four or
+more numbers apart.
 
 `status` counts datagrams that were accepted, rejected, over a quota or dropped by the collector's
 own machine, and says whether the collector has stalled or is failing to save.

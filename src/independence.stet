@@ -13,6 +13,10 @@ import ./tally { Count, Tally, increase }
 
 // A loss begins a new incident if this many numbers in a row arrived on its path before it.
 const calm_length = 8
+
+// A shared fault can take different numbers from each path, so a path is still losing for this many
+// numbers after a loss.
+const reach = 3
 pub const min_incidents = 10
 const significance = 0.001
 
@@ -22,8 +26,16 @@ pub data Recovery {
   has_coincided: Bool = false,  // whether the other path began an incident during this one's
 }
 
+// Whether the path lost its next number or any of the three before it. That's unknown for a run's
+// first three, but they can't follow a calm.
+pub fn Recovery.is_losing(self, is_next_lost: Bool) -> Bool {
+  claim result == (is_next_lost or @arrived < 3)
+
+  is_next_lost or @arrived < reach
+}
+
 // One path's incidents. Each number that follows a calm is a trial of two things: whether this path
-// lost it, and whether the other did, in an incident that hasn't yet had a coincidence.
+// lost it, and whether the other was losing, in an incident that hasn't yet had a coincidence.
 pub type Onsets { trials: Crosstab = Crosstab {} }
 
 pub Onsets is store.Row
@@ -38,7 +50,7 @@ pub fn Onsets.add(
   edit own: Recovery,
   edit other: Recovery,
   is_lost: Bool,
-  is_lost_on_other: Bool,
+  is_other_losing: Bool,
   amount: Count,
 ) {
   require amount == 1 or (is_lost and amount > 0)
@@ -46,13 +58,13 @@ pub fn Onsets.add(
   claim @incidents() == (old self).incidents() + if begins_incident { 1 } else { 0 }
 
   // An incident has at most one coincidence, and lasts until eight numbers arrive in a row.
-  spec coincides = begins_incident and is_lost_on_other and not old other.has_coincided
+  spec coincides = begins_incident and is_other_losing and not old other.has_coincided
   claim @trials.both == old @trials.both + if coincides { 1 } else { 0 }
   claim other.has_coincided == (old other.has_coincided or coincides)
   claim own.has_coincided == (old own.has_coincided and own.arrived < 8)
 
   if own.arrived >= calm_length {
-    could_coincide = is_lost_on_other and not other.has_coincided
+    could_coincide = is_other_losing and not other.has_coincided
     @trials.add(is_lost, could_coincide, 1)
     if is_lost and could_coincide { other.has_coincided = true }
   }

@@ -106,8 +106,11 @@ pub fn Record.count(edit self, edit streaks: Streaks, fates: PerPath<Fate>, amou
   @bursts.a.add(edit streaks.lost.a, a_lost, amount)
   @bursts.b.add(edit streaks.lost.b, b_lost, amount)
   @joint_bursts.add(edit streaks.lost_on_both, a_lost and b_lost, amount)
-  @onsets.a.add(edit streaks.recovery.a, edit streaks.recovery.b, a_lost, b_lost, amount)
-  @onsets.b.add(edit streaks.recovery.b, edit streaks.recovery.a, b_lost, a_lost, amount)
+
+  a_losing = streaks.recovery.a.is_losing(a_lost)
+  b_losing = streaks.recovery.b.is_losing(b_lost)
+  @onsets.a.add(edit streaks.recovery.a, edit streaks.recovery.b, a_lost, b_losing, amount)
+  @onsets.b.add(edit streaks.recovery.b, edit streaks.recovery.a, b_lost, a_losing, amount)
 }
 
 // Passes over a run's next `amount` numbers, whose fates aren't known.
