@@ -69,6 +69,31 @@ test "one lossy spell that overlaps one outage of the other path is inconclusive
   expect finding == :inconclusive
 }
 
+test "one spell in which both paths are lossy is inconclusive" {
+  record = record_for(30_000, n => {
+    is_lossy = 5000 <= n < 6000
+    (n % 500 == 100 or (is_lossy and n % 20 == 0), n % 500 == 350 or (is_lossy and n % 30 == 0))
+  })
+
+  expect record.tally.either.lost == 16
+  expect record.verdict_line().starts_with("verdict=inconclusive incidents_a=108 incidents_b=92 ")
+}
+
+test "a fault that never lets up is still found" {
+  expect record_for(6000, n => (n % 20 == 10, n % 20 == 10)).verdict_line()
+    == "verdict=dependent incidents_a=300 incidents_b=300 p=0.000000"
+}
+
+test "the 1,000 numbers after a coincidence play no part in p, and the next one does" {
+  (last, p) = each((1050, "0.023810"), (1051, "0.002114"))
+  record = record_for(1100, n => {
+    is_lost = (n < 1000 and n % 100 == 50) or n == last
+    (is_lost, is_lost)
+  })
+
+  expect record.verdict_line() == "verdict=inconclusive incidents_a=11 incidents_b=11 p={p}"
+}
+
 test "separate paths aren't found dependent, even when their losses are bursty" {
   seed = each(0..20)
   burst = each(1, 30)
