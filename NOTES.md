@@ -1,9 +1,7 @@
 # Notes
 
 ## Open questions
-- **How far apart must two incidents be to count as separate?** Eight arrivals. So if both paths
-  have spells of partial loss, one chance overlap can still give `dependent`: it did for 2 of 40
-  separate pairs whose spells lost 10%. A longer calm would make that rarer, but slow every verdict.
+None.
 
 ## Rules that must always hold
 1. Once its waiting period ends, each number is counted exactly once per path, as timely, late or lost.
@@ -23,6 +21,8 @@
    copy that it never took can't be told from a slow one, so it counts if its number is still open.
 8. Damaged datagrams alone leave nothing unobserved, and a real overflow is never blamed on a path.
    Where the machine can't tell them apart, as README.md describes, a drop is a miss.
+9. Trouble that's over within 1,000 observed numbers in a row of one run adds one coincidence at most
+   to each path's test.
 
 ## Other rules
 - After the collector restarts, drops a datagram that may be sound, or stalls for over half of
@@ -55,7 +55,11 @@
   has delivered nothing since, or if a quicker probe shows that it was due before then. A leap of
   `--wait` or more doesn't do that to a number that came on both paths.
 - A copy that comes after the waiting period is `expired`, even if it's also a repeat.
-- Bursts and incidents don't reach across a restart or unobserved numbers.
+- Bursts, incidents, the look at three earlier numbers and the pause after a coincidence each belong
+  to one run. None reaches across a restart, the sender's or the collector's, or unobserved numbers.
+- An overlap during a pause isn't a coincidence, so it doesn't use up its incident's one. A loss at
+  the end of a pause still counts as one of the three before a number that follows it.
+- A record that was saved before there were pauses keeps the coincidences that it had.
 - Reports show what's on disk, which is about a second behind, and more while saving fails.
 - Records cover a stream's whole life and are never removed. To start afresh, use a new name.
 - There's room for 10,000 streams, and 100,000 runs of each. Probes for more are ignored, and only

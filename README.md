@@ -52,7 +52,9 @@ Two long outages that overlap once by chance shouldn't count as thousands of coi
 verdict rests on *incidents*. An incident begins with a loss that follows eight arrivals in a row,
 and lasts until there are eight again. It's a *coincidence* when one path begins an incident on a
 number, and the other lost that number or any of the three before it. The other's incident has one
-coincidence at most, however many incidents the first path begins meanwhile.
+coincidence at most, however many incidents the first path begins meanwhile. A lossy spell holds
+many incidents, so the 1,000 numbers after a coincidence play no part in `p`, for either path. Their
+losses and incidents are still counted and shown, and nothing in them lengthens that *pause*.
 
 | Verdict | Meaning |
 |-|-|
@@ -61,9 +63,9 @@ coincidence at most, however many incidents the first path begins meanwhile.
 | `inconclusive` | The incidents don't show that, yet significantly many numbers were lost on both. Look at `bursts_both` |
 | `independent` | There's no sign of a shared weak point so far |
 
-A verdict can mislead in two ways. Long spells of partial loss on both paths can give `dependent` by
-overlapping just once. And a shared fault goes unseen if its losses on the two paths are four or
-more numbers apart.
+A verdict can mislead in two ways. One overlap of partial loss on both paths can give `dependent` if
+it lasts for several thousand numbers. And a shared fault goes unseen if its losses on the two paths
+are four or more numbers apart.
 
 `status` counts datagrams that were accepted, rejected, over a quota or dropped by the collector's
 own machine, and says whether the collector has stalled or is failing to save.
@@ -107,8 +109,8 @@ Proved, of the collector's counting in memory:
   counted.
 - **Both paths.** A number is lost on both exactly when it's lost on each, so never if a copy came
   within its waiting period and wasn't stray.
-- **Restarts.** No loss is counted before a run's first number. No burst or incident reaches back
-  past that, or across unobserved numbers or the collector's restart.
+- **Restarts.** No loss is counted before a run's first number. No burst, incident or pause reaches
+  back past that, or across unobserved numbers or the collector's restart.
 - **The collector's own misses.** A tick takes two things for a miss, and no others: a reported
   drop that it isn't told was damage, and a pause of over half of `--wait`. No number that was heard
   before then and is still waiting is blamed on a path, and nor is the gap after the last one
@@ -124,6 +126,10 @@ Proved, of the collector's counting in memory:
   give one. It's `dependent` exactly when its `p` is below 0.001, and `independent` exactly when
   neither that nor the test on lost numbers is. Working out those p-values is only tested,
   and so is how seldom separate paths are called `dependent`.
+- **The pause.** A number adds one coincidence at most to each path's test. Both tests then stay as
+  they are for the run's next 1,000 numbers, whatever happens in them, while incidents are still
+  counted. Which numbers are trials and coincidences outside a pause is only tested, against a plain
+  model.
 
 Proved, of the whole program: the collector is given only probes that were signed with the key, with
 the fields that were signed. The records and the status are read only to save them, to restore them

@@ -135,10 +135,18 @@ test "a verdict appears once there are enough losses" {
 
     wait(4s)
     expect line_about("together") == "lost=10 expected_by_chance=0.99 ratio=10.10"
-
-    // Twenty numbers followed a calm, and the same ten were lost on both, so p is 2 / C(20, 10).
     expect line_about("independence")
-      == "verdict=dependent incidents_a=10 incidents_b=10 p=0.000011"
+      == "verdict=inconclusive incidents_a=10 incidents_b=10 p=1.000000"
+
+    // Nine more follow, each an outage that lasts as long as its pause.
+    for counter in u32(1010)..=10_100 {
+      if counter % 1010 < 9 { sender.send(counter) }
+    }
+
+    // Twenty numbers were trials, and the same ten were lost on both, so p is 2 / C(20, 10).
+    wait(4s)
+    expect line_about("independence")
+      == "verdict=dependent incidents_a=19 incidents_b=19 p=0.000011"
   })
 }
 

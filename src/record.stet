@@ -58,6 +58,7 @@ pub data Streaks {
   lost: PerPath<Count> = PerPath { a: 0, b: 0 },
   lost_on_both: Count = 0,
   recovery: PerPath<Recovery> = PerPath { a: Recovery {}, b: Recovery {} },
+  pause: Count = 0,  // how many of its next numbers play no part in the test on incidents
 }
 
 pub spec fn Streaks.longest(self) -> Int {
@@ -81,6 +82,10 @@ spec fn are_single(before: Bursts, after: Bursts, losses: Int) -> Bool {
   after.total() == before.total() + losses and after.longest <= max(before.longest, 1)
 }
 
+spec fn Record.coincidences_since(self, before: Record, side: Side) -> Int {
+  @onsets.on(side).trials.both - before.onsets.on(side).trials.both
+}
+
 // Counts a run's next `amount` numbers, which all met the same fates. Only a gap has several.
 pub fn Record.count(edit self, edit streaks: Streaks, fates: PerPath<Fate>, amount: Count) {
   require amount <= 1 or (fates.a is :lost and fates.b is :lost)
@@ -96,7 +101,26 @@ pub fn Record.count(edit self, edit streaks: Streaks, fates: PerPath<Fate>, amou
   claim @tally.either.lost == old @tally.either.lost + if is_lost_on_both { amount } else { 0 }
 
   claim if old streaks == Streaks {} and amount == 1 { @starts_afresh(old self) }
-  claim if old streaks == Streaks {} { streaks.longest() <= amount }
+  claim if old streaks == Streaks {} { streaks.longest() <= amount and streaks.pause == 0 }
+
+  // The 1,000 numbers after a coincidence play no part in either path's test, and nothing in them
+  // lengthens that pause. So brief trouble adds one coincidence at most to each.
+  claim every side: Side { 0 <= @coincidences_since(old self, side) <= 1 }
+  claim if @coincidences_since(old self, :a) + @coincidences_since(old self, :b) > 0 {
+    streaks.pause == max(1000 - (amount - 1), 0)
+  } else {
+    streaks.pause == max(old streaks.pause - amount, 0)
+  }
+
+  claim if old streaks.pause > 0 {
+    @onsets.a.trials == old @onsets.a.trials and @onsets.b.trials == old @onsets.b.trials
+  }
+
+  // A loss after eight arrivals is an incident, even in a pause.
+  claim every side: Side {
+    begins = amount > 0 and fates.on(side) is :lost and (old streaks).recovery.on(side).arrived >= 8
+    @onsets.on(side).incidents() == (old @onsets).on(side).incidents() + if begins { 1 } else { 0 }
+  }
 
   if amount == 0 { return }
   @tally.add(fates, amount)
@@ -106,11 +130,8 @@ pub fn Record.count(edit self, edit streaks: Streaks, fates: PerPath<Fate>, amou
   @bursts.a.add(edit streaks.lost.a, a_lost, amount)
   @bursts.b.add(edit streaks.lost.b, b_lost, amount)
   @joint_bursts.add(edit streaks.lost_on_both, a_lost and b_lost, amount)
-
-  a_losing = streaks.recovery.a.is_losing(a_lost)
-  b_losing = streaks.recovery.b.is_losing(b_lost)
-  @onsets.a.add(edit streaks.recovery.a, edit streaks.recovery.b, a_lost, b_losing, amount)
-  @onsets.b.add(edit streaks.recovery.b, edit streaks.recovery.a, b_lost, a_losing, amount)
+  is_lost = PerPath { a: a_lost, b: b_lost }
+  independence.add(edit @onsets, edit streaks.recovery, edit streaks.pause, is_lost, amount)
 }
 
 // Passes over a run's next `amount` numbers, whose fates aren't known.

@@ -43,7 +43,8 @@ test "the tenth incident on both paths brings the first verdict" {
   expect finding_for(0, _ => (false, false)) is none
   expect finding_for(999, n => (n % 100 == 99, n % 100 == 99)) is none
   expect finding_for(999, n => (n % 10 == 9, n % 100 == 99)) is none
-  expect finding_for(1000, n => (n % 100 == 99, n % 100 == 99)) == :dependent
+  expect finding_for(1000, n => (n % 100 == 99, n % 100 == 99)) == :inconclusive
+  expect finding_for(11_000, n => (n % 1100 == 1099, n % 1100 == 1099)) == :dependent
   expect finding_for(1000, n => (n % 100 == 49, n % 100 == 99)) == :independent
 }
 

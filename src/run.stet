@@ -405,11 +405,12 @@ fn Run.count_oldest(edit self, edit record: Record, wait: Duration, watching_sin
     }
   }
 
-  // No burst or incident reaches across unobserved numbers, or back past a restart.
+  // No burst, incident or pause reaches across unobserved numbers, or back past a restart.
   spec is_fresh = old @last_closed_due is none or (old @streaks == Streaks {} and gap == 0)
   claim if is_fresh or record.unobserved > old record.unobserved {
     record.starts_afresh(old record)
       and @streaks.longest() <= record.tally.numbers - old record.tally.numbers
+      and @streaks.pause == 0
   }
 
   if @window.last_closed is none { @first = @window.oldest()?.number }
