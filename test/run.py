@@ -138,9 +138,9 @@ def check_overflow_amid_damage(collector, raw):
         if counter == 50:
             collector.process.send_signal(signal.SIGSTOP)
             send_damaged(raw, bytes(100))
-            for _ in range(20_000):
-                collector.network.send(bytes(100))
-            for _ in range(21_000):
+            for size in [60_000] * 500 + [100] * 200:
+                collector.network.send(bytes(size))
+            for _ in range(1000):
                 send_damaged(raw, bytes(10))
         if counter == 60:
             collector.process.send_signal(signal.SIGCONT)
