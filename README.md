@@ -74,8 +74,9 @@ A datagram with a bad UDP checksum never came, as far as the records go, though 
 it as dropped. Any other drop is the collector's own miss, and leaves numbers `unobserved`. Linux
 gives the causes of drops only for the whole machine, in /proc/net/snmp and /proc/net/snmp6, so:
 - A damaged datagram is still a miss if any UDP socket on the machine overflows within about 0.2 s
-  of it. So is every one if those files can't be read, or lack `MemErrors`, as before Linux 5.11.
-  The collector logs that as it starts.
+  of it.
+- Every drop is a miss if those files can't be read, or lack `MemErrors`, as before Linux 5.11. The
+  collector logs that as it starts.
 - A datagram that the machine's own policy turns away at the socket, as IPsec can, passes for
   damaged if damaged ones arrive with it.
 
