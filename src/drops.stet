@@ -6,11 +6,11 @@
 import io
 
 // How many UDP datagrams the machine has dropped, by cause.
-pub data Causes { damaged: Int, no_room: Int }
+pub data Causes { damaged: i128, no_room: i128 }
 
 fn causes_by_name(count: fn(Str) -> Int?) -> Causes? {
   (buffer_full, no_memory) = (try count("RcvbufErrors"), try count("MemErrors"))
-  Causes { damaged: try count("InCsumErrors"), no_room: buffer_full + no_memory }
+  Causes { damaged: try count("InCsumErrors"), no_room: i128(buffer_full) + no_memory }
 }
 
 // This file has a line of names, and then a line of their values.

@@ -28,6 +28,14 @@ test "the causes are those of UDP, over IPv4 and any IPv6" {
   expect read_causes() == Causes { damaged: 44, no_room: 33 }
 }
 
+test "the largest counts still add up" {
+  most = Int.max_value()
+  Fs.files["/proc/net/snmp"] = copy snmp.bytes
+  Fs.files["/proc/net/snmp6"] =
+    concat(["Udp6RcvbufErrors {most}\nUdp6InCsumErrors {most}\nUdp6MemErrors 2"])
+  expect read_causes() == Causes { damaged: i128(most) + 4, no_room: i128(most) + 5 }
+}
+
 test "the causes are unknown if a count is left out or a file can't be read" {
   path = each("/proc/net/snmp", "/proc/net/snmp6")
   left_out = each("RcvbufErrors", "InCsumErrors", "MemErrors", "")
