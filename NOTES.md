@@ -21,8 +21,8 @@ None.
    copy that it never took can't be told from a slow one, so it counts if its number is still open.
 8. Damaged datagrams alone leave nothing unobserved, and a real overflow is never blamed on a path.
    Where the machine can't tell them apart, as README.md describes, a drop is a miss.
-9. Trouble that's over within 1,000 observed numbers in a row of one run adds one coincidence at most
-   to each path's test.
+9. Trouble that's over within 1,000 observed numbers in a row of one run adds one coincidence at
+   most to each path's test.
 
 ## Other rules
 - After the collector restarts, drops a datagram that may be sound, or stalls for over half of
@@ -57,9 +57,9 @@ None.
 - A copy that comes after the waiting period is `expired`, even if it's also a repeat.
 - Bursts, incidents, the look at three earlier numbers and the pause after a coincidence each belong
   to one run. None reaches across a restart, the sender's or the collector's, or unobserved numbers.
-- An overlap during a pause isn't a coincidence, so it doesn't use up its incident's one. A loss at
-  the end of a pause still counts as one of the three before a number that follows it.
-- A record that was saved before there were pauses keeps the coincidences that it had.
+- An overlap during that pause isn't a coincidence, so it doesn't use up its incident's one. A loss
+  at the end of it still counts as one of the three before a number that follows it.
+- A record that was saved before there was such a pause keeps the coincidences that it had.
 - Reports show what's on disk, which is about a second behind, and more while saving fails.
 - Records cover a stream's whole life and are never removed. To start afresh, use a new name.
 - There's room for 10,000 streams, and 100,000 runs of each. Probes for more are ignored, and only

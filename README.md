@@ -110,8 +110,8 @@ Proved, of the collector's counting in memory:
   counted.
 - **Both paths.** A number is lost on both exactly when it's lost on each, so never if a copy came
   within its waiting period and wasn't stray.
-- **Restarts.** No loss is counted before a run's first number. No burst, incident or pause reaches
-  back past that, or across unobserved numbers or the collector's restart.
+- **Restarts.** No loss is counted before a run's first number. No burst, incident or pause after
+  a coincidence reaches back past that, or across unobserved numbers or the collector's restart.
 - **The collector's own misses.** A tick takes two things for a miss, and no others: a reported
   drop that it isn't told was damage, and a pause of over half of `--wait`. No number that was heard
   before then and is still waiting is blamed on a path, and nor is the gap after the last one
@@ -127,10 +127,10 @@ Proved, of the collector's counting in memory:
   give one. It's `dependent` exactly when its `p` is below 0.001, and `independent` exactly when
   neither that nor the test on lost numbers is. Working out those p-values is only tested,
   and so is how seldom separate paths are called `dependent`.
-- **The pause.** A number adds one coincidence at most to each path's test. Both tests then stay as
-  they are for the run's next 1,000 numbers, whatever happens in them, while incidents are still
-  counted. Which numbers are trials and coincidences outside a pause is only tested, against a plain
-  model.
+- **Coincidences.** A number adds one coincidence at most to each path's test, and that begins a
+  pause of exactly 1,000 numbers. Nothing that's counted in a pause changes either test or lengthens
+  the pause, and its incidents are still counted. That a run holds on to its pause is only tested,
+  and so is which other numbers are trials and coincidences, against a plain model.
 
 Proved, of the whole program: the collector is given only probes that were signed with the key, with
 the fields that were signed. The records and the status are read only to save them, to restore them
