@@ -23,6 +23,11 @@ None.
    Where the machine can't tell them apart, as README.md describes, a drop is a miss.
 9. Trouble that's over within 1,000 observed numbers in a row of one run adds one coincidence at
    most to each path's test.
+10. The list of outages agrees with the report. For each kind, the outages kept plus those unlisted
+    are exactly the report's bursts of that kind.
+11. No crash or restart repeats, shortens or redates an outage that a reader has seen. Only the limit
+    of 1,000 removes one.
+12. A restart or unobserved numbers never make an outage, or join two.
 
 ## Other rules
 - After the collector restarts, drops a datagram that may be sound, or stalls for over half of
@@ -60,7 +65,16 @@ None.
 - An overlap during that pause isn't a coincidence, so it doesn't use up its incident's one. A loss
   at the end of it still counts as one of the three before a number that follows it.
 - A record that was saved before there was such a pause keeps the coincidences that it had.
-- Reports show what's on disk, which is about a second behind, and more while saving fails.
+- A number's date is fixed when its first copy arrives: the collector's date then, less the copy's
+  delay. Setting the date afterward doesn't move it.
+- Outages of one kind with the same `from` are in the order that they began to be counted.
+- A blip that grows into a `both` costs the list of blips nothing. If it had pushed one out, that
+  one is listed again.
+- The limit goes by `from` alone. So it can push out an outage that's still going on, and after the
+  date is set back, a full list leaves new outages unlisted until the date catches up.
+- A period's dates take a capital `T` and `Z`, and no leap second, which the collector never writes.
+- Reports and lists of outages show what's on disk, which is about a second behind, and more while
+  saving fails.
 - Records cover a stream's whole life and are never removed. To start afresh, use a new name.
 - There's room for 10,000 streams, and 100,000 runs of each. Probes for more are ignored, and only
   `status` says so. A sender that's started each minute gets there in 69 days.
