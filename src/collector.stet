@@ -61,10 +61,11 @@ spec fn Stream.has_taken_in(
   before: Stream,
   probe: Probe,
   now: MonotonicTime,
+  date: Moment,
   periods: Periods,
 ) -> Bool {
   earlier = before.runs.get(probe.run) else Run.beginning_with(probe)
-  @runs.get(probe.run) is some(run) and run.has_taken_in(earlier, probe, now, periods)
+  @runs.get(probe.run) is some(run) and run.has_taken_in(earlier, probe, now, date, periods)
 }
 
 spec fn Stream.is_spare(self, probe: Probe, now: MonotonicTime, wait: Duration) -> Bool {
@@ -76,19 +77,26 @@ spec fn Stream.has_only_noted(self, before: Stream, spare: Probe) -> Bool {
     and every id: RunId { identical(@runs.get(id), before.runs.get(id)) }
 }
 
-fn Stream.receive(edit self, probe: Probe, now: MonotonicTime, date: Moment, periods: Periods) {
+fn Stream.receive(
+  edit self,
+  probe: Probe,
+  now: MonotonicTime,
+  date: Moment,
+  unread_for: Duration,
+  periods: Periods,
+) {
   // A probe touches only its own run, so a restart can't open a gap in an earlier one.
   claim every id: RunId {
     if id != probe.run { identical(@runs.get(id), (old @runs).get(id)) }
   }
 
   claim @record.tally == old @record.tally
-  claim @has_taken_in(old self, probe, now, periods)
+  claim @has_taken_in(old self, probe, now, date - unread_for, periods)
   claim if (old self).is_spare(probe, now, periods.wait) { @has_only_noted(old self, probe) }
 
   if not @runs.has(probe.run) { increase(edit @record.runs, 1) }
   edit run = @runs.get_or_insert(probe.run, Run.beginning_with(probe))
-  if run.receive(edit @record, probe, now, periods) { @record.last_heard = date }
+  if run.receive(edit @record, probe, now, date - unread_for, periods) { @record.last_heard = date }
   @active_runs.add(probe.run)
 }
 
@@ -191,15 +199,23 @@ fn Collector.has_room_for(self, probe: Probe) -> Bool {
   stream.runs.size < @quotas.runs_per_stream or stream.runs.has(probe.run)
 }
 
-// `now` is when the probe reached this machine. `date` is only for showing to readers.
-pub fn Collector.receive(edit self, probe: Probe, now: MonotonicTime, date: Moment) {
+// `now` is when the probe reached this machine, where it then lay `unread_for` a time. `date` is
+// when it was read, and is only for showing to readers.
+pub fn Collector.receive(
+  edit self,
+  probe: Probe,
+  now: MonotonicTime,
+  date: Moment,
+  unread_for: Duration = 0s,
+) {
   // Within the quotas, a probe always reaches its own run of its own stream.
   spec before = (old @streams).get(probe.stream) else Stream {}
   spec quotas = old @quotas
   spec has_stream = (old @streams).has(probe.stream) or old @streams.size < quotas.streams
   spec has_run = before.runs.has(probe.run) or before.runs.size < quotas.runs_per_stream
   claim if has_stream and has_run {
-    @streams.get(probe.stream) is some(stream) and stream.has_taken_in(before, probe, now, @periods)
+    @streams.get(probe.stream) is some(stream)
+      and stream.has_taken_in(before, probe, now, date - unread_for, @periods)
   }
 
   // A replay adds one to a count of spare copies, and changes nothing else in its stream.
@@ -214,7 +230,7 @@ pub fn Collector.receive(edit self, probe: Probe, now: MonotonicTime, date: Mome
   if not @has_room_for(probe) { return increase(edit @counters.over_quota, 1) }
   increase(edit @counters.accepted, 1)
   edit stream = @streams.get_or_insert_by(probe.stream, () => Stream {})
-  stream.receive(probe, now, date, @periods)
+  stream.receive(probe, now, date, unread_for, @periods)
 }
 
 pub fn Collector.reject(edit self) {

@@ -24,12 +24,12 @@ pub fn listen(address: net.Address) -> (net.Socket, Causes?) {
   (socket, causes)
 }
 
-fn handle_datagram(datagram: [u8], key: SigningKey, arrived: MonotonicTime, date: Moment) {
+fn handle_datagram(datagram: [u8], key: SigningKey, arrived: MonotonicTime, now: clocks.Now) {
   // Every valid probe is passed on, once.
   claim Live.receive.calls.size == if probe.decode(datagram, key) is none { 0 } else { 1 }
 
   received = probe.decode(datagram, key) else return Live.reject()
-  Live.receive(received, arrived, date)
+  Live.receive(received, arrived, now.date, unread_for: now.steady - arrived)
 }
 
 fn receive_probes(socket: net.Socket, key: SigningKey) {
@@ -40,7 +40,7 @@ fn receive_probes(socket: net.Socket, key: SigningKey) {
       :ok(received) => {
         now = clocks.read()
         age = now.date - (received.time else now.date)
-        handle_datagram(datagram, key, Unread.note_read(age, now.steady), now.date)
+        handle_datagram(datagram, key, Unread.note_read(age, now.steady), now)
       }
       :failed(:refused) | :timed_out | :canceled => {}
       :failed(_) | :malformed => {
@@ -80,7 +80,7 @@ fn keep_time(socket: net.Socket, first_causes: Causes?, tick_interval: Duration)
 pub fn run(socket: net.Socket, first_causes: Causes?, key: SigningKey, tick_interval: Duration) {
   // The collector is given a probe only if it's the one whose signature has just been checked with
   // this key.
-  claim before Live.receive(given, _, _) {
+  claim before Live.receive(given, _, _, _) {
     last probe.decode(_, key) returned some(checked) and checked == given
   }
 

@@ -123,6 +123,7 @@ pub spec fn Run.has_taken_in(
   before: Run,
   probe: Probe,
   now: MonotonicTime,
+  date: Moment,
   periods: Periods,
 ) -> Bool {
   if not before.is_open_to(probe) { return identical(self, before) }
@@ -131,7 +132,8 @@ pub spec fn Run.has_taken_in(
   is_timed = if before.window.find(number) is some(known) {
     slot.timing == known.timing
   } else {
-    slot.timing == Timing { sent: probe.sent, heard: now, due: min(@baseline.due(probe.sent), now) }
+    due = min(@baseline.due(probe.sent), now)
+    slot.timing == Timing { sent: probe.sent, heard: now, due, due_date: date - (now - due) }
   }
 
   earned = periods.fate(now - slot.timing.due + (slot.timing.sent - probe.sent))
@@ -167,9 +169,15 @@ fn Run.number_of(self, probe: Probe) -> Number? {
   number
 }
 
-fn time_first_copy(edit baseline: Baseline, sent: Duration, now: MonotonicTime) -> Timing {
+fn time_first_copy(
+  edit baseline: Baseline,
+  sent: Duration,
+  now: MonotonicTime,
+  date: Moment,
+) -> Timing {
   baseline.observe(sent, now)
-  Timing { sent, heard: now, due: min(baseline.due(sent), now) }
+  due = min(baseline.due(sent), now)
+  Timing { sent, heard: now, due, due_date: date - (now - due) }
 }
 
 // Returns whether the copy was news. One that wasn't may be a replay, which needs no key.
@@ -178,9 +186,10 @@ pub fn Run.receive(
   edit record: Record,
   probe: Probe,
   now: MonotonicTime,
+  date: Moment,
   periods: Periods,
 ) -> Bool {
-  claim @has_taken_in(old self, probe, now, periods)
+  claim @has_taken_in(old self, probe, now, date, periods)
 
   // Sending the same copy again, at any later time, makes it a spare, and a spare is only counted.
   claim every later: MonotonicTime { later < now or @is_spare(probe, later, periods.wait) }
@@ -203,7 +212,7 @@ pub fn Run.receive(
 
   if number > @newest.number { @newest = Stamp { number, sent: probe.sent } }
   known = @window.find(number)
-  timing = known?.timing else time_first_copy(edit @baseline, probe.sent, now)
+  timing = known?.timing else time_first_copy(edit @baseline, probe.sent, now, date)
 
   // The two stamps differ if this is a replay from an earlier lap of the counter.
   fate = periods.fate(now - timing.due + (timing.sent - probe.sent))

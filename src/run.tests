@@ -18,7 +18,13 @@ fn Bench.new(first: u32 = 0) -> Bench {
 
 fn Bench.arrive(edit self, side: Side, nth: Size, delay: Duration = 0s) {
   probe = nth_probe(@first, side, nth)
-  _ = @run.receive(edit @record, probe, start + probe.sent + delay, periods)
+  _ = @run.receive(
+    edit @record,
+    probe,
+    start + probe.sent + delay,
+    Moment.epoch() + probe.sent + delay,
+    periods,
+  )
 }
 
 // By default, the collector was watching for a whole waiting period before the run began.
@@ -55,6 +61,14 @@ test "a delay that both paths share is seen" {
   for side in Side.all { bench.arrive(side, 2, 5s) }
   bench.settle()
   expect bench.record.tally.either == FateCounts { timely: 1, late: 1, lost: 1 }
+}
+
+test "a number is dated by when it was due, however late its copies come" {
+  var bench = Bench()
+  bench.arrive(:a, 0)
+  bench.arrive(:a, 1, 1s)
+  bench.arrive(:b, 1, 1500ms)
+  expect bench.run.window.find(1)?.timing.due_date == Moment.epoch() + 10ms
 }
 
 test "loss, reordering and repeats are told apart, wherever the counter wraps" {
@@ -114,6 +128,7 @@ fn Bench.leap(edit self, nth: Size, leap: Duration) {
     edit @record,
     Probe { ..probe, sent: probe.sent + leap },
     start + probe.sent,
+    Moment.epoch() + probe.sent,
     periods,
   )
 }
