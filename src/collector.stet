@@ -1,6 +1,7 @@
 // Every stream that the collector knows, and each one's runs. Nothing here waits or reads a clock.
 must only panic explicitly
 
+import ./outage { Latest }
 import ./paths { Fate, Side }
 import ./probe { Probe, RunId, StreamName }
 import ./record { Record }
@@ -34,6 +35,7 @@ pub data Health {
 
 type Stream {
   record: Record = Record(),
+  unsaved_outages: Latest = Latest(),
 
   // A silent run is kept, since it may be in an outage of both paths, however long that lasts.
   runs: Map<RunId, Run> = Map(),
@@ -156,7 +158,7 @@ fn Stream.settle(edit self, now: MonotonicTime, wait: Duration, watching_since: 
     }
 
     edit run = @runs.get(id) else panic("a run is never removed")
-    run.settle(edit @record, now, wait, watching_since)
+    run.settle(edit @record, edit @unsaved_outages, now, wait, watching_since)
   }
 }
 
@@ -294,8 +296,14 @@ pub fn Collector.health(self) -> Health { @counters }
 
 // ## Saving
 
-// A stream's record, with the progress of each run that may have moved since it was last saved.
-pub data StreamChange { name: StreamName, record: Record, runs: List<(RunId, Progress)> }
+// A stream's record, with the progress of each run that may have moved since it was last saved,
+// and each outage that has changed since then.
+pub data StreamChange {
+  name: StreamName,
+  record: Record,
+  runs: List<(RunId, Progress)>,
+  outages: Latest = Latest(),
+}
 
 spec fn StreamChange.is_of(self, name: StreamName, stream: Stream) -> Bool {
   opaque
@@ -326,7 +334,8 @@ pub fn Collector.take_changes(edit self) -> List<StreamChange> {
     prove identical((old @streams).get(name), some(before))
     if stream.active_runs.is_empty() { continue }
     runs = stream.take_progress()
-    changes.push(StreamChange { name, record: stream.record, runs })
+    outages = replace(edit stream.unsaved_outages, Latest())
+    changes.push(StreamChange { name, record: stream.record, runs, outages })
     prove changes[changes.size - 1].is_of(name, before)
   }
 
@@ -334,10 +343,12 @@ pub fn Collector.take_changes(edit self) -> List<StreamChange> {
 }
 
 // Has the next `take_changes` cover these again.
-pub fn Collector.put_back(edit self, changes: [StreamChange]) {
-  for change in changes {
+pub fn Collector.put_back(edit self, take changes: List<StreamChange>) {
+  for change in take changes {
     edit stream = @streams.get(change.name) else panic("a stream is never removed")
     for (id, _) in change.runs { stream.active_runs.add(id) }
+    newer = replace(edit stream.unsaved_outages, take change.outages)
+    stream.unsaved_outages.put_all(newer)
   }
 }
 
@@ -346,7 +357,7 @@ pub fn Collector.note_save(edit self, has_succeeded: Bool) { @counters.is_saving
 pub fn Collector.restore(edit self, saved: StreamChange) {
   var stream = Stream { record: saved.record }
   for (id, progress) in saved.runs {
-    run = Run.resume(edit stream.record, progress)
+    run = Run.resume(edit stream.record, edit stream.unsaved_outages, progress)
     if run.progress() != progress { stream.active_runs.add(id) }
     stream.runs[id] = run
   }

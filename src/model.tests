@@ -1,6 +1,7 @@
 // Plans what a network does to each probe, and checks that the collector works that out again from
 // the arrivals alone. The expected counts come straight from the plan.
 import ./collector { Collector }
+import ./outage { Kind, Latest }
 import ./paths { PerPath, Side }
 import ./probe { Probe }
 import ./record { Record }
@@ -100,10 +101,12 @@ fn arrivals(runs: [RunPlan]) -> List<(Int, Probe)> {
   all.sorted_by(((ms, _)) => ms)
 }
 
-fn collect(all: [(Int, Probe)]) -> Record {
+data Collected { record: Record = Record(), outages: Latest = Latest() }
+
+fn collect(all: [(Int, Probe)]) -> Collected {
   start = Clock.monotonic()
   var collector = Collector(Periods { timely: 100ms, wait: 300ms }, start - 300ms)
-  var coming = Deque.of(all), record = Record()
+  var coming = Deque.of(all), collected = Collected {}
   end_ms = (coming.last()?.0 else 0) + 400
   for ms in -300..=end_ms {
     while coming.first() is some((at, probe)) and at == ms {
@@ -113,15 +116,18 @@ fn collect(all: [(Int, Probe)]) -> Record {
 
     if ms % 100 == 0 {
       collector.tick(start + ms * 1ms, Moment.epoch(), 0, start + ms * 1ms)
-      for change in collector.take_changes() { record = change.record }
+      for change in collector.take_changes() {
+        collected.record = change.record
+        collected.outages.put_all(change.outages)
+      }
     }
   }
 
-  record
+  collected
 }
 
 test "the collector recovers what the network did" (runs: List<RunPlan>) {
-  record = collect(arrivals(runs))
+  record = collect(arrivals(runs)).record
   expect record.runs == runs.size and record.unobserved == 0
   expect record.tally.a == expected_fates(runs, [:a])
   expect record.tally.b == expected_fates(runs, [:b])
@@ -160,14 +166,76 @@ test "replays change nothing but the counts of spare copies" (
   honest = collect(genuine)
   var attacked = collect((genuine + replayed).sorted_by(((ms, _)) => ms))
   for side in Side.all {
-    (before, after) = (honest.oddities.on(side), attacked.oddities.on(side))
+    (before, after) = (honest.record.oddities.on(side), attacked.record.oddities.on(side))
     expect after.reordered == before.reordered and after.stray == 0
     expect after.repeated + after.expired
       == before.repeated + before.expired + replayed.count(((_, probe)) => probe.side == side)
   }
 
-  attacked.oddities = honest.oddities
+  attacked.record.oddities = honest.record.oddities
   expect attacked == honest
+}
+
+// ## Outages
+
+// Numbers in a row that the network treats alike, so that long bursts are common.
+type Repeats = u8 where 1 <= it <= 11
+data Stretch { a: Delay?, b: Delay?, repeats: Repeats }
+type Stretches = List<Stretch> where it.size <= 8
+
+fn plans_for(stretches: Stretches) -> List<Plan> {
+  stretches.flat_map(stretch => {
+    plan = Plan { a: [stretch.a].filter_map(it => it), b: [stretch.b].filter_map(it => it) }
+    List.filled(Int(stretch.repeats), plan)
+  })
+}
+
+// Each is its `from` and `to` in milliseconds, its length and whether it has recovered.
+fn expected_outages(runs: [RunPlan], kind: Kind) -> List<(Int, Int, Int, Bool)> {
+  sides: List<Side> = match kind {
+    :a => [:a]
+    :b => [:b]
+    :both | :blip => [:a, :b]
+  }
+
+  var all = List<(Int, Int, Int, Bool)>(), began_ms = 0
+  for run in runs {
+    is_lost = run.numbers().map(plan => plan.delay(sides) is none)
+    for first in 0..is_lost.size {
+      if not is_lost[first] or (first > 0 and is_lost[first - 1]) { continue }
+      lost = is_lost[first..].find(false) else (is_lost.size - first)
+      has_recovered = first + lost < is_lost.size
+      from = max(first - 1, 0)
+      to = if has_recovered { first + lost } else { first + lost - 1 }
+      if (lost < 10) == (kind is :blip) and (has_recovered or kind is not :blip) {
+        all.push((began_ms + from * interval_ms, began_ms + to * interval_ms, lost, has_recovered))
+      }
+    }
+
+    began_ms += is_lost.size * interval_ms
+  }
+
+  all
+}
+
+// A blip that a run ends in is still open, and is left to src/state.tests.
+test "the collector finds each outage that the network caused, with its dates" (
+  plans: [(Start, Stretches); 2],
+) {
+  runs = plans.map(((start, stretches)) => RunPlan { start, later_numbers: plans_for(stretches) })
+  outages = collect(arrivals(runs)).outages
+  for kind in Kind.all {
+    found = outages.of(kind).map(it => {
+      (
+        it.start.from.micros() / 1000,
+        it.extent.to.micros() / 1000,
+        Int(it.extent.lost),
+        it.extent.has_recovered,
+      )
+    })
+
+    expect found == expected_outages(runs, kind)
+  }
 }
 
 // ## What the collector misses

@@ -41,6 +41,12 @@ pub fn Latest.put(edit self, kind: Kind, outage: Outage) {
   if list.size > max_kept { _ = list.pop_first() }
 }
 
+pub fn Latest.put_all(edit self, newer: Latest) {
+  for kind in Kind.all {
+    for outage in newer.of(kind) { @put(kind, outage) }
+  }
+}
+
 test "the latest 1,000 of a kind are kept, whatever order they come in" {
   var latest = Latest()
   for nth in 0..1_010 {

@@ -3,10 +3,12 @@
 must only panic explicitly
 
 import ./baseline { Baseline }
+import ./outage { Latest, Outage }
 import ./paths { Fate, PerPath, Side }
 import ./probe { Probe }
 import ./record { Record, Streaks }
 import ./tally { Count, increase }
+import ./tracker { Counted, Tracker }
 import ./window { Number, Slot, Timing, Window }
 
 // Both are measured from when a number was due.
@@ -26,6 +28,7 @@ pub data Progress {
   newest: Stamp,
   last_closed: Number?,
   first: Number? = none,  // the number that the run began with, which older releases didn't save
+  open_blip: Outage? = none,
 }
 
 // If the first number wasn't saved, this is out by a constant, and only its changes mean anything.
@@ -47,6 +50,7 @@ pub type Run {
   highest: PerPath<Number?> = PerPath { a: none, b: none },
   last_delivery: PerPath<MonotonicTime?> = PerPath { a: none, b: none },  // of a first copy
   streaks: Streaks = Streaks {},
+  tracker: Tracker = Tracker(),
   last_closed_due: MonotonicTime? = none,  // at the earliest
 }
   claim every number: Number {
@@ -73,7 +77,12 @@ pub fn Run.progress(self) -> Progress {
   claim result.last_closed == @window.last_closed and result.newest == @newest
 
   first = if @window.last_closed is none { @window.oldest()?.number } else { @first }
-  Progress { newest: @newest, last_closed: @window.last_closed, first }
+  Progress {
+    newest: @newest,
+    last_closed: @window.last_closed,
+    first,
+    open_blip: @tracker.open_blip(),
+  }
 }
 
 // Whether this run has closed just this many more numbers than it had then, and reopened none.
@@ -83,13 +92,14 @@ pub spec fn Run.has_gone_on_from(self, then: Progress, numbers: Int) -> Bool {
 
 // What became of the numbers that were waiting went with the collector's memory, so they're closed
 // as unobserved. If they stayed open, one more copy would look like the only one, and blame the
-// other path.
-pub fn Run.resume(edit record: Record, progress: Progress) -> Run {
+// other path. Every burst ends where it was saved.
+pub fn Run.resume(edit record: Record, edit outages: Latest, progress: Progress) -> Run {
   claim record.tally == old record.tally and not result.has_numbers_waiting()
   claim result.progress().last_closed == progress.newest.number
   claim result.has_gone_on_from(progress, record.accounted_for() - (old record).accounted_for())
 
-  Progress { newest, last_closed, first } = progress
+  Progress { newest, last_closed, first, open_blip } = progress
+  if open_blip is some(blip) { outages.put(:blip, blip) }
   lowest = first else newest.number
   var run = Run {
     newest,
@@ -272,6 +282,7 @@ pub spec fn Run.is_settled(self, before: Run, now: MonotonicTime, wait: Duration
 pub fn Run.settle(
   edit self,
   edit record: Record,
+  edit outages: Latest,
   now: MonotonicTime,
   wait: Duration,
   watching_since: MonotonicTime,
@@ -316,7 +327,7 @@ pub fn Run.settle(
   }
 
   while @window.oldest() is some(slot) and now - slot.timing.due >= wait {
-    @count_oldest(edit record, wait, watching_since)
+    @count_oldest(edit record, edit outages, wait, watching_since)
   }
 }
 
@@ -347,7 +358,13 @@ fn Run.has_leapt_past(self, timing: Timing, wait: Duration) -> Bool {
   timing.heard - @baseline.due(timing.sent) >= wait
 }
 
-fn Run.count_oldest(edit self, edit record: Record, wait: Duration, watching_since: MonotonicTime) {
+fn Run.count_oldest(
+  edit self,
+  edit record: Record,
+  edit outages: Latest,
+  wait: Duration,
+  watching_since: MonotonicTime,
+) {
   require @window.oldest() is not none
   spec oldest = (old @window).oldest() else never
   spec was_watched = (old self).is_watching(watching_since)
@@ -426,10 +443,12 @@ fn Run.count_oldest(edit self, edit record: Record, wait: Duration, watching_sin
   closed = @window.close_oldest()
   Slot { timing, fates, .. } = closed.slot
   due = @earliest_due(timing, wait, watching_since)
-  if @last_closed_due is some(before) and min(before, due) >= watching_since {
+  has_watched_gap = @last_closed_due is some(before) and min(before, due) >= watching_since
+  if has_watched_gap {
     record.count(edit @streaks, PerPath { a: :lost, b: :lost }, closed.missing)
   } else {
     record.skip(edit @streaks, closed.missing)
+    if closed.missing > 0 { @tracker.cut_short(edit outages) }
   }
 
   // A leap casts no doubt on a number whose copies are both here.
@@ -437,8 +456,16 @@ fn Run.count_oldest(edit self, edit record: Record, wait: Duration, watching_sin
   is_beyond_doubt = is_whole and timing.due >= watching_since and @has_leapt_past(timing, wait)
   if due >= watching_since or is_beyond_doubt {
     record.count(edit @streaks, fates, 1)
+    missing = if has_watched_gap { closed.missing } else { 0 }
+    @tracker.add(edit outages, Counted {
+      missing,
+      fates,
+      date: timing.due_date,
+      serial: record.tally.numbers,
+    })
   } else {
     record.skip(edit @streaks, 1)
+    @tracker.cut_short(edit outages)
   }
 
   @last_closed_due = due

@@ -6,7 +6,7 @@ const start = MonotonicTime.distant_past() + 1000h
 const periods = Periods { timely: 100ms, wait: 2s }
 
 // A run that sends a number every 10 ms, and the record that it's counted in.
-type Bench { first: u32, run: Run, record: Record = Record() }
+type Bench { first: u32, run: Run, record: Record = Record(), outages: Latest = Latest() }
 
 fn nth_probe(first: u32, side: Side, nth: Size) -> Probe {
   Probe { stream: "s", side, run: 1, counter: first +% u32.wrap(nth), sent: nth * 10ms }
@@ -29,7 +29,7 @@ fn Bench.arrive(edit self, side: Side, nth: Size, delay: Duration = 0s) {
 
 // By default, the collector was watching for a whole waiting period before the run began.
 fn Bench.settle(edit self, now: Duration = 1000h, watching_since: Duration = -2s) {
-  @run.settle(edit @record, start + now, periods.wait, start + watching_since)
+  @run.settle(edit @record, edit @outages, start + now, periods.wait, start + watching_since)
 }
 
 test "a copy is timely through 100 ms, late until 2 s, and lost from then on" {
@@ -170,9 +170,9 @@ test "a slow copy that's the first thing a new collector hears isn't the other p
 
 test "a run that an older release saved resumes without knowing its first number" {
   (last_closed, unobserved) = each((Number.of(4), 5), (Number.of(9), 0), (none, 1))
-  var record = Record()
+  var record = Record(), outages = Latest()
   saved = Progress { newest: Stamp { number: 9, sent: 0s }, last_closed }
-  run = Run.resume(edit record, saved)
+  run = Run.resume(edit record, edit outages, saved)
   expect record.unobserved == unobserved and run.progress().last_closed == 9
 }
 
