@@ -19,6 +19,8 @@ pub fn Bursts.new() -> Bursts { Bursts {} }
 
 pub fn Bursts.total(self) -> Count { @at_least[0] }
 
+pub fn Bursts.of_ten_or_more(self) -> Count { @at_least[2] }
+
 pub fn Bursts.by_group(self) -> List<Int> {
   List.filled_by(@at_least.size, group => {
     longer = if group + 1 < @at_least.size { @at_least[group + 1] } else { 0 }

@@ -29,6 +29,8 @@ pub fn Latest.new() -> Latest {
   Latest { lists: [SortedMap(), SortedMap(), SortedMap(), SortedMap()] }
 }
 
+pub fn Latest.size(self) -> Int { @lists.sum(list => list.size) }
+
 // Oldest first.
 pub fn Latest.of(self, kind: Kind) -> List<Outage> {
   @lists[Int(kind)].iter().map((start, extent) => Outage { start, extent })

@@ -4,6 +4,7 @@ must only panic explicitly
 import server/store
 import ./bursts { Bursts }
 import ./independence { Onsets, Recovery, Verdict }
+import ./outage { Kind }
 import ./paths { Fate, PerPath, Side }
 import ./tally { Count, Tally, increase }
 
@@ -32,6 +33,16 @@ pub Record is store.Row
 pub fn Record.new() -> Record { Record {} }
 
 pub fn Record.accounted_for(self) -> i128 { i128(@tally.numbers) + @unobserved }
+
+// How many of the bursts are outages of this kind, whether or not they're still kept.
+pub fn Record.outages(self, kind: Kind) -> Int {
+  match kind {
+    :a => @bursts.a.of_ten_or_more()
+    :b => @bursts.b.of_ten_or_more()
+    :both => @joint_bursts.of_ten_or_more()
+    :blip => @joint_bursts.total() - @joint_bursts.of_ten_or_more()
+  }
+}
 
 // Whether every run and every number in an earlier record is still here, with the fate that it had.
 pub fn Record.includes(self, earlier: Record) -> Bool {

@@ -1,13 +1,14 @@
 // What's kept on disk. Readers are shown only this, so a crash never takes back a count they saw.
 //
 // Probes come too fast to wait for the disk, so the collector counts in memory and its changes are
-// saved every second. A record is saved together with its runs' progress, and both are whole values
-// and not increments, so neither a crash nor a repeated save can count a number twice.
+// saved every second. A record is saved together with its runs' progress and its outages, and all
+// are whole values and not increments, so neither a crash nor a repeated save can count one twice.
 import tasks
 import server/rules
 import server/saved_state
 import server/store
 import ./collector { Collector, Live, StreamChange }
+import ./outage { Extent, Kind, Latest, Outage, Start, max_kept }
 import ./probe { RunId, StreamName }
 import ./record { Record }
 import ./run { Progress }
@@ -17,9 +18,20 @@ const save_interval = 1s
 // Probes wait while a change is being made, so a large save is made in parts of about this size.
 const rows_per_change = 1_000
 
+data RunIndexes { open_blip: store.Index<(StreamName, Start)> }
+
+RunIndexes is store.Indexes<(StreamName, RunId), Progress> {
+  fn add_keys(edit self, key: (StreamName, RunId), progress: Progress) {
+    if progress.open_blip is some(blip) { @open_blip.add((key.0, blip.start)) }
+  }
+}
+
 pub type State {
   pub readonly records: store.Table<StreamName, Record> = store.Table(),
-  runs: store.Table<(StreamName, RunId), Progress> = store.Table(),
+  runs: store.Table<(StreamName, RunId), Progress, store.InMemory, RunIndexes> = store.Table(),
+
+  // Each has a row of its own, under its kind's name, so a save writes only those that changed.
+  outages: store.Table<(StreamName, Text, Start), Extent> = store.Table(),
 }
 
 pub State is store.Tables
@@ -68,10 +80,36 @@ fn State.restore_into(self, edit collector: Collector) {
 
 pub fn restore(edit collector: Collector) { database.state().restore_into(edit collector) }
 
+// A stream's latest outages of one kind, oldest first.
+pub fn State.kept(self, name: StreamName, kind: Kind) -> List<Outage> {
+  var all = @outages.all()
+    .under((name, kind.name))
+    .map(row => Outage { start: row.key().2, extent: row.value() })
+  if kind is :blip {
+    for row in @runs.all_by(it => it.open_blip).under(name).reversed().limit(max_kept) {
+      all.push(row.value().open_blip else panic("the index has only runs with an open blip"))
+    }
+
+    all.sort_by(outage => outage.start)
+  }
+
+  copy all.last_items(max_kept)
+}
+
+fn State.put_outages(edit self, name: StreamName, kind: Kind, outages: [Outage]) {
+  if outages.is_empty() { return }
+  for outage in outages { @outages.put((name, kind.name, outage.start), outage.extent) }
+  excess = @outages.count_under((name, kind.name)) - max_kept
+  if excess > 0 {
+    _ = @outages.remove_range(:under((name, kind.name)), limit: excess)
+  }
+}
+
 fn State.apply(edit self, changes: [StreamChange]) {
   for change in changes {
     @records.put(change.name, change.record)
     for (id, progress) in change.runs { @runs.put((change.name, id), progress) }
+    for kind in Kind.all { @put_outages(change.name, kind, change.outages.of(kind)) }
   }
 }
 
@@ -83,7 +121,7 @@ fn in_batches(take changes: List<StreamChange>, rows_per_batch: Size) -> List<Li
       rows = 0
     }
 
-    rows += 1 + change.runs.size
+    rows += 1 + change.runs.size + 2 * change.outages.size()  // Each outage may push one out.
     batches[batches.size - 1].push(change)
   }
 

@@ -136,3 +136,147 @@ test "through crashes and failed saves, each run's numbers end up on disk once" 
   expect runs.all(run => run.last_closed == run.newest.number)
   expect record.accounted_for() == runs.sum(run => run.newest.number - (run.first else 0) + 1)
 }
+
+// ## Outages
+
+type Missing = u8 where it <= 11
+
+type Turn =
+  | send(Bool, Missing, PerPath<Bool>)  // from one of two runs: a gap, then whether each copy comes
+  | set_date_back
+  | other(Step)
+
+// One of two runs that send all the time. `next` is the first number that it has yet to send.
+data Feed { id: RunId, began: MonotonicTime, next: Int = 0 }
+
+type Watch { rig: Rig, feeds: [Feed; 2], date: Moment = Moment.epoch() + 100h }
+
+fn Watch.new() -> Watch {
+  now = Clock.monotonic()
+  Watch {
+    rig: Rig { now, collector: Collector(periods, now - 2s) },
+    feeds: [Feed { id: 11, began: now }, Feed { id: 12, began: now }],
+  }
+}
+
+fn Watch.pass(edit self, time: Duration) {
+  @rig.now += time
+  @date += time
+  @rig.collector.tick(@rig.now, @date, @rig.dropped, @rig.now)
+}
+
+// A number that comes on neither path shows up once its waiting period has ended.
+fn Watch.send(edit self, nth: Size, missing: Int, comes: PerPath<Bool>) {
+  edit feed = @feeds[nth]
+  counter = u32(feed.next + missing)
+  feed.next += missing + 1
+  probe = Probe { stream: "pay", side: :a, run: feed.id, counter, sent: @rig.now - feed.began }
+  for side in Side.all {
+    if comes.on(side) {
+      @rig.collector.receive(Probe { ..probe, side }, @rig.now, @date)
+    }
+  }
+
+  if not comes.a and not comes.b {
+    for _ in 0..2 { @pass(1s) }
+    @rig.collector.receive(probe, @rig.now, @date)
+  }
+}
+
+fn Watch.save(edit self) {
+  for _ in 0..2 { @pass(1s) }
+  @rig.take_step(:save(:works))
+}
+
+const on_both = PerPath { a: true, b: true }
+const on_neither = PerPath { a: false, b: false }
+
+// Each of these gaps is a millisecond after the last.
+fn Watch.lose(edit self, times: Size, missing: Int) {
+  for _ in 0..times {
+    @pass(1ms)
+    @send(0, missing, on_both)
+  }
+}
+
+// It has been watching, and has counted a number of each run.
+fn watching() -> Watch {
+  var watch = Watch()
+  for _ in 0..3 { watch.pass(1s) }
+  for nth in 0..2 { watch.send(nth, 0, on_both) }
+  watch.save()
+  watch
+}
+
+fn Watch.kept(self, kind: Kind) -> List<Outage> { @rig.disk.kept("pay", kind) }
+
+test "a blip that grows into a `both` leaves the other blips as they were" {
+  var watch = watching()
+  watch.lose(1_000, 1)
+  watch.save()
+  before = watch.kept(:blip)
+
+  watch.send(0, 8, on_neither)
+  watch.save()
+  expect watch.kept(:blip)[..999] == before[1..]
+  open = watch.kept(:blip)[999]
+  expect open.extent.lost == 9 and not open.extent.has_recovered
+
+  watch.send(0, 1, on_both)
+  watch.save()
+  expect watch.kept(:blip) == before
+  expect watch.kept(:both).map(it => (it.start, it.extent.lost)) == [(open.start, 10)]
+}
+
+test "an outage that's pushed out while it goes on doesn't come back" {
+  var watch = watching()
+  watch.send(1, 10, on_neither)
+  watch.save()
+  watch.lose(1_000, 10)
+  watch.save()
+  before = watch.kept(:both)
+  expect before.size == 1_000 and before.all(it => it.extent.lost == 10)
+
+  watch.send(1, 0, on_both)
+  watch.save()
+  expect watch.kept(:both) == before
+}
+
+fn Watch.take_turn(edit self, turn: Turn) {
+  match turn {
+    :send(is_second, missing, comes) => @send(if is_second { 1 } else { 0 }, missing, comes)
+    :set_date_back => @date -= 1h
+    :other(:pass_a_second) => @pass(1s)
+    :other(step) => @rig.take_step(step)
+  }
+}
+
+fn State.all_kept(self) -> List<(Kind, Outage)> {
+  Kind.all.flat_map(kind => @kept("pay", kind).map(outage => (kind, outage)))
+}
+
+test "through crashes and failed saves, the list agrees with the record and takes nothing back" (
+  turns: List<Turn>,
+) {
+  var watch = watching()
+  ending: List<Turn> = [:other(:pass_a_second), :other(:pass_a_second), :other(:save(:works))]
+  for turn in turns + ending + [:other(:crash)] + ending {
+    seen = watch.rig.disk.all_kept()
+    watch.take_turn(turn)
+
+    record = watch.rig.disk.records.get("pay") else panic("the stream has been saved")
+    for kind in Kind.all { expect watch.kept(kind).size == record.outages(kind) }
+    expect (watch.kept(:both) + watch.kept(:blip)).sum(it => it.extent.lost)
+      == record.tally.either.lost
+
+    listed = watch.rig.disk.all_kept()
+    for (kind, was) in seen {
+      same = listed.filter(((now_kind, it)) => {
+        it.start == was.start and (now_kind == kind or (kind is :blip and now_kind is :both))
+      })
+
+      expect same is [(_, now)]
+        and (now == was or (not was.extent.has_recovered and now.extent.lost >= was.extent.lost))
+    }
+  }
+}
