@@ -2,6 +2,7 @@
 import net
 import sockets { Datagrams, Received, SocketOption }
 import tasks
+import time
 import server/scenarios {
   checkpoint, close, host, kill, main_host, move_clock, power_loss, run_command, set_disk_fault,
   start_command, start, send_sigterm, udp_connect_to, wait, write_bytes, write_file,
@@ -449,6 +450,7 @@ test "a reader without a token is told nothing" {
   (greeting, refusal) = each(
     ("streams", "token first"),
     ("report pay", "token first"),
+    ("outages pay", "token first"),
     ("status", "token first"),
     ("token ", "wrong token"),
     ("token {key_text}", "wrong token"),
@@ -475,6 +477,207 @@ test "a shutdown doesn't wait for an idle reader" {
     since = checkpoint()
     send_sigterm()
     expect since.exit_codes() == [0] and checkpoint().at - since.at < 1000
+  })
+}
+
+// ## Outages
+
+// Plays one run with a number every `interval`, and returns the date at which it began. `delay`
+// says how late a path's copy of the nth number is, or none if it's lost.
+fn play(
+  run: RunId,
+  numbers: Size,
+  delay: fn(Side, Int) -> Duration?,
+  interval: Duration = 20ms,
+  first: Int = 0,
+  stream: StreamName = "pay",
+) -> Moment {
+  var copies = List<(Duration, Probe)>()
+  for nth in 0..numbers {
+    for side in Side.all {
+      sent = nth * interval
+      late_by = delay(side, nth) else continue
+      copies.push(
+        (sent + late_by, Probe { stream, side, run, counter: u32.wrap(first + nth), sent })
+      )
+    }
+  }
+
+  :ok(socket) = Udp.connect("127.0.0.1", 9000) else panic("loopback can be reached")
+  (began, date) = (Clock.monotonic(), Clock.now())
+  for (at, copied) in copies.sorted_by(((at, _)) => at) {
+    if Clock.monotonic() < began + at { _ = tasks.sleep(began + at - Clock.monotonic()) }
+    _ = Udp.write(socket, probe.encode(copied, key))  // It's refused while the collector is down.
+  }
+
+  date
+}
+
+fn lost_if(is_lost: Bool) -> Duration? {
+  if is_lost { none } else { 0s }
+}
+
+const nothing_unlisted = "unlisted a=0 b=0 both=0 blip=0"
+
+fn field(line: Str, name: Str) -> Text {
+  pair = line.words().first_where(word => word.starts_with("{name}=")) else panic("no such field")
+  pair.trim_prefix("{name}=")
+}
+
+fn date_in(line: Str, name: Str) -> Moment {
+  time.parse(field(line, name)) else panic("the field is a date")
+}
+
+// Returns a list's lines without their `seconds`, which it checks, and with each date as the time
+// since `began`. That's in whole milliseconds, since a scene's date runs up to one ahead.
+fn outages_since(began: Moment, command: Str = "outages pay") -> List<Text> {
+  reply = ask(command)
+  expect reply.ends_with("\n\n")
+  reply.trim().lines().map(line => {
+    if not line.starts_with("outage ") { return "{line}" }
+    (from, to) = (date_in(line, "from"), date_in(line, "to"))
+    expect field(line, "seconds") == (F64((to - from).ms()) / 1000).to_fixed(3)
+    dates = "from={(from - began).ms() * 1ms} to={(to - began).ms() * 1ms}"
+    "kind={field(line, "kind")} {dates} lost={field(line, "lost")} recovered={field(line, "recovered")}"
+  })
+}
+
+fn overlap(side: Side, nth: Int) -> Duration? {
+  lost_if(if side is :a { 100 <= nth < 150 } else { 120 <= nth < 200 })
+}
+
+const overlap_a = "kind=a from=1.98s to=3s lost=50 recovered=yes"
+const overlap_b = "kind=b from=2.38s to=4s lost=80 recovered=yes"
+const overlap_both = "kind=both from=2.38s to=3s lost=30 recovered=yes"
+
+test "outages that overlap are listed for each path and for both" {
+  with_server(() => {
+    warm_up()
+    began = play(1, 500, overlap)
+    wait(4s)
+    expect outages_since(began) == [nothing_unlisted, overlap_a, overlap_b, overlap_both]
+  })
+}
+
+fn short_losses(side: Side, nth: Int) -> Duration? {
+  if side is :b and 250 <= nth < 270 { return 500ms }
+  lost_if(nth == 200 or (side is :a and nth is 50..=58 | 100..=109))
+}
+
+test "nine lost on one path are no outage, and nor is lateness, but one lost on both is a blip" {
+  with_server(() => {
+    warm_up()
+    began = play(1, 300, short_losses)
+    wait(4s)
+    expect outages_since(began) == [
+      nothing_unlisted,
+      "kind=a from=1.98s to=2.2s lost=10 recovered=yes",
+      "kind=blip from=3.98s to=4.02s lost=1 recovered=yes",
+    ]
+  })
+}
+
+test "an outage ends when the next number was due, however late that comes" {
+  with_server(() => {
+    warm_up()
+    began =
+      play(1, 300, (_, nth) => if nth == 200 { 1s } else { lost_if(100 <= nth < 200) }, first: -150)
+    wait(4s)
+    expect outages_since(began)
+      == [nothing_unlisted]
+        + ["a", "b", "both"].map(kind => { "kind={kind} from=1.98s to=4s lost=100 recovered=yes" })
+  })
+}
+
+test "a sender's restart ends an outage, and doesn't join it to the next" {
+  with_server(() => {
+    warm_up()
+    began = play(1, 100, (side, _) => lost_if(side is :b))
+    wait(4s)
+    first = "kind=b from=0s to=1.98s lost=100 recovered=no"
+    expect outages_since(began) == [nothing_unlisted, first]
+
+    _ = tasks.sleep(began + 10s - Clock.now())
+    _ = play(2, 100, (side, nth) => lost_if(side is :b and nth < 50))
+    wait(4s)
+    expect outages_since(began)
+      == [nothing_unlisted, first, "kind=b from=10s to=11s lost=50 recovered=yes"]
+  })
+}
+
+fn lost_in(line: Str) -> Int {
+  field(line, "lost").to_int() else panic("a count is a number")
+}
+
+test "the collector's restart cuts an outage in two, and takes back nothing that a reader saw" {
+  how = each(Stop.all)
+  with_server(() => {
+    warm_up()
+    (began, seen) = tasks.all(
+      () => play(1, 1000, (side, nth) => lost_if(side is :b and 100 <= nth < 900)),
+      () => {
+        began_at = Clock.now()
+        _ = tasks.sleep(8s)
+        listed = outages_since(began_at)
+        restart(how, down_for: 2s)
+        listed
+      },
+    )
+
+    wait(4s)
+    [_, before] = seen else panic("there was one outage")
+    [unlisted, first, second] = outages_since(began) else panic("there are two outages")
+    expect unlisted == nothing_unlisted and field(before, "recovered") == "no"
+    expect before.starts_with("kind=b from=1.98s ")
+    expect first.starts_with("kind=b from=1.98s ") and first.ends_with(" recovered=no")
+    expect lost_in(first) >= lost_in(before)
+    expect second.starts_with("kind=b ") and second.ends_with(" recovered=yes")
+    expect time.parse_duration(field(second, "from")) is some(from) and from > 10s
+    expect field(second, "to") == "18s"
+    expect lost_in(first) + lost_in(second) == lost_in(line_about("path_b"))
+  })
+}
+
+test "blips beyond 1,000 are unlisted, and push out no long outage" {
+  with_server(() => {
+    warm_up()
+    began = play(
+      1,
+      10_200,
+      (_, nth) => lost_if(10 <= nth < 30 or (100 <= nth <= 10_140 and nth % 10 == 0)),
+      interval: 1ms,
+    )
+    wait(4s)
+    expected = ["unlisted a=0 b=0 both=0 blip=5"]
+      + ["a", "b", "both"].map(kind => "kind={kind} from=9ms to=30ms lost=20 recovered=yes")
+      + List.filled_by(1000, nth => {
+        due = (150 + nth * 10) * 1ms
+        "kind=blip from={due - 1ms} to={due + 1ms} lost=1 recovered=yes"
+      })
+
+    expect outages_since(began) == expected
+    restart(:kill, down_for: 1s)
+    expect outages_since(began) == expected
+  })
+}
+
+test "an outage doesn't end before it began if the date is set back, and keeps its `from`" {
+  with_server(() => {
+    warm_up()
+    (began, _) = tasks.all(
+      () => play(1, 200, (side, nth) => lost_if(side is :a and nth is 50..=99 | 150..=159)),
+      () => {
+        _ = tasks.sleep(1510ms)  // Number 49 has come, but is yet to be counted.
+        move_clock(-1h)
+      },
+    )
+
+    wait(4s)
+    expect outages_since(began - 1h) == [
+      nothing_unlisted,
+      "kind=a from=2.98s to=3.2s lost=10 recovered=yes",
+      "kind=a from={1h + 980ms} to={1h + 980ms} lost=50 recovered=yes",
+    ]
   })
 }
 
@@ -549,6 +752,19 @@ test "a copy that came in time isn't lost by waiting behind others until its per
     wait(4s)
     expect line_about("path_b").starts_with("timely=0 late=1 lost=0 ")
     expect line_about("collector", "status") == "stalls=0 saving=ok"
+  })
+}
+
+test "an outage isn't dated by how long its numbers waited to be read"
+    with Datagrams = LinuxSocket { read_time: 4ms } {
+  with_server(() => {
+    warm_up()
+    others = List.filled_by(200, nth => Probe { ..first_probe("other"), counter: u32(nth) })
+    began = Clock.now()
+    arrive_at_once(others + [first_probe("pay"), Probe { ..first_probe("pay"), counter: 2 }])
+    wait(4s)
+    expect outages_since(began)
+      == [nothing_unlisted, "kind=blip from=0s to=0s lost=1 recovered=yes"]
   })
 }
 

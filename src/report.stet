@@ -1,7 +1,9 @@
 // Words what readers are told. Each line is a topic, and then `name=value` pairs.
+import time { Timestamp }
 import ./bursts { Bursts, group_starts }
 import ./collector { Health }
 import ./independence
+import ./outage { Kind, Outage }
 import ./record { Oddities, Record }
 import ./tally { Count, FateCounts, Tally }
 
@@ -60,10 +62,44 @@ pub fn stream_lines(name: Str, record: Record) -> List<Text> {
   ]
 }
 
+fn date_text(date: Moment) -> Text { Timestamp.of(date).format_fixed(6) }
+
+fn outage_line(kind: Kind, outage: Outage) -> Text {
+  (from, to) = (outage.start.from, outage.extent.to)
+  ms = (to - from).ms()
+  dates = "from={date_text(from)} to={date_text(to)} seconds={ms / 1000}.{(ms % 1000).zero_pad(3)}"
+  recovered = if outage.extent.has_recovered { "yes" } else { "no" }
+  "outage kind={kind.name} {dates} lost={outage.extent.lost} recovered={recovered}"
+}
+
+// Whatever the record counts and isn't `kept` is unlisted, even if it's older than the lists.
+pub fn outage_lines(record: Record, kept: fn(Kind) -> List<Outage>) -> List<Text> {
+  var unlisted = "unlisted", listed = List<(Kind, Outage)>()
+  for kind in Kind.all {
+    outages = kept(kind)
+    unlisted.add(" {kind.name}={record.outages(kind) - outages.size}")
+    for outage in outages { listed.push((kind, outage)) }
+  }
+
+  listed.sort_by(((_, outage)) => outage.start.from)  // Ties stay in the order of their kinds.
+  [unlisted] + listed.map(((kind, outage)) => outage_line(kind, outage))
+}
+
 pub fn health_lines(health: Health) -> List<Text> {
   Health { accepted, rejected, over_quota, dropped, stalls, is_saving } = health
   [
     "datagrams accepted={accepted} rejected={rejected} over_quota={over_quota} dropped={dropped}",
     "collector stalls={stalls} saving={if is_saving { "ok" } else { "failing" }}",
   ]
+}
+
+test "a line's dates have six decimals, and its seconds are rounded down to three" {
+  from = Moment.from_seconds(1_799_398_801) + 980ms
+  example = Outage {
+    start: outage.Start { from, serial: 1 },
+    extent: outage.Extent { to: from + 1_020_999us, lost: 50, has_recovered: true },
+  }
+
+  expect outage_line(:a, example)
+    == "outage kind=a from=2027-01-08T09:00:01.980000Z to=2027-01-08T09:00:03.000999Z seconds=1.020 lost=50 recovered=yes"
 }

@@ -38,6 +38,7 @@ fn respond(command: Str) -> List<Text>? {
   match command.words().list() {
     ["streams"] => database.state().records.all().keys().map(name => "stream name={name}")
     ["report", name] => report_on(name) else ["error unknown stream"]
+    ["outages", name] => outages_of(name) else ["error unknown stream"]
     ["status"] => report.health_lines(Live.health())
     else => none
   }
@@ -45,6 +46,13 @@ fn respond(command: Str) -> List<Text>? {
 
 fn report_on(name: Str) -> List<Text>? {
   report.stream_lines(name, try database.state().records.get(try StreamName.of(name)))
+}
+
+fn outages_of(name: Str) -> List<Text>? {
+  stream = try StreamName.of(name)
+  saved = database.state()
+  record = try saved.records.get(stream)
+  report.outage_lines(record, kind => saved.kept(stream, kind))
 }
 
 fn reply(edit connection: listener.Connection, lines: [Text]) {
