@@ -465,8 +465,9 @@ test "a reader without a token is told nothing" {
 }
 
 test "a line that isn't a command closes the connection" {
+  line = each("hello", "outages", "outages pay 2000-01-01T00:00:00Z 2000-01-02T00:00:00Z more")
   with_server(() => {
-    reply = write_bytes("reader", "hello\nstreams\n", 1s)
+    reply = write_bytes("reader", "{line}\nstreams\n", 1s)
     expect reply.bytes() == "error unknown command\n\n" and reply.is_closed()
   })
 }
@@ -556,6 +557,40 @@ test "outages that overlap are listed for each path and for both" {
     began = play(1, 500, overlap)
     wait(4s)
     expect outages_since(began) == [nothing_unlisted, overlap_a, overlap_b, overlap_both]
+  })
+}
+
+test "a period keeps the outages that touch it, whole, and a bad one leaves the connection open" {
+  with_server(() => {
+    warm_up()
+    began = play(1, 500, overlap)
+    wait(4s)
+    expect outages_since(began, "outages pay {began + 3500ms}") == [nothing_unlisted, overlap_b]
+    expect outages_since(began, "outages pay {began} {began + 2200ms}")
+      == [nothing_unlisted, overlap_a]
+
+    [_, a, b, ..] = ask("outages pay").lines() else panic("there are outages")
+    for date in [field(a, "to"), field(b, "from")] {
+      expect ask("outages pay {date} {date}") == ask("outages pay")
+    }
+
+    expect outages_since(began, "outages pay {date_in(a, "to") + 1us}")
+      == [nothing_unlisted, overlap_b]
+    expect outages_since(began, "outages pay {began} {date_in(b, "from") - 1us}")
+      == [nothing_unlisted, overlap_a]
+    expect ask("outages pay 2000-01-01T00:00:00Z 2000-01-02T00:00:00.5Z")
+      == "{nothing_unlisted}\n\n"
+
+    bad_periods: List<Text> = [
+      "yesterday",
+      "2027-02-30T00:00:00Z",
+      "{began + 3s} {began + 2s}",
+      "{began} today",
+    ]
+    for period in bad_periods { expect ask("outages pay {period}") == "error bad period\n\n" }
+    for name in ["nobody", "no/name"] {
+      expect ask("outages {name} yesterday") == "error unknown stream\n\n"
+    }
   })
 }
 

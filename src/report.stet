@@ -4,6 +4,7 @@ import ./bursts { Bursts, group_starts }
 import ./collector { Health }
 import ./independence
 import ./outage { Kind, Outage }
+import ./period { Period }
 import ./record { Oddities, Record }
 import ./tally { Count, FateCounts, Tally }
 
@@ -73,12 +74,14 @@ fn outage_line(kind: Kind, outage: Outage) -> Text {
 }
 
 // Whatever the record counts and isn't `kept` is unlisted, even if it's older than the lists.
-pub fn outage_lines(record: Record, kept: fn(Kind) -> List<Outage>) -> List<Text> {
+pub fn outage_lines(record: Record, period: Period, kept: fn(Kind) -> List<Outage>) -> List<Text> {
   var unlisted = "unlisted", listed = List<(Kind, Outage)>()
   for kind in Kind.all {
     outages = kept(kind)
     unlisted.add(" {kind.name}={record.outages(kind) - outages.size}")
-    for outage in outages { listed.push((kind, outage)) }
+    for outage in outages {
+      if period.touches(outage) { listed.push((kind, outage)) }
+    }
   }
 
   listed.sort_by(((_, outage)) => outage.start.from)  // Ties stay in the order of their kinds.

@@ -4,6 +4,7 @@ import server/auth_throttle
 import server/config
 import server/listener
 import ./collector { Live }
+import ./period { Period }
 import ./probe { StreamName }
 import ./report
 import ./state { database }
@@ -35,10 +36,12 @@ pub fn handle_connection(edit connection: listener.Connection, tokens: config.To
 }
 
 fn respond(command: Str) -> List<Text>? {
-  match command.words().list() {
+  words = command.words().list()
+  match words {
     ["streams"] => database.state().records.all().keys().map(name => "stream name={name}")
     ["report", name] => report_on(name) else ["error unknown stream"]
-    ["outages", name] => outages_of(name) else ["error unknown stream"]
+    ["outages", name, ..] if words.size <= 4 =>
+      outages_of(name, words[2..]) else ["error unknown stream"]
     ["status"] => report.health_lines(Live.health())
     else => none
   }
@@ -48,11 +51,12 @@ fn report_on(name: Str) -> List<Text>? {
   report.stream_lines(name, try database.state().records.get(try StreamName.of(name)))
 }
 
-fn outages_of(name: Str) -> List<Text>? {
+fn outages_of(name: Str, dates: [Str]) -> List<Text>? {
   stream = try StreamName.of(name)
   saved = database.state()
   record = try saved.records.get(stream)
-  report.outage_lines(record, kind => saved.kept(stream, kind))
+  period = Period.parse(dates) else return ["error bad period"]
+  report.outage_lines(record, period, kind => saved.kept(stream, kind))
 }
 
 fn reply(edit connection: listener.Connection, lines: [Text]) {
