@@ -2,6 +2,7 @@
 // together. README.md describes the protocols.
 import cli
 import net
+import semaphore { Semaphore }
 import settings
 import system
 import tasks
@@ -17,7 +18,7 @@ import ./probe { SigningKey, StreamName }
 import ./run { Periods }
 import ./sender
 import ./state { database }
-import ./talk
+import ./talk { ListTurns }
 
 // Probes get in only through the check of their signatures, and records get out only in answer to a
 // command, which comes after the check of a token.
@@ -66,7 +67,7 @@ fn collect(options: ServeOptions, key: SigningKey, tokens: config.Tokens) {
   began = Clock.monotonic()
   var collector = Collector(Periods { timely: options.timely, wait: options.wait }, began)
   state.restore(edit collector)
-  with Live = take collector, Unread = Backlog(began) {
+  with Live = take collector, Unread = Backlog(began), ListTurns = Semaphore.new(1) {
     has_listened = listener.serve(
       options.reports.host,
       options.reports.port,

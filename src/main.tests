@@ -594,6 +594,24 @@ test "a period keeps the outages that touch it, whole, and a bad one leaves the 
   })
 }
 
+test "readers who ask for lists at once, while probes arrive, each get a whole one" {
+  with_server(() => {
+    warm_up()
+    _ = play(1, 12, (side, nth) => lost_if(side is :a and 0 < nth < 11))
+    wait(4s)
+    expected = "ok\n\n{ask("outages pay")}"
+    expect expected.contains("\noutage kind=a ")
+    simulate(only: [], () => {
+      _ = tasks.all(
+        () => play(2, 3, (_, _) => 0s),
+        () => tasks.map(["ann", "bo", "cy"], reader => {
+          expect write_bytes(reader, "token {token}\noutages pay\n", 1s).bytes() == expected
+        }),
+      )
+    })
+  })
+}
+
 fn short_losses(side: Side, nth: Int) -> Duration? {
   if side is :b and 250 <= nth < 270 { return 500ms }
   lost_if(nth == 200 or (side is :a and nth is 50..=58 | 100..=109))

@@ -1,5 +1,7 @@
 // Handles one reader's connection. Each command is a line, and each reply ends with an empty line.
 import net
+import semaphore { Semaphore }
+import tasks
 import server/auth_throttle
 import server/config
 import server/listener
@@ -41,7 +43,7 @@ fn respond(command: Str) -> List<Text>? {
     ["streams"] => database.state().records.all().keys().map(name => "stream name={name}")
     ["report", name] => report_on(name) else ["error unknown stream"]
     ["outages", name, ..] if words.size <= 4 =>
-      outages_of(name, words[2..]) else ["error unknown stream"]
+      in_turn(() => outages_of(name, words[2..])) else ["error unknown stream"]
     ["status"] => report.health_lines(Live.health())
     else => none
   }
@@ -49,6 +51,21 @@ fn respond(command: Str) -> List<Text>? {
 
 fn report_on(name: Str) -> List<Text>? {
   report.stream_lines(name, try database.state().records.get(try StreamName.of(name)))
+}
+
+pub shared port ListTurns = Semaphore
+
+// Probes wait while a list is being made, and a full one takes about a millisecond. So lists are
+// made one at a time, and get a fifth of the time at most, however many readers ask.
+fn in_turn(make_list: fn() -> List<Text>?) -> List<Text>? {
+  semaphore.with_permit(ListTurns, () => {
+    began = Clock.monotonic()
+    lines = make_list()
+    _ = tasks.sleep((Clock.monotonic() - began) * 4)
+    lines
+  }) catch _ {
+    fail listener.EndReason.aborted
+  }
 }
 
 fn outages_of(name: Str, dates: [Str]) -> List<Text>? {
