@@ -20,6 +20,13 @@ pub Start is Ordered
 
 pub data Extent { to: Moment, lost: Count, has_recovered: Bool }
 
+// Whether an outage could get from here to `later`. Until it recovers, its `to` follows the date.
+pub fn Extent.leads_to(self, later: Extent) -> Bool {
+  later == self
+    or (not @has_recovered
+      and (later.lost > @lost or (later.lost == @lost and later.has_recovered)))
+}
+
 pub data Outage { start: Start, extent: Extent }
 
 // The latest outages of each kind, among those that have been put here.

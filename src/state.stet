@@ -52,6 +52,8 @@ pub State is saved_state.Stored {
 
     tx.guard_rule("a closed number is never opened again", only_advances)
     tx.guard_rule("a record grows by the numbers that its runs closed", adds_up(before, after))
+    tx.guard_rule("the outages are the record's bursts", outages_add_up(before, after))
+    tx.guard_rule("an outage is never taken back", keeps_outages(before, after))
   }
 }
 
@@ -69,6 +71,66 @@ fn adds_up(before: State, after: State) -> Bool {
   })
 
   surplus.all((_, numbers) => numbers == 0)
+}
+
+fn State.is_full(self, name: StreamName, kind: Str) -> Bool {
+  @outages.count_under((name, kind)) == max_kept
+}
+
+// Whether each list grew by as much as its record's count, or by less if it's full.
+fn outages_add_up(before: State, after: State) -> Bool {
+  var unlisted = Map<(StreamName, Text), Int>()
+  _ = after.records.all_changes(before.records, (name, old_record, new_record) => {
+    for kind in Kind.all {
+      added = (new_record?.outages(kind) else 0) - (old_record?.outages(kind) else 0)
+      if added != 0 { unlisted[(name, kind.name)] = added }
+    }
+
+    true
+  })
+
+  _ = after.outages.all_changes(before.outages, ((name, kind, _), old_extent, new_extent) => {
+    if old_extent is none { unlisted.get_or_insert((name, kind), 0) -= 1 }
+    if new_extent is none { unlisted.get_or_insert((name, kind), 0) += 1 }
+    true
+  })
+
+  _ = after.runs.all_changes(before.runs, ((name, _), old_progress, new_progress) => {
+    if old_progress?.open_blip is not none {
+      unlisted.get_or_insert((name, Kind.blip.name), 0) += 1
+    }
+
+    if new_progress?.open_blip is not none {
+      unlisted.get_or_insert((name, Kind.blip.name), 0) -= 1
+    }
+
+    true
+  })
+
+  unlisted.all(((name, kind), count) => count == 0 or (count > 0 and after.is_full(name, kind)))
+}
+
+// Whether this outage is in a list, as it was or longer, or is older than all of a full one.
+fn State.accounts_for(self, name: StreamName, kind: Str, was: Outage) -> Bool {
+  if @outages.get((name, kind, was.start)) is some(extent) { return was.extent.leads_to(extent) }
+  @is_full(name, kind)
+    and @outages.all().under((name, kind)).before((name, kind, was.start)).count() == 0
+}
+
+fn keeps_outages(before: State, after: State) -> Bool {
+  keeps_listed = after.outages.all_changes(before.outages, ((name, kind, start), old_extent, _) => {
+    extent = old_extent else return true
+    after.accounts_for(name, kind, Outage { start, extent })
+  })
+
+  keeps_listed and after.runs.all_changes(before.runs, ((name, _), old_progress, new_progress) => {
+    was = old_progress?.open_blip else return true
+    if new_progress?.open_blip is some(blip) and blip.start == was.start {
+      return was.extent.leads_to(blip.extent)
+    }
+
+    [Kind.blip, :both].any(kind => after.accounts_for(name, kind.name, was))
+  })
 }
 
 fn State.restore_into(self, edit collector: Collector) {

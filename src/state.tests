@@ -1,6 +1,8 @@
 import ./paths { Fate, PerPath, Side }
+import ./period { Period }
 import ./probe { Probe }
 import ./record { Streaks }
+import ./report
 import ./run { Periods, Stamp }
 import ./window { Number }
 
@@ -240,6 +242,69 @@ test "an outage that's pushed out while it goes on doesn't come back" {
   watch.send(1, 0, on_both)
   watch.save()
   expect watch.kept(:both) == before
+}
+
+// Returns the rule that's broken by a change to a disk that has a full list of `both`, and one open
+// blip. The change is given the first and the last of that list.
+fn rule_broken_with_outages(change: fn(edit State, Outage, Outage)) -> Text? {
+  var watch = watching()
+  watch.lose(1_000, 10)
+  watch.send(0, 1, on_neither)
+  watch.save()
+  both = watch.kept(:both)
+  watch.rig.disk.try_change((edit state) => change(edit state, both[0], both[999]))
+}
+
+fn State.change_open_blip(edit self, change: fn(Outage) -> Outage?) {
+  _ = @runs.update(("pay", 11), progress => {
+    progress.open_blip = change(progress.open_blip else panic("the run has an open blip"))
+  })
+}
+
+test "a save can't make up an outage, or leave one out" {
+  rule = "the outages are the record's bursts"
+  expect rule_broken_with_outages((edit state, first, _) => {
+    state.outages.put(("pay", "blip", first.start), first.extent)
+  }) == rule
+
+  expect rule_broken_with_outages((edit state, _, _) => state.change_open_blip(_ => none)) == rule
+
+  ten_lost = record_of([:late] + List.filled(10, Fate.lost), 1)
+  expect rule_broken_by_saving(ten_lost, [(1, closed(10, 21))]) == rule
+}
+
+test "a save can't shorten, redate or swap an outage" {
+  rule = "an outage is never taken back"
+  expect rule_broken_with_outages((edit state, first, _) => {
+    state.outages.put(("pay", "both", first.start), Extent { ..first.extent, lost: 11 })
+  }) == rule
+
+  expect rule_broken_with_outages((edit state, _, last) => {
+    _ = state.outages.remove(("pay", "both", last.start))
+    state.outages.put(
+      ("pay", "both", Start { ..last.start, from: last.start.from + 1us }),
+      last.extent,
+    )
+  }) == rule
+
+  expect rule_broken_with_outages((edit state, _, _) => {
+    state.change_open_blip(blip => Outage { ..blip, extent: Extent { ..blip.extent, lost: 1 } })
+  }) == rule
+}
+
+test "bursts that an older release saved stay unlisted, and later ones are listed" {
+  var watch = watching()
+  watch.lose(2, 10)
+  watch.save()
+  watch.rig.disk.outages.clear()
+  watch.rig.take_step(:crash)
+  for _ in 0..3 { watch.pass(1s) }
+  watch.lose(2, 10)  // The first of these gaps is unobserved.
+  watch.save()
+
+  record = watch.rig.disk.records.get("pay") else panic("the stream has been saved")
+  lines = report.outage_lines(record, Period { from: none, to: none }, kind => watch.kept(kind))
+  expect lines[0] == "unlisted a=2 b=2 both=2 blip=0" and lines.size == 4
 }
 
 fn Watch.take_turn(edit self, turn: Turn) {
