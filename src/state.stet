@@ -192,11 +192,12 @@ fn in_batches(take changes: List<StreamChange>, rows_per_batch: Size) -> List<Li
 
 // Returns false if something wasn't saved. The next call tries it again.
 pub fn save() -> Bool {
-  batches = in_batches(Live.take_changes(), rows_per_change)
-  for at, batch in batches {
+  var batches = Deque.of(in_batches(Live.take_changes(), rows_per_change))
+  while batches.pop_front() is some(batch) {
     database.change(rules.no_caller(), (state, _) => state.apply(batch)) catch e {
       if not tasks.is_canceled() { Log.line("can't save the records: {e}") }
-      for unsaved in batches[at..] { Live.put_back(unsaved) }
+      Live.put_back(batch)
+      while batches.pop_front() is some(unsaved) { Live.put_back(unsaved) }
       Live.note_save(false)
       return false
     }
