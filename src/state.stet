@@ -110,26 +110,42 @@ fn outages_add_up(before: State, after: State) -> Bool {
   unlisted.all(((name, kind), count) => count == 0 or (count > 0 and after.is_full(name, kind)))
 }
 
-// Whether this outage is in a list, as it was or longer, or is older than all of a full one.
-fn State.accounts_for(self, name: StreamName, kind: Str, was: Outage) -> Bool {
-  if @outages.get((name, kind, was.start)) is some(extent) { return was.extent.leads_to(extent) }
-  @is_full(name, kind)
-    and @outages.all().under((name, kind)).before((name, kind, was.start)).count() == 0
+// Whether this outage is older than all of a full list.
+fn State.has_pushed_out(self, name: StreamName, kind: Str, start: Start) -> Bool {
+  @is_full(name, kind) and @outages.all().under((name, kind)).limit(1).keys()[0].2 > start
 }
 
 fn keeps_outages(before: State, after: State) -> Bool {
-  keeps_listed = after.outages.all_changes(before.outages, ((name, kind, start), old_extent, _) => {
-    extent = old_extent else return true
-    after.accounts_for(name, kind, Outage { start, extent })
-  })
+  // Looking at a list for each outage that left it would take longer than the save itself.
+  var last_removed = Map<(StreamName, Text), Start>()
+  only_grew = after.outages.all_changes(
+    before.outages,
+    ((name, kind, start), old_extent, new_extent) => {
+      was = old_extent else return true
+      if new_extent is some(extent) { return was.leads_to(extent) }
+      edit last = last_removed.get_or_insert((name, kind), start)
+      if start > last { last = start }
+      true
+    },
+  )
 
-  keeps_listed and after.runs.all_changes(before.runs, ((name, _), old_progress, new_progress) => {
+  only_grew
+    and last_removed.all(((name, kind), start) => after.has_pushed_out(name, kind, start))
+    and keeps_open_blips(before, after)
+}
+
+fn keeps_open_blips(before: State, after: State) -> Bool {
+  after.runs.all_changes(before.runs, ((name, _), old_progress, new_progress) => {
     was = old_progress?.open_blip else return true
     if new_progress?.open_blip is some(blip) and blip.start == was.start {
       return was.extent.leads_to(blip.extent)
     }
 
-    [Kind.blip, :both].any(kind => after.accounts_for(name, kind.name, was))
+    [Kind.blip, :both].any(kind => {
+      extent = after.outages.get((name, kind.name, was.start))
+        else return after.has_pushed_out(name, kind.name, was.start)
+      was.extent.leads_to(extent)
+    })
   })
 }
 
