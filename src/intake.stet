@@ -9,6 +9,9 @@ import ./collector { Live }
 import ./drops { Causes, Drops }
 import ./probe { SigningKey }
 
+const batch_size = 30
+const batches_per_turn = 32
+
 // Also returns the causes of the machine's drops so far, none of which can be this socket's.
 pub fn listen(address: net.Address) -> (net.Socket, Causes?) {
   causes = drops.read_causes()
@@ -32,9 +35,9 @@ fn handle_datagram(datagram: [u8], key: SigningKey, arrived: MonotonicTime, now:
   Live.receive(received, arrived, now.date, unread_for: now.steady - arrived)
 }
 
-fn receive_probes(socket: net.Socket, key: SigningKey) {
+fn receive_batch(socket: net.Socket, key: SigningKey) {
   var datagram = List<u8>()
-  while not tasks.is_canceled() {
+  for _ in 0..batch_size {
     datagram.clear()
     match Datagrams.receive(socket, edit datagram, probe.max_size) {
       :ok(received) => {
@@ -42,12 +45,22 @@ fn receive_probes(socket: net.Socket, key: SigningKey) {
         age = now.date - (received.time else now.date)
         handle_datagram(datagram, key, Unread.note_read(age, now.steady), now)
       }
-      :failed(:refused) | :timed_out | :canceled => {}
+      :failed(:refused) | :timed_out => {}
+      :canceled => return
       :failed(_) | :malformed => {
         Log.line("the socket for probes failed")
         tasks.quit(1)
       }
     }
+  }
+}
+
+// A task that reads 32 datagrams in a row has to let all the others have a turn. That's too few to
+// keep up while the store rewrites its files, a millisecond at a time, and with full lists of
+// outages that can go on for a second. So each batch is a new task, and only one runs at once.
+fn receive_probes(socket: net.Socket, key: SigningKey) {
+  while tasks.sleep(0s) is :woke {
+    tasks.each_index(batches_per_turn, max_tasks: 1, _ => receive_batch(socket, key))
   }
 }
 
