@@ -1,0 +1,53 @@
+#!/usr/bin/env python3
+"""Tries the list of outages in the built program: its dates, its largest size, and a restart."""
+import datetime
+import signal
+import time
+
+from support.harness import probe, running
+
+
+def outages(collector, stream):
+    unlisted, *lines = collector.ask("outages " + stream)
+    return unlisted, [dict(pair.split("=") for pair in line.split()[1:]) for line in lines]
+
+
+def check_dates(collector):
+    """An outage is dated by when its numbers reached the machine, not when they were read."""
+    collector.process.send_signal(signal.SIGSTOP)
+    before = time.time()
+    for counter in 0, 2:
+        for path in "AB":
+            collector.network.send(probe("paused", path, 1, counter, 0))
+    after = time.time()
+    time.sleep(0.5)
+    collector.process.send_signal(signal.SIGCONT)
+
+    collector.report_after("paused", 3)
+    _, [blip] = outages(collector, "paused")
+    for end in "from", "to":
+        date = datetime.datetime.strptime(blip[end], "%Y-%m-%dT%H:%M:%S.%f%z")
+        assert before - 0.01 <= date.timestamp() <= after + 0.01, (before, blip)
+
+
+def check_full_lists(collector):
+    """The gaps are of ten numbers and of one, in turn, with 1,200 of each."""
+    counters = [13 * (nth // 2) + 11 * (nth % 2) for nth in range(2401)]
+    began = time.monotonic()
+    stamped = ((counter, time.monotonic() - began) for counter in counters)
+    collector.deliver(probe("full", path, 1, counter, sent) for counter, sent in stamped for path in "AB")
+    collector.report_after("full", counters[-1] + 1)
+
+    unlisted, listed = outages(collector, "full")
+    assert unlisted == "unlisted a=200 b=200 both=200 blip=200", unlisted
+    assert len(listed) == 4000
+    assert listed == sorted(listed, key=lambda it: (it["from"], ["a", "b", "both", "blip"].index(it["kind"])))
+
+
+with running("--wait", "4s") as collector:
+    check_dates(collector)
+    check_full_lists(collector)
+    seen = collector.ask("outages full")
+
+with running() as collector:
+    assert collector.ask("outages full") == seen
