@@ -158,6 +158,7 @@ fn Stream.settle(edit self, now: MonotonicTime, wait: Duration, watching_since: 
     }
 
     edit run = @runs.get(id) else panic("a run is never removed")
+    prove if (old self).predates(watching_since) { run.predates(watching_since) }
     run.settle(edit @record, edit @unsaved_outages, now, wait, watching_since)
   }
 }

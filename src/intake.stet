@@ -36,6 +36,12 @@ fn handle_datagram(datagram: [u8], key: SigningKey, arrived: MonotonicTime, now:
 }
 
 fn receive_batch(socket: net.Socket, key: SigningKey) {
+  // The collector is given a probe only if it's the one whose signature has just been checked with
+  // this key.
+  claim before Live.receive(given, _, _, _) {
+    last probe.decode(_, key) returned some(checked) and checked == given
+  }
+
   var datagram = List<u8>()
   for _ in 0..batch_size {
     datagram.clear()
@@ -91,11 +97,9 @@ fn keep_time(socket: net.Socket, first_causes: Causes?, tick_interval: Duration)
 
 // Runs until it's canceled.
 pub fn run(socket: net.Socket, first_causes: Causes?, key: SigningKey, tick_interval: Duration) {
-  // The collector is given a probe only if it's the one whose signature has just been checked with
-  // this key.
-  claim before Live.receive(given, _, _, _) {
-    last probe.decode(_, key) returned some(checked) and checked == given
-  }
+  // Probes get to the collector only in batches, which are checked with this key.
+  claim never uses Live.receive except [receive_batch]
+  claim before receive_batch(_, checked_with) { checked_with == key }
 
   _ = tasks.all(
     () => receive_probes(socket, key),

@@ -58,7 +58,10 @@ pub type Run {
   }
 
   // Nothing carries over from before the sender's restart, or the collector's.
-  claim if @last_closed_due is none { @streaks == Streaks {} }
+  claim if @last_closed_due is none { @streaks == Streaks {} and @tracker == Tracker() }
+
+  // The outages that it's in are the record's bursts, so they end wherever those do.
+  claim @tracker.has_lengths(@streaks.lost, @streaks.lost_on_both)
 
   // A copy that has had its chance never gets another.
   claim every method {
@@ -443,6 +446,11 @@ fn Run.count_oldest(
   closed = @window.close_oldest()
   Slot { timing, fates, .. } = closed.slot
   due = @earliest_due(timing, wait, watching_since)
+
+  // A leap casts no doubt on a number whose copies are both here.
+  is_whole = fates.a is not :lost and fates.b is not :lost
+  is_beyond_doubt = is_whole and timing.due >= watching_since and @has_leapt_past(timing, wait)
+
   has_watched_gap = @last_closed_due is some(before) and min(before, due) >= watching_since
   if has_watched_gap {
     record.count(edit @streaks, PerPath { a: :lost, b: :lost }, closed.missing)
@@ -451,9 +459,6 @@ fn Run.count_oldest(
     if closed.missing > 0 { @tracker.cut_short(edit outages) }
   }
 
-  // A leap casts no doubt on a number whose copies are both here.
-  is_whole = fates.a is not :lost and fates.b is not :lost
-  is_beyond_doubt = is_whole and timing.due >= watching_since and @has_leapt_past(timing, wait)
   if due >= watching_since or is_beyond_doubt {
     record.count(edit @streaks, fates, 1)
     missing = if has_watched_gap { closed.missing } else { 0 }

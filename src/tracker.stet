@@ -19,9 +19,27 @@ pub type Tracker {
 
 pub fn Tracker.new() -> Tracker { Tracker {} }
 
+fn length(burst: Outage?) -> Count { burst?.extent.lost else 0 }
+
+pub spec fn Tracker.has_lengths(self, on_path: PerPath<Count>, on_both: Count) -> Bool {
+  length(@on_path.a) == on_path.a
+    and length(@on_path.b) == on_path.b
+    and length(@on_both) == on_both
+}
+
 // Returns the burst that `next` begins, lengthens or ends, if there is one.
 fn follow(edit burst: Outage?, last_date: Moment?, next: Counted, is_lost: Bool) -> Outage? {
-  var lost: Count = burst?.extent.lost else 0
+  claim length(result) == length(old burst) + next.missing + if is_lost { 1 } else { 0 }
+
+  // A burst that grows keeps its `from`, and one that has recovered is let go, so it can't change.
+  claim if old burst is some(was) and result is some(now) { now.start == was.start }
+  claim if result is some(now) {
+    now.extent.to >= now.start.from and now.extent.has_recovered == not is_lost
+  }
+
+  claim burst == if result is none { old burst } else if is_lost { result } else { none }
+
+  var lost: Count = length(burst)
   increase(edit lost, next.missing)
   if is_lost { increase(edit lost, 1) }
   if lost == 0 { return none }
