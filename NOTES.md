@@ -67,11 +67,15 @@ None.
 - A record that was saved before there was such a pause keeps the coincidences that it had.
 - A number's date is fixed when its first copy arrives: the collector's date then, less the copy's
   delay. Setting the date afterward doesn't move it.
+- If the collector restarts between two numbers and neither is unobserved, an outage that was going
+  on stays `recovered=no`, and one that begins with the second number is dated from the first.
 - Outages of one kind with the same `from` are in the order that they began to be counted.
 - A blip that grows into a `both` costs the list of blips nothing. If it had pushed one out, that
   one is listed again.
 - The limit goes by `from` alone. So it can push out an outage that's still going on, and after the
   date is set back, a full list leaves new outages unlisted until the date catches up.
+- Lists are made one at a time, and get a fifth of the collector's time at most, so a reader may wait
+  behind others.
 - A period's dates take a capital `T` and `Z`, and no leap second, which the collector never writes.
 - Reports and lists of outages show what's on disk, which is about a second behind, and more while
   saving fails.

@@ -28,6 +28,7 @@ pub data Progress {
   newest: Stamp,
   last_closed: Number?,
   first: Number? = none,  // the number that the run began with, which older releases didn't save
+  last_date: Moment? = none,  // of the last number closed, if it was counted
   open_blip: Outage? = none,
 }
 
@@ -58,7 +59,9 @@ pub type Run {
   }
 
   // Nothing carries over from before the sender's restart, or the collector's.
-  claim if @last_closed_due is none { @streaks == Streaks {} and @tracker == Tracker() }
+  claim if @last_closed_due is none {
+    @streaks == Streaks {} and @tracker == Tracker(@tracker.last_date)
+  }
 
   // The outages that it's in are the record's bursts, so they end wherever those do.
   claim @tracker.has_lengths(@streaks.lost, @streaks.lost_on_both)
@@ -84,6 +87,7 @@ pub fn Run.progress(self) -> Progress {
     newest: @newest,
     last_closed: @window.last_closed,
     first,
+    last_date: @tracker.last_date,
     open_blip: @tracker.open_blip(),
   }
 }
@@ -101,13 +105,14 @@ pub fn Run.resume(edit record: Record, edit outages: Latest, progress: Progress)
   claim result.progress().last_closed == progress.newest.number
   claim result.has_gone_on_from(progress, record.accounted_for() - (old record).accounted_for())
 
-  Progress { newest, last_closed, first, open_blip } = progress
+  Progress { newest, last_closed, first, last_date, open_blip } = progress
   if open_blip is some(blip) { outages.put(:blip, blip) }
   lowest = first else newest.number
   var run = Run {
     newest,
     first: if last_closed is none { lowest } else { first },
     window: Window(newest.number),
+    tracker: Tracker(if last_closed == newest.number { last_date } else { none }),
   }
 
   waiting = Count.of(newest.number - (last_closed else (lowest - 1)))

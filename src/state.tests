@@ -307,6 +307,22 @@ test "bursts that an older release saved stay unlisted, and later ones are liste
   expect lines[0] == "unlisted a=2 b=2 both=2 blip=0" and lines.size == 4
 }
 
+test "after a restart, an outage is dated from the number before it, unless that's unobserved" {
+  is_one_waiting = each(false, true)
+  var watch = watching()
+  last_date = watch.date
+  watch.send(0, 0, on_both)
+  if is_one_waiting { watch.rig.take_step(:save(:works)) } else { watch.save() }
+  watch.rig.take_step(:crash)
+  for _ in 0..3 { watch.pass(1s) }
+
+  first_date = watch.date
+  for _ in 0..10 { watch.send(0, 0, PerPath { a: true, b: false }) }
+  watch.save()
+  expect watch.kept(:b).map(it => it.start.from)
+    == [if is_one_waiting { first_date } else { last_date }]
+}
+
 fn Watch.take_turn(edit self, turn: Turn) {
   match turn {
     :send(is_second, missing, comes) => @send(if is_second { 1 } else { 0 }, missing, comes)

@@ -10,14 +10,14 @@ import ./tally { Count, increase }
 pub data Counted { missing: Count, fates: PerPath<Fate>, date: Moment, serial: Count }
 
 pub type Tracker {
-  last_date: Moment? = none,  // of the number before the next, if that was counted
+  pub readonly last_date: Moment?,  // of the number before the next, if that was counted
 
   // The bursts that the run is in, however short they are so far.
   on_path: PerPath<Outage?> = PerPath { a: none, b: none },
   on_both: Outage? = none,
 }
 
-pub fn Tracker.new() -> Tracker { Tracker {} }
+pub fn Tracker.new(last_date: Moment? = none) -> Tracker { Tracker { last_date } }
 
 fn length(burst: Outage?) -> Count { burst?.extent.lost else 0 }
 
