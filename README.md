@@ -2,7 +2,8 @@
 
 A sender puts the same numbered UDP probes on two network paths. This collector counts each number
 as timely, late or lost on each path, measures reordering, repeats and bursts of loss, and tests
-whether the two paths really fail independently. It keeps its records on disk.
+whether the two paths really fail independently. It lists each outage with its dates, and keeps its
+records on disk.
 
 ## Running it
 
@@ -29,9 +30,10 @@ pair of paths under test is a *stream*, and each start of its sender is a *run*.
 
 ## Reading the results
 
-Readers connect over TCP, send `token TOKEN`, and then any of `streams`, `report NAME` and `status`,
-one to a line. Each reply ends with an empty line. `TOKENS` holds `name:token` pairs, with commas
-between them. The connection isn't encrypted, so keep it on loopback or in a tunnel.
+Readers connect over TCP, send `token TOKEN`, and then any of `streams`, `report NAME`,
+`outages NAME [FROM [TO]]` and `status`, one to a line. Each reply ends with an empty line. `TOKENS`
+holds `name:token` pairs, with commas between them. The connection isn't encrypted, so keep it on
+loopback or in a tunnel.
 
 | Line of a report | What it says |
 |-|-|
@@ -79,6 +81,46 @@ gives the causes of drops only for the whole machine, in /proc/net/snmp and /pro
   collector logs that as it starts.
 - A datagram that the machine's own policy turns away at the socket, as IPsec can, passes for
   damaged if damaged ones arrive with it.
+
+## Finding an outage to take to a carrier
+
+Say that `bursts_a` shows a long burst, and the trouble was on the morning of 8 January. Ask for
+that period, in UTC:
+
+```
+outages payments 2027-01-08T06:00:00Z 2027-01-08T12:00:00Z
+unlisted a=0 b=0 both=0 blip=0
+outage kind=a from=2027-01-08T09:00:01.980000Z to=2027-01-08T09:00:03.000000Z seconds=1.020 lost=50 recovered=yes
+outage kind=b from=2027-01-08T09:00:02.380000Z to=2027-01-08T09:00:04.000000Z seconds=1.620 lost=80 recovered=yes
+outage kind=both from=2027-01-08T09:00:02.380000Z to=2027-01-08T09:00:03.000000Z seconds=0.620 lost=30 recovered=yes
+```
+
+Give path A's carrier the `from`, `to` and `lost` of the `a` line. The `both` line says when the
+other path was down too. The dates are the collector's own, so keep its clock right.
+
+| Kind | A burst of |
+|-|-|
+| `a`, `b` | ten or more numbers lost on that path |
+| `both` | ten or more lost on both. Each path has its own line for it too |
+| `blip` | one to nine lost on both. One that grows to ten becomes a `both` |
+
+`from` is when the number before the burst was due, or its own first number if that one is
+unobserved or the run has none. `to` is when the number after it was due. If that hasn't been
+counted, `to` is the burst's last number so far, with `recovered=no`: the path is still down, or a
+restart or unobserved numbers cut the burst short. `to` is never before `from`, even if the date is
+set back. Lines are in order of `from`, and then of the kinds above.
+
+FROM keeps the outages whose `to` is at or after it, and TO those whose `from` is at or before it.
+Each is written as above, with up to six decimals. Anything else, or FROM after TO, gets
+`error bad period`.
+
+A stream keeps its latest 1,000 outages of each kind. `unlisted` counts the rest over its whole
+life, whatever the period, including bursts that were saved before there was a list.
+
+The list can't show:
+- trouble among `unobserved` numbers, such as while the collector was down
+- an outage of both paths that no later number has yet revealed. While nothing arrives, the only
+  sign is the report's `last_heard`, and if the sender restarts meanwhile, it's never listed.
 
 ## A probe
 
@@ -131,6 +173,10 @@ Proved, of the collector's counting in memory:
   pause of exactly 1,000 numbers. Nothing that's counted in a pause changes either test or lengthens
   the pause, and its incidents are still counted. That a run holds on to its pause is only tested,
   and so is which other numbers are trials and coincidences, against a plain model.
+- **Outages.** A burst that a run is following for the list is always exactly as long as the one
+  that its record is counting, so neither reaches across a restart or unobserved numbers. As it
+  grows, its `from` stays the same, and its `to` is never before that. Which bursts are then listed,
+  and with which numbers' dates, is only tested, against a plain model.
 
 Proved, of the whole program: the collector is given only probes that were signed with the key, with
 the fields that were signed. The records and the status are read only to save them, to restore them
@@ -140,6 +186,9 @@ how far the socket has been read, and no other time in its place.
 
 Checked at every save, which is refused otherwise: no count of fates, runs or unobserved numbers
 goes down, no closed number is opened again, and a record grows by exactly what its runs closed.
+Each list of outages grows by as much as the record's bursts of its kind, unless it's full. No
+outage loses its `from` or any of its `lost`, changes after it has recovered, or leaves a list
+unless it's a blip that has become a `both`, or 1,000 later ones are kept.
 
 Only tested:
 - which probe is the quickest as the minutes pass, and which numbers are unobserved in the first
@@ -150,8 +199,10 @@ Only tested:
 - that each start of a sender is a new run, and the rest of the sender
 - reordering, the split of spare copies into three kinds, and the bursts' groups (against generated
   networks), and the statistics (against exact values and simulated links)
-- the reports' text
+- the text of reports and lists, the lists' order, and reading and applying a period
 - writing to the disk, trying a failed save again, and reading it back after a crash
 
 test/run.py tries the built program on real sockets, and with damaged datagrams if it may open a raw
-one. slow/quotas.py fills its quotas, and slow/memory.py measures what it keeps of a finished run.
+one. test/outages.py tries its dates and a full list. slow/quotas.py fills its quotas,
+slow/memory.py measures what it keeps of a finished run, and slow/lists.py checks that 500 streams'
+full lists and 16 busy readers cost it none of 60,000 datagrams a second. That needs a quiet machine.
