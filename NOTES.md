@@ -1,7 +1,13 @@
 # Notes
 
 ## Open questions
-None.
+- Should `join=` stop at every restart? By its dates alone, the ticket would join an outage that a
+  restart or unobserved numbers cut short to the next. Rule 12 forbids that, so those stay apart. But
+  if the earlier one had recovered first, they're joined as the ticket says: the path was seen to come
+  back, and the restart plays no part. Stopping there too would mean saving more with each outage.
+- Should a joined line end at the latest `to` of its outages? It has its last one's, as the ticket
+  says. If that one lies inside an earlier one, which takes two senders on one stream at once or a date
+  that's set back, the line ends too early, and a period can miss it.
 
 ## Rules that must always hold
 1. Once its waiting period ends, each number is counted exactly once per path, as timely, late or lost.
@@ -27,7 +33,11 @@ None.
     are exactly the report's bursts of that kind.
 11. No crash or restart repeats, shortens or redates an outage that a reader has seen. Only the limit
     of 1,000 removes one.
-12. A restart or unobserved numbers never make an outage, or join two.
+12. A restart or unobserved numbers never make an outage, or join two. So whatever `join=` says, an
+    outage with `recovered=no` is the last of its line.
+13. Joining hides no loss and counts none twice. With no period, each kind's `parts` add up to its
+    number of lines in the plain list, and its `lost` add up to the same total.
+14. Asking with `join=` changes no other reply.
 
 ## Other rules
 - After the collector restarts, drops a datagram that may be sound, or stalls for over half of
@@ -77,6 +87,10 @@ None.
 - Lists are made one at a time, and get a fifth of the collector's time at most, so a reader may wait
   behind others.
 - A period's dates take a capital `T` and `Z`, and no leap second, which the collector never writes.
+- Joining goes by the list's order and its dates, to the microsecond. Outages that overlap are less
+  than 0 s apart, so even `join=0` joins them if the earlier one has recovered.
+- SECONDS may have leading zeros. Only the last word after NAME can be a `join=`. Anywhere else it's
+  taken for a name or a date, and three words between NAME and `join=` are an unknown command.
 - Reports and lists of outages show what's on disk, which is about a second behind, and more while
   saving fails.
 - Records cover a stream's whole life and are never removed. To start afresh, use a new name.
