@@ -1,0 +1,35 @@
+import ./outage { Start }
+
+fn outage_between(
+  from: Duration,
+  to: Duration,
+  lost: Count = 10,
+  has_recovered: Bool = true,
+) -> Outage {
+  Outage {
+    start: Start { from: Moment.epoch() + from, serial: 0 },
+    extent: Extent { to: Moment.epoch() + to, lost, has_recovered },
+  }
+}
+
+test "the gap may be as long as the limit, but no longer" {
+  max_gap = each(0s, 1s, 1h)
+  first = outage_between(0s, 5s)
+  expect lines([first, outage_between(5s + max_gap, 2h)], max_gap)
+    == [Line { whole: outage_between(0s, 2h, 20), parts: 2 }]
+
+  too_late = outage_between(5s + max_gap + 1us, 2h)
+  expect lines([first, too_late], max_gap) == [Line.of(first), Line.of(too_late)]
+}
+
+test "an outage that hasn't recovered can end a line, but nothing is joined after it" {
+  after = outage_between(3s, 4s)
+  expect lines([outage_between(0s, 1s), outage_between(2s, 3s, has_recovered: false), after], 1h)
+    == [Line { whole: outage_between(0s, 3s, 20, has_recovered: false), parts: 2 }, Line.of(after)]
+}
+
+test "outages that overlap are joined, and the line ends where its last one does" {
+  to = each(6s, 12s)
+  expect lines([outage_between(0s, 9s), outage_between(5s, to)], 0s)
+    == [Line { whole: outage_between(0s, to, 20), parts: 2 }]
+}
