@@ -4,6 +4,13 @@ must only panic explicitly
 import ./outage { Extent, Outage }
 import ./tally { Count, increase }
 
+const max_gap_seconds = 3_600
+
+// Takes what follows `join=`.
+pub fn parse_max_gap(seconds: Str) -> Duration? {
+  Duration.from_seconds(try seconds.bytes.parse_digits_max(10, max_gap_seconds))
+}
+
 // Stands for `parts` successive outages of one kind, as if they were one.
 pub data Line { whole: Outage, parts: Count }
 

@@ -1,5 +1,17 @@
 import ./outage { Start }
 
+test parse_max_gap {
+  "0"                         => 0s
+  "3600"                      => 1h
+  "0000000000000000000000007" => 7s
+  "3601"                      => none
+  "18446744073709551617"      => none
+  "-0"                        => none
+  "1_0"                       => none
+  "1e1"                       => none
+  "٣"                         => none
+}
+
 fn outage_between(
   from: Duration,
   to: Duration,

@@ -465,7 +465,14 @@ test "a reader without a token is told nothing" {
 }
 
 test "a line that isn't a command closes the connection" {
-  line = each("hello", "outages", "outages pay 2000-01-01T00:00:00Z 2000-01-02T00:00:00Z more")
+  period = "2000-01-01T00:00:00Z 2000-01-02T00:00:00Z"
+  line = each(
+    "hello",
+    "outages",
+    "outages pay {period} more",
+    "outages pay {period} more join=1",
+    "outages pay {period} join=1 join=1",
+  )
   with_server(() => {
     reply = write_bytes("reader", "{line}\nstreams\n", 1s)
     expect reply.bytes() == "error unknown command\n\n" and reply.is_closed()
@@ -539,7 +546,7 @@ fn outages_since(began: Moment, command: Str = "outages pay") -> List<Text> {
     (from, to) = (date_in(line, "from"), date_in(line, "to"))
     expect field(line, "seconds") == (F64((to - from).ms()) / 1000).to_fixed(3)
     dates = "from={(from - began).ms() * 1ms} to={(to - began).ms() * 1ms}"
-    "kind={field(line, "kind")} {dates} lost={field(line, "lost")} recovered={field(line, "recovered")}"
+    "kind={field(line, "kind")} {dates} {line.words().list()[5..].join(" ")}"
   })
 }
 
@@ -730,6 +737,112 @@ test "an outage doesn't end before it began if the date is set back, and keeps i
       nothing_unlisted,
       "kind=a from=2.98s to=3.2s lost=10 recovered=yes",
       "kind=a from={1h + 980ms} to={1h + 980ms} lost=50 recovered=yes",
+    ]
+  })
+}
+
+// ## Joining outages
+
+fn flaps(side: Side, nth: Int) -> Duration? {
+  lost_if(side is :a and nth is 100..=149 | 175..=199 | 400..=419)
+}
+
+const two_flaps = "kind=a from=1.98s to=4s lost=75 recovered=yes parts=2"
+const last_flap = "kind=a from=7.98s to=8.4s lost=20 recovered=yes parts=1"
+const all_flaps = "kind=a from=1.98s to=8.4s lost=95 recovered=yes parts=3"
+
+test "outages share a line if the path came back for no longer than the reader says" {
+  with_server(() => {
+    warm_up()
+    began = play(1, 600, flaps)
+    wait(4s)
+    plain = ask("outages pay")
+    expect plain.count("\noutage ") == 3 and not plain.contains("parts")
+    expect ask("outages pay join=0") == plain.replace("=yes\n", "=yes parts=1\n")
+    for seconds in [1, 3] {
+      expect outages_since(began, "outages pay join={seconds}")
+        == [nothing_unlisted, two_flaps, last_flap]
+    }
+
+    expect outages_since(began, "outages pay join=4") == [nothing_unlisted, all_flaps]
+    expect ask("outages pay") == plain
+  })
+}
+
+test "`join=0` joins outages that have one number between them" {
+  with_server(() => {
+    warm_up()
+    began = play(1, 200, (side, nth) => lost_if(side is :b and nth is 50..=59 | 61..=79))
+    wait(4s)
+    expect outages_since(began, "outages pay join=0")
+      == [nothing_unlisted, "kind=b from=980ms to=1.6s lost=29 recovered=yes parts=2"]
+  })
+}
+
+test "each kind is joined by itself, and the lines keep their order" {
+  with_server(() => {
+    warm_up()
+    began = play(1, 300, (_, nth) => lost_if(nth is 100 | 110..=129 | 140..=142))
+    wait(4s)
+    expect outages_since(began, "outages pay join=1")
+      == [nothing_unlisted, "kind=blip from=1.98s to=2.86s lost=4 recovered=yes parts=2"]
+        + ["a", "b", "both"].map(
+          kind => "kind={kind} from=2.18s to=2.6s lost=20 recovered=yes parts=1"
+        )
+  })
+}
+
+test "a joined line leaves out short bursts, and ends as its last outage does" {
+  with_server(() => {
+    warm_up()
+    began = play(1, 300, (side, nth) => lost_if(side is :b and nth is 100..=149 | 155 | 160..=299))
+    wait(4s)
+    expect outages_since(began, "outages pay join=1")
+      == [nothing_unlisted, "kind=b from=1.98s to=5.98s lost=190 recovered=no parts=2"]
+  })
+}
+
+test "a period keeps or leaves out each joined line whole" {
+  with_server(() => {
+    warm_up()
+    began = play(1, 600, flaps)
+    wait(4s)
+    between = "outages pay {began + 3200ms} {began + 3300ms}"
+    expect outages_since(began, between) == [nothing_unlisted]
+    expect outages_since(began, "{between} join=1") == [nothing_unlisted, two_flaps]
+    expect outages_since(began, "outages pay {began + 8s} join=4") == [nothing_unlisted, all_flaps]
+  })
+}
+
+test "a bad join comes after the other errors, and leaves the connection open" {
+  with_server(() => {
+    warm_up()
+    began = play(1, 600, flaps)
+    wait(4s)
+    for seconds in ["", "1.5", "-1", "+1", "5s", "3601"] {
+      expect ask("outages pay join={seconds}") == "error bad join\n\n"
+    }
+
+    expect ask("outages pay {began} {began} join=x") == "error bad join\n\n"
+    for words in ["yesterday join=x", "join=1 {began}", "join=1 join=1", "join", "JOIN=1"] {
+      expect ask("outages pay {words}") == "error bad period\n\n"
+    }
+
+    for words in ["nobody join=x", "join=1"] {
+      expect ask("outages {words}") == "error unknown stream\n\n"
+    }
+  })
+}
+
+test "only the outages that are kept are joined" {
+  with_server(() => {
+    warm_up()
+    began =
+      play(1, 10_200, (_, nth) => lost_if(100 <= nth <= 10_140 and nth % 10 == 0), interval: 1ms)
+    wait(4s)
+    expect outages_since(began, "outages pay join=3600") == [
+      "unlisted a=0 b=0 both=0 blip=5",
+      "kind=blip from=149ms to=10.141s lost=1000 recovered=yes parts=1000",
     ]
   })
 }

@@ -3,6 +3,7 @@ import time { Timestamp }
 import ./bursts { Bursts, group_starts }
 import ./collector { Health }
 import ./independence
+import ./join { Line }
 import ./outage { Kind, Outage }
 import ./period { Period }
 import ./record { Oddities, Record }
@@ -74,18 +75,29 @@ fn outage_line(kind: Kind, outage: Outage) -> Text {
 }
 
 // Whatever the record counts and isn't `kept` is unlisted, even if it's older than the lists.
-pub fn outage_lines(record: Record, period: Period, kept: fn(Kind) -> List<Outage>) -> List<Text> {
-  var unlisted = "unlisted", listed = List<(Kind, Outage)>()
+// Outages are joined only if there's a `max_gap`.
+pub fn outage_lines(
+  record: Record,
+  period: Period,
+  max_gap: Duration?,
+  kept: fn(Kind) -> List<Outage>,
+) -> List<Text> {
+  var unlisted = "unlisted", listed = List<(Kind, Line)>()
   for kind in Kind.all {
     outages = kept(kind)
     unlisted.add(" {kind.name}={record.outages(kind) - outages.size}")
-    for outage in outages {
-      if period.touches(outage) { listed.push((kind, outage)) }
+    lines = if max_gap is some(gap) { join.lines(outages, gap) } else { outages.map(Line.of) }
+    for line in lines {
+      if period.touches(line.whole) { listed.push((kind, line)) }
     }
   }
 
-  listed.sort_by(((_, outage)) => outage.start.from)  // Ties stay in the order of their kinds.
-  [unlisted] + listed.map(((kind, outage)) => outage_line(kind, outage))
+  listed.sort_by(((_, line)) => line.whole.start.from)  // Ties stay in the order of their kinds.
+  [unlisted] + listed.map(((kind, line)) => {
+    var text = outage_line(kind, line.whole)
+    if max_gap is not none { text.add(" parts={line.parts}") }
+    text
+  })
 }
 
 pub fn health_lines(health: Health) -> List<Text> {

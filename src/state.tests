@@ -303,7 +303,8 @@ test "bursts that an older release saved stay unlisted, and later ones are liste
   watch.save()
 
   record = watch.rig.disk.records.get("pay") else panic("the stream has been saved")
-  lines = report.outage_lines(record, Period { from: none, to: none }, kind => watch.kept(kind))
+  lines =
+    report.outage_lines(record, Period { from: none, to: none }, none, kind => watch.kept(kind))
   expect lines[0] == "unlisted a=2 b=2 both=2 blip=0" and lines.size == 4
 }
 

@@ -6,6 +6,7 @@ import server/auth_throttle
 import server/config
 import server/listener
 import ./collector { Live }
+import ./join
 import ./period { Period }
 import ./probe { StreamName }
 import ./report
@@ -42,8 +43,12 @@ fn respond(command: Str) -> List<Text>? {
   match words {
     ["streams"] => database.state().records.all().keys().map(name => "stream name={name}")
     ["report", name] => report_on(name) else ["error unknown stream"]
-    ["outages", name, ..] if words.size <= 4 =>
-      in_turn(() => outages_of(name, words[2..])) else ["error unknown stream"]
+    ["outages", name, ..] => {
+      seconds = words[2..].last()?.strip_prefix("join=")
+      dates = words[2..words.size - if seconds is none { 0 } else { 1 }]
+      if dates.size > 2 { return none }
+      in_turn(() => outages_of(name, dates, seconds)) else ["error unknown stream"]
+    }
     ["status"] => report.health_lines(Live.health())
     else => none
   }
@@ -68,12 +73,17 @@ fn in_turn(make_list: fn() -> List<Text>?) -> List<Text>? {
   }
 }
 
-fn outages_of(name: Str, dates: [Str]) -> List<Text>? {
+fn outages_of(name: Str, dates: [Str], join_seconds: Str?) -> List<Text>? {
   stream = try StreamName.of(name)
   saved = database.state()
   record = try saved.records.get(stream)
   period = Period.parse(dates) else return ["error bad period"]
-  report.outage_lines(record, period, kind => saved.kept(stream, kind))
+  var max_gap: Duration? = none
+  if join_seconds is some(seconds) {
+    max_gap = join.parse_max_gap(seconds) else return ["error bad join"]
+  }
+
+  report.outage_lines(record, period, max_gap, kind => saved.kept(stream, kind))
 }
 
 fn reply(edit connection: listener.Connection, lines: [Text]) {
