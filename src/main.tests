@@ -847,6 +847,63 @@ test "only the outages that are kept are joined" {
   })
 }
 
+test "a sender's restart parts two lines if it cut the first short, and not if that had recovered" {
+  has_recovered = each(false, true)
+  with_server(() => {
+    warm_up()
+    began = play(1, 100, (side, nth) => lost_if(side is :b and (nth < 99 or not has_recovered)))
+    _ = tasks.sleep(began + 10s - Clock.now())
+    _ = play(2, 100, (side, nth) => lost_if(side is :b and nth is 0..=49 | 60..=69))
+    wait(4s)
+    expected: List<Text> = if has_recovered {
+      ["kind=b from=0s to=11.4s lost=159 recovered=yes parts=3"]
+    } else {
+      [
+        "kind=b from=0s to=1.98s lost=100 recovered=no parts=1",
+        "kind=b from=10s to=11.4s lost=60 recovered=yes parts=2",
+      ]
+    }
+
+    expect outages_since(began, "outages pay join=3600") == [nothing_unlisted] + expected
+  })
+}
+
+test "the halves of an outage aren't joined across the collector's restart or stall" {
+  restarts = each(true, false)
+  with_server(() => {
+    warm_up()
+    _ = tasks.all(
+      () => play(1, 700, (side, nth) => lost_if(side is :b and 100 <= nth < 650)),
+      () => {
+        _ = tasks.sleep(6s)
+        if restarts { restart(:kill, down_for: 1s) } else { main_host().pause(1500ms) }
+      },
+    )
+
+    wait(4s)
+    [unlisted, first, second] =
+      ask("outages pay").trim().lines() else panic("there are two outages")
+    expect ask("outages pay join=3600") == "{unlisted}\n{first} parts=1\n{second} parts=1\n\n"
+  })
+}
+
+test "readers who ask at once, with and without `join=`, each get their own list" {
+  with_server(() => {
+    warm_up()
+    _ = play(1, 23, (side, nth) => lost_if(side is :a and nth % 11 != 0))
+    wait(4s)
+    commands: List<Text> = ["outages pay", "outages pay join=0", "outages pay join=x"]
+    replies = commands.map(command => "ok\n\n{ask(command)}")
+    expect replies.map(reply => reply.count("\noutage ")) == [2, 1, 0]
+    simulate(only: [], () => {
+      _ = tasks.map_index(commands.size, nth => {
+        expect write_bytes("reader {nth}", "token {token}\n{commands[nth]}\n", 1s).bytes()
+          == replies[nth]
+      })
+    })
+  })
+}
+
 // ## The collector's socket
 
 // What Linux knows of the socket, and a scene's network doesn't.
