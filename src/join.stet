@@ -28,10 +28,44 @@ fn Line.add(edit self, next: Outage) {
   increase(edit @parts, 1)
 }
 
+spec fn came_back_briefly(earlier: Outage, later: Outage, max_gap: Duration) -> Bool {
+  earlier.extent.has_recovered and later.start.from - earlier.extent.to <= max_gap
+}
+
+// Whether this line is the outages from `first` on, for as long as they belong together.
+spec fn Line.stands_for(self, outages: [Outage], first: Int, max_gap: Duration) -> Bool {
+  end = first + @parts
+  0 <= first < end <= outages.size
+    and @whole.start == outages[first].start
+    and @whole.extent.to == outages[end - 1].extent.to
+    and @whole.extent.has_recovered == outages[end - 1].extent.has_recovered
+    and @whole.extent.lost == outages[first..end].sum(it => it.extent.lost)
+    and (first == 0 or not came_back_briefly(outages[first - 1], outages[first], max_gap))
+    and every at in first + 1..end { came_back_briefly(outages[at - 1], outages[at], max_gap) }
+}
+
 // Takes the outages of one kind, oldest first.
 pub fn lines(outages: [Outage], max_gap: Duration) -> List<Line> {
+  // Each line takes up where the one before it left off.
+  claim every nth, line in result {
+    line.stands_for(outages, result[..nth].sum(it => it.parts), max_gap)
+  }
+
+  // No loss is hidden, and none is counted twice.
+  claim result.sum(it => it.parts) == outages.size
+  claim result.sum(it => it.whole.extent.lost) == outages.sum(it => it.extent.lost)
+
+  // Wherever an outage was cut short, a line still says so.
+  claim result.count(it => not it.whole.extent.has_recovered)
+    == outages.count(it => not it.extent.has_recovered)
+
   var joined = List<Line>()
-  for outage in outages {
+  for done, outage in outages {
+    invariant joined.sum(it => it.parts) == done
+    invariant every nth, line in joined {
+      line.stands_for(outages, joined[..nth].sum(it => it.parts), max_gap)
+    }
+
     if joined.last() is some(line) and line.reaches(outage, max_gap) {
       joined[joined.size - 1].add(outage)
     } else {
