@@ -1,5 +1,5 @@
 #!/usr/bin/env python3
-"""Tries the list of outages in the built program: its dates, its largest size, and a restart."""
+"""Tries the list of outages in the built program: its dates, its largest size, joining, and a restart."""
 import datetime
 import signal
 import time
@@ -7,8 +7,8 @@ import time
 from support.harness import probe, running
 
 
-def outages(collector, stream):
-    unlisted, *lines = collector.ask("outages " + stream)
+def outages(collector, words):
+    unlisted, *lines = collector.ask("outages " + words)
     return unlisted, [dict(pair.split("=") for pair in line.split()[1:]) for line in lines]
 
 
@@ -44,6 +44,18 @@ def check_full_lists(collector):
     assert listed == sorted(listed, key=lambda it: (it["from"], ["a", "b", "both", "blip"].index(it["kind"])))
 
 
+def check_joined_lists(collector):
+    """Each full list becomes one line."""
+    unlisted, listed = outages(collector, "full")
+    still_unlisted, joined = outages(collector, "full join=3600")
+    assert still_unlisted == unlisted and len(joined) == 4, joined
+    for line in joined:
+        parts = [it for it in listed if it["kind"] == line["kind"]]
+        assert (line["from"], line["to"]) == (parts[0]["from"], parts[-1]["to"]), line
+        assert int(line["parts"]) == len(parts) == 1000, line
+        assert int(line["lost"]) == sum(int(it["lost"]) for it in parts), line
+
+
 with running("--wait", "4s") as collector:
     check_dates(collector)
     check_full_lists(collector)
@@ -51,3 +63,4 @@ with running("--wait", "4s") as collector:
 
 with running() as collector:
     assert collector.ask("outages full") == seen
+    check_joined_lists(collector)
