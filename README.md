@@ -31,9 +31,9 @@ pair of paths under test is a *stream*, and each start of its sender is a *run*.
 ## Reading the results
 
 Readers connect over TCP, send `token TOKEN`, and then any of `streams`, `report NAME`,
-`outages NAME [FROM [TO]]` and `status`, one to a line. Each reply ends with an empty line. `TOKENS`
-holds `name:token` pairs, with commas between them. The connection isn't encrypted, so keep it on
-loopback or in a tunnel.
+`outages NAME [FROM [TO]] [join=SECONDS]` and `status`, one to a line. Each reply ends with an empty
+line. `TOKENS` holds `name:token` pairs, with commas between them. The connection isn't encrypted,
+so keep it on loopback or in a tunnel.
 
 | Line of a report | What it says |
 |-|-|
@@ -122,6 +122,30 @@ The list can't show:
 - an outage of both paths that no later number has yet revealed. While nothing arrives, the only
   sign is the report's `last_heard`, and if the sender restarts meanwhile, it's never listed.
 
+## A path that flaps
+
+A path that drops for a second in every five has 120 outages in ten minutes. For one start, one end
+and one total, add `join=` with the longest time, in seconds, that it came back for:
+
+```
+outages payments 2027-01-08T06:00:00Z 2027-01-08T12:00:00Z join=5
+unlisted a=0 b=0 both=0 blip=0
+outage kind=a from=2027-01-08T09:00:01.980000Z to=2027-01-08T09:09:58.000000Z seconds=596.020 lost=6000 recovered=yes parts=120
+```
+
+Successive outages of one kind share a line if the earlier one has recovered, and the later one's
+`from` is no more than SECONDS after the earlier one's `to`. The line has the `from` of its first
+outage, and the `to` and `recovered` of its last, so `seconds` includes the times that the path was
+back. `lost` is the sum of theirs, which leaves out bursts that are too short to be listed. `parts`
+is how many outages it stands for, and may be 1.
+
+An outage with `recovered=no` always ends its line, since the path wasn't seen to come back. So a
+restart or unobserved numbers in the middle of an outage give two lines, whatever SECONDS is.
+
+Only outages that are kept are joined, and `unlisted` is the same. A period applies afterward, and
+keeps or leaves out each line whole. SECONDS is a whole number from 0 to 3600, in digits alone.
+Anything else gets `error bad join`, unless the stream is unknown or the period is bad.
+
 ## A probe
 
 To write your own sender, put these fields in one datagram. Numbers are unsigned and big-endian.
@@ -177,6 +201,10 @@ Proved, of the collector's counting in memory:
   that its record is counting, so neither reaches across a restart or unobserved numbers. As it
   grows, its `from` stays the same, and its `to` is never before that. Which bursts are then listed,
   and with which numbers' dates, is only tested, against a plain model.
+- **Joining.** Each outage that's given to be joined is in exactly one line, so `parts` and `lost`
+  add up. Two in a row share a line exactly when the first has recovered and the second begins
+  within the time allowed. A line has its first outage's `from`, and its last one's `to` and
+  `recovered`. Reading SECONDS, and that joining is given each kind's whole list, are only tested.
 
 Proved, of the whole program: the collector is given only probes that were signed with the key, with
 the fields that were signed. The records and the status are read only to save them, to restore them
@@ -203,6 +231,7 @@ Only tested:
 - writing to the disk, trying a failed save again, and reading it back after a crash
 
 test/run.py tries the built program on real sockets, and with damaged datagrams if it may open a raw
-one. test/outages.py tries its dates and a full list. slow/quotas.py fills its quotas,
-slow/memory.py measures what it keeps of a finished run, and slow/lists.py checks that 500 streams'
-full lists and 16 busy readers cost it none of 60,000 datagrams a second. That needs a quiet machine.
+one. test/outages.py tries its dates and a full list, plain and joined. slow/quotas.py fills its
+quotas, slow/memory.py measures what it keeps of a finished run, and slow/lists.py checks that 500
+streams' full lists and 16 busy readers cost it none of 60,000 datagrams a second. That needs a
+quiet machine.
