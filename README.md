@@ -65,9 +65,10 @@ losses and incidents are still counted and shown, and nothing in them lengthens 
 | `inconclusive` | The incidents don't show that, yet significantly many numbers were lost on both. Look at `bursts_both` |
 | `independent` | There's no sign of a shared weak point so far |
 
-A verdict can mislead in two ways. One overlap of partial loss on both paths can give `dependent` if
-it lasts for several thousand numbers. And a shared fault goes unseen if its losses on the two paths
-are four or more numbers apart.
+A verdict can mislead in three ways. One overlap of partial loss on both paths can give `dependent`
+if it lasts for several thousand numbers. A shared fault goes unseen if its losses on the two paths
+are four or more numbers apart. And one whose losses are one to three apart can get `independent` in
+a short test, when nearly all of its incidents fall in a pause.
 
 `status` counts datagrams that were accepted, rejected, over a quota or dropped by the collector's
 own machine, and says whether the collector has stalled or is failing to save.
@@ -162,45 +163,46 @@ To write your own sender, put these fields in one datagram. Numbers are unsigned
 
 ## What's proved, and what isn't
 
-Proved, of the collector's counting in memory:
+The collector counts numbers in *ticks*, ten a second by default. These rules are proved of its
+counting in memory. What they rest on, such as when a number was due, is under "Only tested".
 - **Arriving.** Within the quotas, a probe reaches its own run and leaves every other alone. The
-  first copy on a path gives its number the fate that its delay earns, on that path. No other fate
-  changes, and no waiting period moves. A counter is read as the number that the sender meant, if
-  that's less than 2^31 from the newest.
-- **Waiting.** A tick reaches every run, and leaves none whose oldest number was overdue at the time
-  that the socket has been read up to. No number that has been heard is counted before its waiting
-  period ends.
+  first copy on a path makes its number timely, late or lost on that path, by how long after it was
+  due it came. No other fate changes, and no waiting period moves. A counter that has wrapped around
+  is read as the number that the sender meant, if that's less than 2^31 from the newest.
+- **Waiting.** Once a copy of a number has arrived, that number isn't counted before its waiting
+  period ends. Each tick counts every run's numbers in order, up to the first that's still waiting.
+  That a number with no copy yet gets its whole waiting period is only tested.
 - **Counting.** Once a run has begun counting, it accounts for each number in turn, with none
   repeated or skipped. Unless it's unobserved, a number is counted on each path with the fate that
   it has there, and one that never came is lost. On each path, the three fates add up to the numbers
   counted.
-- **Both paths.** A number is lost on both exactly when it's lost on each, so never if a copy came
-  within its waiting period and wasn't stray.
+- **Both paths.** A number is lost on both exactly when it's lost on each. So it never is, once a
+  copy has been taken as timely or late.
 - **Restarts.** No loss is counted before a run's first number. No burst, incident or pause after
   a coincidence reaches back past that, or across unobserved numbers or the collector's restart.
-- **The collector's own misses.** A tick takes two things for a miss, and no others: a reported
-  drop that it isn't told was damage, and a pause of over half of `--wait`. No number that was heard
-  before then and is still waiting is blamed on a path, and nor is the gap after the last one
-  counted. If a run begins a whole `--wait` after the last such miss, with copies that come in time,
-  none of its numbers is unobserved until the next miss, however far later stamps leap.
-- **Saving.** A record grows by exactly the numbers that its runs close, and a run that has moved
-  is handed over for saving together with its record. A resumed run reopens no number that it had
-  saved as heard.
+- **The collector's own misses.** While it runs, just two things count as a miss: a dropped datagram
+  that isn't put down to damage, and being held up for over half of `--wait`. No path is blamed for
+  a number that had arrived and was still waiting then, or for the gap after the last one counted.
+  If a run begins a whole `--wait` after the last miss, and its copies come in time, none of its
+  numbers is unobserved until the next miss. That the time while the collector was down counts as a
+  miss too is only tested.
+- **Saving.** A record grows by exactly the numbers that its runs have accounted for, and is handed
+  over for saving together with how far those runs have got. After the collector restarts, a run
+  reopens no number that it had saved as heard.
 - **Replays.** A copy that the collector has taken adds one to `repeated`, `expired` or `stray` if
   it comes again, and changes nothing else in its stream. That stops at a crash, which forgets what
   wasn't saved. A replay from over 2^31 numbers ago is only tested.
-- **The verdict.** Fewer than ten losses on either path give none, and ten incidents on both always
-  give one. It's `dependent` exactly when its `p` is below 0.001, and `independent` exactly when
-  neither that nor the test on lost numbers is. Working out those p-values is only tested,
-  and so is how seldom separate paths are called `dependent`.
+- **The verdict.** Fewer than ten losses on either path give none, and ten incidents on each always
+  give one. It's `dependent` exactly when `p` is below 0.001. Otherwise it's `inconclusive` if the
+  test on lost numbers is below 0.001, and `independent` if not. Working out those p-values is only
+  tested, and so is how often the verdict is right.
 - **Coincidences.** A number adds one coincidence at most to each path's test, and that begins a
-  pause of exactly 1,000 numbers. Nothing that's counted in a pause changes either test or lengthens
-  the pause, and its incidents are still counted. That a run holds on to its pause is only tested,
-  and so is which other numbers are trials and coincidences, against a plain model.
-- **Outages.** A burst that a run is following for the list is always exactly as long as the one
-  that its record is counting, so neither reaches across a restart or unobserved numbers. As it
-  grows, its `from` stays the same, and its `to` is never before that. Which bursts are then listed,
-  and with which numbers' dates, is only tested, against a plain model.
+  pause of exactly 1,000 numbers. Nothing that's counted in a pause changes `p` or lengthens the
+  pause, and its incidents are still counted. That a run remembers its pause from one number to the
+  next is only tested, and so is which numbers outside a pause are coincidences.
+- **Outages.** While a burst goes on, the list and the report count the same length for it, so
+  neither reaches across a restart or unobserved numbers. As it grows, its `from` stays the same,
+  and its `to` is never before that. Which bursts are listed, and with which dates, is only tested.
 - **Joining.** Each outage that's given to be joined is in exactly one line, so `parts` and `lost`
   add up. Two in a row share a line exactly when the first has recovered and the second begins
   within the time allowed. A line has its first outage's `from`, and its last one's `to` and
@@ -209,8 +211,8 @@ Proved, of the collector's counting in memory:
 Proved, of the whole program: the collector is given only probes that were signed with the key, with
 the fields that were signed. The records and the status are read only to save them, to restore them
 or to answer a command, and no command is answered without a valid token. That takes the word of
-Stet's libraries for signatures, tokens and the store. Each tick is given the latest reckoning of
-how far the socket has been read, and no other time in its place.
+Stet's libraries for signatures, tokens and the store. A tick goes by how far the collector reckons
+that it has read its socket, and not by the clock, since a copy that came in time may still be unread.
 
 Checked at every save, which is refused otherwise: no count of fates, runs or unobserved numbers
 goes down, no closed number is opened again, and a record grows by exactly what its runs closed.
@@ -219,8 +221,9 @@ outage loses its `from` or any of its `lost`, changes after it has recovered, or
 unless it's a blip that has become a `both`, or 1,000 later ones are kept.
 
 Only tested:
-- which probe is the quickest as the minutes pass, and which numbers are unobserved in the first
-  `--wait` after a miss
+- that every well-formed, signed probe is let in, and every reader with a valid token
+- when a number was due, and so every delay: that it's measured against the run's quickest recent probe
+- which numbers are unobserved in the first `--wait` after a miss
 - that ticks and saves happen on time, that the machine reports its drops and when each datagram
   arrived, and that the reckoning of how far the socket has been read never gets ahead of it
 - telling damaged datagrams from an overflow
@@ -233,5 +236,5 @@ Only tested:
 test/run.py tries the built program on real sockets, and with damaged datagrams if it may open a raw
 one. test/outages.py tries its dates and a full list, plain and joined. slow/quotas.py fills its
 quotas, slow/memory.py measures what it keeps of a finished run, and slow/lists.py checks that 500
-streams' full lists and 16 busy readers cost it none of 60,000 datagrams a second. That needs a
-quiet machine.
+streams' full lists and 16 busy readers cost it none of 60,000 datagrams a second. That check
+fails today, even on a quiet machine. REVIEWS.md has the figures.
