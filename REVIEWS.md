@@ -64,3 +64,55 @@ except in 1 and 6, where only their order matters.
 - slow/quotas.py and slow/memory.py pass.
 
 Not tried: setting the machine's date, suspending it, a full disk, and bad UDP checksums.
+
+## 2027-01-08, at c1f97e2
+
+A second look, where the one above didn't go. One new bug, which gives a wrong count. The code is as
+it was, so the two above are still open. All was tried in the built program, with the default
+settings and numbers 20 ms apart, unless it says otherwise.
+
+### Bug
+1. **A restart of the collector can list an outage for a path that lost nothing.**
+   - Input: one run of 600 numbers, and every copy arrives. B's take 0.5 s. A's arrive at once through
+     number 299, and take 0.5 s from 300 on. Send the collector SIGTERM 5 s after number 0, and start
+     it again at 6 s.
+   - Right: `lost=0` on A, and no outage, as there is without the restart. The copies that came while
+     the collector was down are its own miss, so rule 6 of NOTES.md makes their numbers `unobserved`.
+   - Seen: `outage kind=a … seconds=0.479 lost=24 recovered=yes`, and the same loss in the report. A
+     second run gave 23, and 1.5 s in place of 0.5 s gave 49. It's a line to take to the wrong carrier.
+   - A's delay needn't change if B is slower than `--wait`. With A at once and B at 3 s, stop the
+     collector at 5 s and start it at 6.1 s. If the run ends after 300 numbers, or its sender restarts
+     then, A gets an outage with `lost=44`. NOTES.md's rule on silent runs may excuse that. But a run
+     that goes on, with numbers 5 s apart and the collector down from 9 s to 10.3 s, also loses one on A.
+
+### For the owner to decide
+1. **A stranger can erase an outage by overflowing the socket.** Both paths lose 50 to 399 of 450
+   numbers. Meanwhile someone with no key sends 300 datagrams of 65,000 zero bytes in a burst, once a
+   second. In three tries of four, the report had `lost=0` and 350 or more `unobserved`, and the list
+   was empty. One burst of 200 did it in one try of three. Loopback is faster than a real link. An
+   overflow is a miss, as rule 8 asks, but rule 7 says that nobody without the key changes a record.
+   Should it name this exception, and README.md say to let only senders reach the port?
+2. **A slow path turns `timely` when the quick one is down.** B always takes 3 s, so all of its numbers
+   are lost. A goes down for 145 s. After 110 s, the `both` outage ended with `recovered=yes`, and 1,749
+   of B's numbers were `timely`, though nothing had changed. A's return then gave another `both`, with
+   `seconds=0.000 lost=149`. With B at 0.5 s, 1,749 numbers were `timely` in place of `late`. A restart
+   of the collector forgets the quickest probe at once: in the bug's input, the last 300 numbers were
+   `timely` on both paths, and without the restart they were `late`. NOTES.md doesn't say that.
+3. **The stated limit on damage is real.** Another UDP socket on the machine, which nobody read, got ten
+   datagrams a second. Ten bad checksums on A in 500 numbers then gave `counted=19 unobserved=481`.
+
+### Tried, and found right
+- Bad UDP checksums: on all of A, on both paths for 4 s, during a short pause, and 1,000 a second from
+  a stranger.
+- Writes that fail for 11 s, by a limit on file size. `status` said so, and no count or outage was lost.
+- Five minutes of random probes, with several runs to a stream, replays, wild stamps, full lists and
+  50 restarts. Saving was `ok` at every look, and the lists agreed with the reports.
+- Data from 42a66e6 and 1953678, left while busy by SIGTERM and by SIGKILL. It opens, and runs go on.
+- The sender, paused 3,000 times, stopped 300 times by SIGTERM or SIGINT, and with one path refused.
+  No copy on a working path was missing or repeated.
+- 10,000 streams at 20,000 datagrams a second for 140 s, with no drop. An outage of both paths of 145 s.
+- Readers that pipeline, half close, send CRLF or never read, and a valid token after 300 wrong ones.
+- IPv6 with IPv4, keys of 16 to 500 bytes, names that begin with other names, and `--wait` down to
+  1us. At 5ms or less, stalls left some or all numbers unobserved, but none was lost.
+
+Not tried: setting the machine's date, suspending it, and a disk that's really full.
