@@ -814,6 +814,25 @@ test "a period keeps or leaves out each joined line whole" {
   })
 }
 
+test "a joined line lasts as long as its longest outage, when two senders share a stream" {
+  with_server(() => {
+    warm_up()
+    (began, _) = tasks.all(
+      () => play(1, 300, (side, nth) => lost_if(side is :a and nth is 50..=249)),
+      () => play(2, 300, (side, nth) => lost_if(side is :a and nth is 100..=119 | 275..=289)),
+    )
+
+    wait(4s)
+    first = "kind=a from=980ms to=5s lost=220 recovered=yes parts=2"
+    expect outages_since(began, "outages pay join=0")
+      == [nothing_unlisted, first, "kind=a from=5.48s to=5.8s lost=15 recovered=yes parts=1"]
+    expect outages_since(began, "outages pay {began + 3s} {began + 4s} join=0")
+      == [nothing_unlisted, first]
+    expect outages_since(began, "outages pay join=1")
+      == [nothing_unlisted, "kind=a from=980ms to=5.8s lost=235 recovered=yes parts=3"]
+  })
+}
+
 test "a bad join comes after the other errors, and leaves the connection open" {
   with_server(() => {
     warm_up()
