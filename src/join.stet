@@ -2,6 +2,7 @@
 must only panic explicitly
 
 import ./outage { Extent, Outage }
+import ./period { Period }
 import ./tally { Count, increase }
 
 const max_gap_seconds = 3_600
@@ -74,4 +75,19 @@ pub fn lines(outages: [Outage], max_gap: Duration) -> List<Line> {
   }
 
   joined
+}
+
+// A period that keeps an outage also keeps the line that stands for it.
+pub proof fn period_keeps_line(outages: [Outage], max_gap: Duration, period: Period) {
+  require every later in 0..outages.size {
+    every earlier in 0..later { outages[earlier].start.from <= outages[later].start.from }
+  }
+
+  spec joined = lines(outages, max_gap)
+  claim every nth, line in joined {
+    first = joined[..nth].sum(it => it.parts)
+    every at in first..first + line.parts {
+      if period.touches(outages[at]) { period.touches(line.whole) }
+    }
+  }
 }
