@@ -1,13 +1,7 @@
 # Notes
 
 ## Open questions
-- Should `join=` stop at every restart? By its dates alone, the ticket would join an outage that a
-  restart or unobserved numbers cut short to the next. Rule 12 forbids that, so those stay apart. But
-  if the earlier one had recovered first, they're joined as the ticket says: the path was seen to come
-  back, and the restart plays no part. Stopping there too would mean saving more with each outage.
-- Should a joined line end at the latest `to` of its outages? It has its last one's, as the ticket
-  says. If that one lies inside an earlier one, which takes two senders on one stream at once or a date
-  that's set back, the line ends too early, and a period can miss it.
+None.
 
 ## Rules that must always hold
 1. Once its waiting period ends, each number is counted exactly once per path, as timely, late or lost.
@@ -34,10 +28,12 @@
 11. No crash or restart repeats, shortens or redates an outage that a reader has seen. Only the limit
     of 1,000 removes one.
 12. A restart or unobserved numbers never make an outage, or join two. So whatever `join=` says, an
-    outage with `recovered=no` is the last of its line.
+    outage with `recovered=no` is the last of its line. One that had recovered is still joined
+    across them.
 13. Joining hides no loss and counts none twice. With no period, each kind's `parts` add up to its
     number of lines in the plain list, and its `lost` add up to the same total.
 14. Asking with `join=` changes no other reply.
+15. A period that keeps an outage also keeps the joined line that stands for it.
 
 ## Other rules
 - After the collector restarts, drops a datagram that may be sound, or stalls for over half of

@@ -135,13 +135,14 @@ outage kind=a from=2027-01-08T09:00:01.980000Z to=2027-01-08T09:09:58.000000Z se
 ```
 
 Successive outages of one kind share a line if the earlier one has recovered, and the later one's
-`from` is no more than SECONDS after the earlier one's `to`. The line has the `from` of its first
-outage, and the `to` and `recovered` of its last, so `seconds` includes the times that the path was
-back. `lost` is the sum of theirs, which leaves out bursts that are too short to be listed. `parts`
-is how many outages it stands for, and may be 1.
+`from` is no more than SECONDS after the line's `to` so far. The line has the `from` of its first
+outage, the latest `to` of any, and the `recovered` of its last, so `seconds` includes the times that
+the path was back. `lost` is the sum of theirs, which leaves out bursts that are too short to be
+listed. `parts` is how many outages it stands for, and may be 1.
 
 An outage with `recovered=no` always ends its line, since the path wasn't seen to come back. So a
-restart or unobserved numbers in the middle of an outage give two lines, whatever SECONDS is.
+restart or unobserved numbers in the middle of an outage give two lines, whatever SECONDS is. But
+one that had recovered is joined across them, and the line doesn't say so.
 
 Only outages that are kept are joined, and `unlisted` is the same. A period applies afterward, and
 keeps or leaves out each line whole. SECONDS is a whole number from 0 to 3600, in digits alone.
@@ -205,8 +206,9 @@ counting in memory. What they rest on, such as when a number was due, is under "
   and its `to` is never before that. Which bursts are listed, and with which dates, is only tested.
 - **Joining.** Each outage that's given to be joined is in exactly one line, so `parts` and `lost`
   add up. Two in a row share a line exactly when the first has recovered and the second begins
-  within the time allowed. A line has its first outage's `from`, and its last one's `to` and
-  `recovered`. Reading SECONDS, and that joining is given each kind's whole list, are only tested.
+  within the time allowed of the line's `to` so far. A line has its first outage's `from`, the
+  latest `to`, and its last one's `recovered`. A period that keeps an outage keeps its line. Reading
+  SECONDS, and that joining is given each kind's whole list in order, are only tested.
 
 Proved, of the whole program: the collector is given only probes that were signed with the key, with
 the fields that were signed. The records and the status are read only to save them, to restore them

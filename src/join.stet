@@ -24,32 +24,46 @@ fn Line.reaches(self, next: Outage, max_gap: Duration) -> Bool {
 }
 
 fn Line.add(edit self, next: Outage) {
-  @whole.extent = Extent { ..next.extent, lost: @whole.extent.lost }
+  @whole.extent.to = max(@whole.extent.to, next.extent.to)  // It may lie inside an earlier one.
+  @whole.extent.has_recovered = next.extent.has_recovered
   increase(edit @whole.extent.lost, next.extent.lost)
   increase(edit @parts, 1)
 }
 
-spec fn came_back_briefly(earlier: Outage, later: Outage, max_gap: Duration) -> Bool {
-  earlier.extent.has_recovered and later.start.from - earlier.extent.to <= max_gap
+// The latest `to` of the outages from `first` until `end`.
+spec fn latest_to(outages: [Outage], first: Int, end: Int) -> Moment {
+  require 0 <= first < end <= outages.size
+  claim every at in first..end { outages[at].extent.to <= result }
+
+  last = outages[end - 1].extent.to
+  if end - 1 == first { last } else { max(latest_to(outages, first, end - 1), last) }
 }
 
-// Whether this line is the outages from `first` on, for as long as they belong together.
+// Whether the outage at `next` belongs with those from `first` until it.
+spec fn came_back_briefly(outages: [Outage], first: Int, next: Int, max_gap: Duration) -> Bool {
+  0 <= first < next < outages.size
+    and outages[next - 1].extent.has_recovered
+    and outages[next].start.from - latest_to(outages, first, next) <= max_gap
+}
+
+// Whether this line is outages from `first` on that belong together.
 spec fn Line.stands_for(self, outages: [Outage], first: Int, max_gap: Duration) -> Bool {
   end = first + @parts
   0 <= first < end <= outages.size
     and @whole.start == outages[first].start
-    and @whole.extent.to == outages[end - 1].extent.to
+    and @whole.extent.to == latest_to(outages, first, end)
     and @whole.extent.has_recovered == outages[end - 1].extent.has_recovered
     and @whole.extent.lost == outages[first..end].sum(it => it.extent.lost)
-    and (first == 0 or not came_back_briefly(outages[first - 1], outages[first], max_gap))
-    and every at in first + 1..end { came_back_briefly(outages[at - 1], outages[at], max_gap) }
+    and every at in first + 1..end { came_back_briefly(outages, first, at, max_gap) }
 }
 
 // Takes the outages of one kind, oldest first.
 pub fn lines(outages: [Outage], max_gap: Duration) -> List<Line> {
-  // Each line takes up where the one before it left off.
+  // Each line takes up where the one before it left off, and goes on for as long as it can.
   claim every nth, line in result {
-    line.stands_for(outages, result[..nth].sum(it => it.parts), max_gap)
+    first = result[..nth].sum(it => it.parts)
+    line.stands_for(outages, first, max_gap)
+      and not came_back_briefly(outages, first, first + line.parts, max_gap)
   }
 
   // No loss is hidden, and none is counted twice.
@@ -64,7 +78,10 @@ pub fn lines(outages: [Outage], max_gap: Duration) -> List<Line> {
   for done, outage in outages {
     invariant joined.sum(it => it.parts) == done
     invariant every nth, line in joined {
-      line.stands_for(outages, joined[..nth].sum(it => it.parts), max_gap)
+      first = joined[..nth].sum(it => it.parts)
+      line.stands_for(outages, first, max_gap)
+        and (nth == joined.size - 1
+          or not came_back_briefly(outages, first, first + line.parts, max_gap))
     }
 
     if joined.last() is some(line) and line.reaches(outage, max_gap) {

@@ -40,8 +40,17 @@ test "an outage that hasn't recovered can end a line, but nothing is joined afte
     == [Line { whole: outage_between(0s, 3s, 20, has_recovered: false), parts: 2 }, Line.of(after)]
 }
 
-test "outages that overlap are joined, and the line ends where its last one does" {
-  to = each(6s, 12s)
-  expect lines([outage_between(0s, 9s), outage_between(5s, to)], 0s)
-    == [Line { whole: outage_between(0s, to, 20), parts: 2 }]
+test "outages that overlap are joined, and the line ends at the latest `to`" {
+  (to, latest) = each((6s, 9s), (9s, 9s), (12s, 12s))
+  has_recovered = each(true, false)
+  expect lines([outage_between(0s, 9s), outage_between(5s, to, 10, has_recovered)], 0s)
+    == [Line { whole: outage_between(0s, latest, 20, has_recovered), parts: 2 }]
+}
+
+test "the gap is measured from the line's end, and not from that of an outage inside it" {
+  (from, parts) = each((10s, 3), (10s + 1us, 2))
+  expect lines(
+    [outage_between(0s, 9s), outage_between(1s, 2s), outage_between(from, 1m)],
+    1s,
+  )[0].parts == parts
 }
