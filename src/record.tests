@@ -95,6 +95,29 @@ test "the 1,000 numbers after a coincidence play no part in p, and the next one 
   expect record.verdict_line() == "verdict=inconclusive incidents_a=11 incidents_b=11 p={p}"
 }
 
+test "a shared fault isn't called independent because its incidents fall in a pause" {
+  (numbers, lag, line) = each(
+    (1000, 1, "verdict=inconclusive incidents_a=20 incidents_b=20 p=0.285714"),
+    (3000, 1, "verdict=dependent incidents_a=60 incidents_b=60 p=0.000263"),
+    (1000, 25, "verdict=independent incidents_a=20 incidents_b=20 p=1.000000"),
+  )
+  expect record_for(numbers, n => (n % 50 == 20, n % 50 == 20 + lag)).verdict_line() == line
+}
+
+test "the tenth incident of each path outside a pause brings `independent`" {
+  (numbers, line) = each(
+    (1900, "verdict=inconclusive incidents_a=19 incidents_b=19 p=0.693595"),
+    (1950, "verdict=independent incidents_a=20 incidents_b=19 p=0.723452"),
+  )
+  record = record_for(numbers, n => if n < 100 {
+    (n == 20, n == 21)
+  } else {
+    (n % 100 == 0, n % 100 == 50)
+  })
+
+  expect record.verdict_line() == line
+}
+
 test "separate paths aren't found dependent, even when their losses are bursty" {
   seed = each(0..20)
   burst = each(1, 30)
