@@ -155,6 +155,14 @@ pub fn Record.skip(edit self, edit streaks: Streaks, amount: Count) {
 pub fn Record.verdict(self) -> Verdict? {
   // Too few losses give no verdict.
   claim if @tally.a.lost < 10 or @tally.b.lost < 10 { result is none }
+
+  // Paths are never called independent until the test has seen ten incidents of each.
+  claim if result?.finding == :independent {
+    every side: Side {
+      @onsets.on(side).trials.both + @onsets.on(side).trials.first_only >= 10
+    }
+  }
+
   claim identical(result, independence.verdict(@tally, @onsets))
 
   independence.verdict(@tally, @onsets)
