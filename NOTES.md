@@ -9,7 +9,8 @@ None.
 2. A sender's restart never appears as a burst of loss. But a sender that dies between a number's
    two copies, as by SIGKILL or SIGHUP, may show that one number as lost on B.
 3. A counter that wraps around is just the next number.
-4. Too few losses give no verdict on independence.
+4. Too few losses give no verdict on independence. No verdict is `independent` on fewer than ten
+   incidents of each path outside pauses. A coincidence isn't in the pause that it begins.
 5. A number that arrived on either path within its waiting period is never counted as lost on both.
    A copy that's `expired` or `stray` hasn't arrived.
 6. What the collector itself missed is never counted as a path's loss. The limit is a pause of
@@ -70,7 +71,8 @@ None.
   to one run. None reaches across a restart, the sender's or the collector's, or unobserved numbers.
 - An overlap during that pause isn't a coincidence, so it doesn't use up its incident's one. A loss
   at the end of it still counts as one of the three before a number that follows it.
-- A record that was saved before there was such a pause keeps the coincidences that it had.
+- A record that was saved before there was such a pause keeps the coincidences that it had, and all
+  of its incidents until then are outside pauses.
 - A number's date is fixed when its first copy arrives: the collector's date then, less the copy's
   delay. Setting the date afterward doesn't move it.
 - If the collector restarts between two numbers and neither is unobserved, an outage that was going

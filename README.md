@@ -62,13 +62,12 @@ losses and incidents are still counted and shown, and nothing in them lengthens 
 |-|-|
 | `none` | One of the paths has had fewer than ten incidents |
 | `dependent` | One path's incidents are coincidences too often (Fisher's exact test, `p` < 0.001) |
-| `inconclusive` | The incidents don't show that, yet significantly many numbers were lost on both. Look at `bursts_both` |
-| `independent` | There's no sign of a shared weak point so far |
+| `inconclusive` | The incidents don't show that, yet significantly many numbers were lost on both, so look at `bursts_both`. Or fewer than ten of one path's incidents began outside a pause, so keep testing |
+| `independent` | There's no sign of a shared weak point so far, in ten or more incidents of each path outside pauses |
 
-A verdict can mislead in three ways. One overlap of partial loss on both paths can give `dependent`
-if it lasts for several thousand numbers. A shared fault goes unseen if its losses on the two paths
-are four or more numbers apart. And one whose losses are one to three apart can get `independent` in
-a short test, when nearly all of its incidents fall in a pause.
+A verdict can mislead in two ways. One overlap of partial loss on both paths can give `dependent`
+if it lasts for several thousand numbers. And a shared fault goes unseen if its losses on the two
+paths are four or more numbers apart.
 
 `status` counts datagrams that were accepted, rejected, over a quota or dropped by the collector's
 own machine, and says whether the collector has stalled or is failing to save.
@@ -195,8 +194,9 @@ counting in memory. What they rest on, such as when a number was due, is under "
   wasn't saved. A replay from over 2^31 numbers ago is only tested.
 - **The verdict.** Fewer than ten losses on either path give none, and ten incidents on each always
   give one. It's `dependent` exactly when `p` is below 0.001. Otherwise it's `inconclusive` if the
-  test on lost numbers is below 0.001, and `independent` if not. Working out those p-values is only
-  tested, and so is how often the verdict is right.
+  test on lost numbers is below 0.001, or a path has had fewer than ten incidents outside pauses, and
+  `independent` if not. Working out those p-values is only tested, and so is how often the verdict is
+  right.
 - **Coincidences.** A number adds one coincidence at most to each path's test, and that begins a
   pause of exactly 1,000 numbers. Nothing that's counted in a pause changes `p` or lengthens the
   pause, and its incidents are still counted. That a run remembers its pause from one number to the

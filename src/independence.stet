@@ -124,7 +124,8 @@ pub fn losses(tally: Tally) -> Crosstab {
 
 pub type Finding =
   | dependent  // Incidents begin together more often than chance allows.
-  // Too many numbers were lost on both, but a few unlucky overlaps could explain it.
+  // Too many numbers were lost on both, but a few unlucky overlaps could explain it. Or too few
+  // incidents began outside a pause for the test to have shown anything.
   | inconclusive
   | independent  // Neither incidents nor lost numbers coincide more than by chance.
 
@@ -143,19 +144,22 @@ pub fn verdict(tally: Tally, onsets: PerPath<Onsets>) -> Verdict? {
     )
   }
 
-  // Paths are called independent exactly when neither test is significant.
+  // Paths are called independent exactly when neither test is significant, and each has had ten
+  // incidents outside pauses.
+  spec has_evidence = onsets.a.trials.first() >= 10 and onsets.b.trials.first() >= 10
   claim if result is some(verdict) {
     (verdict.finding is :independent)
-      == not (verdict.p_value < 0.001 or losses(tally).p_value() < 0.001)
+      == (has_evidence and not (verdict.p_value < 0.001 or losses(tally).p_value() < 0.001))
   }
 
   if min(onsets.a.incidents(), onsets.b.incidents()) < min_incidents { return none }
 
   // A shared fault may reach either path first. Trying both doubles the chance of a fluke.
   p_value = min(2 * min(onsets.a.trials.p_value(), onsets.b.trials.p_value()), 1.0)
+  tested_incidents = min(onsets.a.trials.first(), onsets.b.trials.first())
   finding: Finding = if p_value < significance {
     :dependent
-  } else if losses(tally).p_value() < significance {
+  } else if losses(tally).p_value() < significance or tested_incidents < min_incidents {
     :inconclusive
   } else {
     :independent
