@@ -649,6 +649,38 @@ test "an outage ends when the next number was due, however late that comes" {
   })
 }
 
+test "old probes that are released after a long outage are expired, and don't date it" {
+  with_server(() => {
+    warm_up()
+    began = play(1, 6700, (_, nth) => {
+      if nth is 100..=109 { 131_990ms - nth * 20ms } else { lost_if(nth is 110..=6599) }
+    })
+
+    wait(4s)
+    reconnect()
+    for path in ["path_a", "path_b"] {
+      expect line_about(path).starts_with("timely=200 late=0 lost=6500 ")
+      expect field(line_about(path), "expired") == "10"
+    }
+
+    expect outages_since(began)
+      == [nothing_unlisted]
+        + ["a", "b", "both"].map(kind => "kind={kind} from=1.98s to={132s} lost=6500 recovered=yes")
+  })
+}
+
+test "clocks that drift through a long outage make nothing late" {
+  with_server(() => {
+    warm_up()
+    _ = play(1, 6700, (_, nth) => if nth is 100..=6599 { none } else { nth * 18us })
+    wait(4s)
+    reconnect()
+    for path in ["path_a", "path_b"] {
+      expect line_about(path).starts_with("timely=200 late=0 lost=6500 ")
+    }
+  })
+}
+
 test "a sender's restart ends an outage, and doesn't join it to the next" {
   with_server(() => {
     warm_up()
