@@ -204,3 +204,53 @@ test "a burst doesn't reach across unobserved numbers, and nor does the calm bef
   lossy.settle(watching_since: 150ms)
   expect lossy.record.bursts.b.total() == 2 and lossy.record.bursts.b.longest == 1
 }
+
+// ## Silence
+
+table Span    | seconds: Size {
+  no_time     | 0
+  short       | 15
+  near_minute | 59
+  over_minute | 61
+  long        | 130
+}
+
+// Nothing arrives for a time, and then one number a second does.
+data Spell { silent_for: Span, heard_for: Span }
+
+// Returns the delay that the run finds in a number's first copy.
+fn Bench.measure(edit self, second: Size, delay: Duration) -> Duration {
+  @arrive(:a, second * 100, delay)
+  timing = @run.window.find(second * 100)?.timing else panic("the number is waiting")
+  timing.heard - timing.due
+}
+
+test "a delay is normal once it's been heard for one to two minutes, and silence excuses only drift" (
+  quick_for: Span,
+  spells: [Spell; 4],
+) {
+  var bench = Bench(), second = quick_for.seconds
+  for quick in 0..=second { _ = bench.measure(quick, 0s) }
+  quick_until = second * 1s
+  var last_arrival = quick_until, heard_for = 0s, silence = 0s
+  for spell in spells {
+    second += spell.silent_for.seconds
+    for _ in 0..=spell.heard_for.seconds {
+      second += 1
+      gap = second * 1s + 3s - last_arrival
+      if gap > 10s { silence += gap } else if last_arrival > quick_until { heard_for += gap }
+      last_arrival += gap
+
+      delay = bench.measure(second, 3s)
+      if heard_for < 1m { expect 3s - silence / 1000 <= delay <= 3s }
+      if heard_for >= 2m { expect delay == 0s }
+    }
+  }
+}
+
+test "a drift of a thousandth over a silence is no delay" {
+  (quick_for, seconds) = (each(Span.all).seconds, each(15, 61, 130, 86_400))
+  var bench = Bench()
+  for quick in 0..=quick_for { _ = bench.measure(quick, 0s) }
+  expect bench.measure(quick_for + seconds, seconds * each(1ms, -1ms)) == 0s
+}
