@@ -55,8 +55,11 @@ None.
 - A sender that's held up between stamping a number and sending it delays that one number. A path
   that can't take a copy within 8 ms loses it.
 - A delay is measured against the run's quickest recent probe, on either path, so one that both
-  paths keep up becomes normal after one to two minutes. If a sender's stamps fall behind by
-  `--wait`, all that it sends is lost on both paths for that long.
+  paths keep up becomes normal one to two minutes after the first slower probe. If a sender's stamps
+  fall behind by `--wait`, all that it sends is lost on both paths for that long.
+- Over 10 s with no new number of a run is a silence, which excuses a thousandth of its length as
+  drift. It's left out of those minutes, apart from the sender's own pause between two numbers in a
+  row.
 - A sender whose date steps forward by 10 ms or more, as when its machine wakes, begins a new run.
 - Numbers are counted in order, so one whose first copy was slow holds up those after it.
 - A number's waiting period is fixed when its first copy arrives. A stamp that leaps ahead is taken

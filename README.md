@@ -50,6 +50,14 @@ minute or two, so the clocks needn't agree. That's fixed when its first copy arr
 up to `--timely` (100ms) after that, late until its waiting period ends at `--wait` (2s), and
 otherwise lost.
 
+So a lasting delay becomes normal, one to two minutes after the first slower probe. Silence doesn't
+make it normal: over that, the collector allows only for clocks that drift by a thousandth. Going by
+stamps has these limits:
+- A sender whose clocks stood still looks delayed.
+- A slow path can turn timely once the quick one has been down for a minute, or after the collector
+  restarts.
+- A sender with the key can spoil a record for good, by a wild counter or stamp.
+
 Two long outages that overlap once by chance shouldn't count as thousands of coincidences, so the
 verdict rests on *incidents*. An incident begins with a loss that follows eight arrivals in a row,
 and lasts until there are eight again. It's a *coincidence* when one path begins an incident on a

@@ -2,7 +2,7 @@ const start = MonotonicTime.distant_past() + 1000h
 
 fn Baseline.delay(edit self, sent: Duration, transit: Duration) -> Duration {
   now = start + sent + transit
-  @observe(sent, now)
+  @observe(sent, now, pause: 0s)
   now - @due(sent)
 }
 
@@ -20,10 +20,10 @@ test "a lasting change of route becomes normal after one to two minutes" {
   expect baseline.delay(120s, 320ms) == 0s
 }
 
-test "a long silence leaves no stale baseline" {
+test "a long silence excuses a thousandth of its length, and no more" {
   var baseline = Baseline()
   _ = baseline.delay(0s, 20ms)
-  expect baseline.delay(1s, 1h) == 0s
+  expect baseline.delay(1s, 1h + 20ms) == 1h - 3601ms
 }
 
 test "a clock that drifts by 200 parts in a million never makes a probe late" {

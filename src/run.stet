@@ -192,8 +192,9 @@ fn time_first_copy(
   sent: Duration,
   now: MonotonicTime,
   date: Moment,
+  pause: Duration,
 ) -> Timing {
-  baseline.observe(sent, now)
+  baseline.observe(sent, now, pause)
   due = min(baseline.due(sent), now)
   Timing { sent, heard: now, due, due_date: date - (now - due) }
 }
@@ -228,9 +229,10 @@ pub fn Run.receive(
     return false
   }
 
+  pause = if number == @newest.number + 1 { probe.sent - @newest.sent } else { 0s }
   if number > @newest.number { @newest = Stamp { number, sent: probe.sent } }
   known = @window.find(number)
-  timing = known?.timing else time_first_copy(edit @baseline, probe.sent, now, date)
+  timing = known?.timing else time_first_copy(edit @baseline, probe.sent, now, date, pause)
 
   // The two stamps differ if this is a replay from an earlier lap of the counter.
   fate = periods.fate(now - timing.due + (timing.sent - probe.sent))

@@ -254,3 +254,18 @@ test "a drift of a thousandth over a silence is no delay" {
   for quick in 0..=quick_for { _ = bench.measure(quick, 0s) }
   expect bench.measure(quick_for + seconds, seconds * each(1ms, -1ms)) == 0s
 }
+
+test "a delay still becomes normal for a sender with a long interval" {
+  interval = each(5s, 30s, 1m, 5m)
+  var bench = Bench()
+  for nth in 0..30 {
+    probe = Probe { ..nth_probe(0, :a, nth), sent: nth * interval }
+    now = start + probe.sent + if nth == 0 { 0s } else { 3s }
+    _ = bench.run.receive(edit bench.record, probe, now, Moment.epoch(), periods)
+
+    is_timely = bench.run.window.find(nth)?.fates.a == :timely
+    slow_for = (nth - 1) * interval
+    if 0s <= slow_for < 1m { expect not is_timely }
+    if slow_for >= 2m { expect is_timely }
+  }
+}
