@@ -730,6 +730,70 @@ test "the collector's restart cuts an outage in two, and takes back nothing that
   })
 }
 
+// As `play`, but the collector is down between two times.
+fn play_through_restart(
+  how: Stop,
+  down: (Duration, Duration),
+  numbers: Size,
+  delay: fn(Side, Int) -> Duration?,
+  interval: Duration = 20ms,
+) -> Moment {
+  warm_up()
+  (began, _) = tasks.all(
+    () => play(1, numbers, delay, interval),
+    () => {
+      _ = tasks.sleep(down.0)
+      restart(how, down_for: down.1 - down.0)
+    },
+  )
+
+  wait(4s)
+  counts = ["counted", "unobserved"].filter_map(name => field(line_about("numbers"), name).to_int())
+  expect counts.sum() == numbers
+  began
+}
+
+test "a path that slows down as the collector restarts has no outage" {
+  (how, slow_side, delay) = (each(Stop.sigterm, :kill), each(Side.all), each(500ms, 1500ms))
+  with_server(() => {
+    _ = play_through_restart(how, (5s, 6s), 600, (side, nth) => {
+      if side == slow_side or nth >= 300 { delay } else { 0s }
+    })
+
+    for path in ["path_a", "path_b"] { expect lost_in(line_about(path)) == 0 }
+    expect ask("outages pay") == "{nothing_unlisted}\n\n"
+  })
+}
+
+test "a path that's slower than the waiting period doesn't turn a restart into the other's loss" {
+  (numbers, interval, down) = each((300, 20ms, (5s, 6s)), (5, 5s, (9s, 10_300ms)))
+  with_server(() => {
+    _ = play_through_restart(
+      :sigterm,
+      down,
+      numbers,
+      (side, _) => if side is :b { 3s } else { 0s },
+      interval,
+    )
+    expect lost_in(line_about("path_a")) == 0
+    expect ask("outages pay")
+      .lines()
+      .all(line => not line.starts_with("outage ") or field(line, "kind") == "b")
+  })
+}
+
+test "a real outage after the collector's restart still shows" {
+  first = each(310, 550)
+  with_server(() => {
+    began = play_through_restart(:sigterm, (5s, 6s), 700, (side, nth) => {
+      if side is :b { 500ms } else { lost_if(first <= nth < first + 50) }
+    })
+
+    dates = "from={(first - 1) * 20ms} to={(first + 50) * 20ms}"
+    expect outages_since(began) == [nothing_unlisted, "kind=a {dates} lost=50 recovered=yes"]
+  })
+}
+
 test "blips beyond 1,000 are unlisted, and push out no long outage" {
   with_server(() => {
     warm_up()
