@@ -1,6 +1,6 @@
 // Plans what a network does to each probe, and checks that the collector works that out again from
 // the arrivals alone. The expected counts come straight from the plan.
-import ./collector { Collector }
+import ./collector { Collector, StreamChange }
 import ./outage { Kind, Latest }
 import ./paths { PerPath, Side }
 import ./probe { Probe }
@@ -290,4 +290,79 @@ test "paths that lose nothing are blamed for nothing, whatever the collector mis
   for change in collector.take_changes() {
     expect change.record.tally.a.lost == 0 and change.record.tally.b.lost == 0
   }
+}
+
+table Span | ms: Int {
+  brief    | 100
+  moderate | 1500
+  long     | 130_000
+}
+
+// The collector is deaf for a time, and then hears again. The sound path has a lag for each part.
+data Miss { is_restart: Bool, deaf_for: Span, deaf_lag: Lag, is_back_briefly: Bool, later_lag: Lag }
+
+table Route   | ms: Int {
+  direct      | 0
+  slow        | 250
+  beyond_wait | 450
+  far_beyond  | 5000
+}
+
+// The sound path delivers every copy, in order. The other may be slower than the waiting period.
+test "a run that's been heard blames no miss on a sound path, however its delay changes" (
+  sound: Side,
+  first_lag: Lag,
+  other: Route,
+  pace: Pace,
+  misses: [Miss; 2],
+  sends_on: Bool,
+) {
+  var lags: List<(Int, Lag)> = [(0, first_lag)], deaf = List<(Int, Int, Bool)>(), end_ms = 1100
+  for miss in misses {
+    back_ms = end_ms + miss.deaf_for.ms
+    lags += [(end_ms, miss.deaf_lag), (back_ms, miss.later_lag)]
+    deaf.push((end_ms, back_ms, miss.is_restart))
+    end_ms = back_ms + if miss.is_back_briefly { 600 } else { 3000 }
+  }
+
+  var all = List<(Int, Probe)>(), arrival_ms = 0
+  for nth in 0..(if sends_on { end_ms } else { deaf[1].1 }) / pace.ms {
+    sent_ms = nth * pace.ms
+    (_, lag) = lags.last_where(((from, _)) => from <= sent_ms) else panic("the first is from 0")
+    arrival_ms = max(arrival_ms, sent_ms + lag)
+    for side in Side.all {
+      probe = Probe { stream: "s", side, run: 1, counter: u32(nth), sent: sent_ms * 1ms }
+      all.push((if side == sound { arrival_ms } else { sent_ms + other.ms }, probe))
+    }
+  }
+
+  (start, date) = (Clock.monotonic(), Moment.epoch() + 1000h)
+  periods = Periods { timely: 100ms, wait: 300ms }
+  var collector = Collector(periods, start), dropped = 0, saved: StreamChange? = none
+  var coming = Deque.of(all.sorted_by(((ms, _)) => ms))
+  for ms in 0..end_ms + 7000 by 100 {
+    while coming.first() is some((at, probe)) and at < ms {
+      if deaf.any(((from, to, _)) => from <= at < to) {
+        dropped += 1
+      } else {
+        collector.receive(probe, start + at * 1ms, date + at * 1ms)
+      }
+
+      coming.pop_front()
+    }
+
+    now = start + ms * 1ms
+    if deaf.any(((from, to, is_restart)) => is_restart and from <= ms <= to) {
+      collector = Collector(periods, now)
+      dropped = 0
+      collector.restore(saved else panic("the run was saved before the first miss"))
+      continue
+    }
+
+    collector.tick(now, date + ms * 1ms, dropped, now)
+    if ms % 500 == 0 { saved = collector.take_changes().first() else saved }
+  }
+
+  tally = saved?.record.tally else panic("the run has been saved")
+  expect (if sound is :a { tally.a } else { tally.b }).lost == 0
 }
