@@ -1,7 +1,9 @@
 # Notes
 
 ## Open questions
-None.
+- Should every loss in the first `--wait` after a restart be unobserved? A copy that overtook earlier
+  ones on its path, was quicker than any recent probe and came during the downtime leaves the same
+  arrivals as a lost one. It's counted as lost, so that a real outage just after a restart still shows.
 
 ## Rules that must always hold
 1. Once its waiting period ends, each number is counted exactly once per path, as timely, late or lost.
@@ -16,7 +18,9 @@ None.
 6. What the collector itself missed is never counted as a path's loss. The limit is a pause of
    its whole machine that leaves two ticks no more than half of `--wait` apart. That's no stall, and
    adds to each probe's delay, so it can show as lateness on both paths, and as loss on a slow one.
-7. Nobody without the key changes a record, and nobody without a token reads one. The one exception
+   A copy that came while the collector was down is never its path's loss, within README.md's limits.
+7. Nobody without the key changes a record, and nobody without a token reads one. There are two
+   exceptions. A stranger's flood can leave numbers unobserved, and so hide an outage. The other
    is a replay, which looks like a network's own duplicate. Replaying a copy that the collector has
    taken adds one to `repeated`, `expired` or `stray`, and changes nothing else in the record. A
    copy that it never took can't be told from a slow one, so it counts if its number is still open.
@@ -69,6 +73,11 @@ None.
 - For one `--wait` after the collector begins watching, a number is also `unobserved` if one path
   has delivered nothing since, or if a quicker probe shows that it was due before then. A leap of
   `--wait` or more doesn't do that to a number that came on both paths.
+- After a miss, a number that lacks a copy is `unobserved` if the run's earlier probes, even those
+  before a restart, show that it was due before the miss ended. That reaches one `--wait` further,
+  until each path has delivered it or an earlier number since the miss.
+- If the date is set forward while the collector is down, a run that goes on has its losses unobserved
+  for as long as the step, or two minutes at most.
 - A copy that comes after the waiting period is `expired`, even if it's also a repeat.
 - Bursts, incidents, the look at three earlier numbers and the pause after a coincidence each belong
   to one run. None reaches across a restart, the sender's or the collector's, or unobserved numbers.

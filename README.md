@@ -28,6 +28,9 @@ On a real network, listen for probes on `0.0.0.0:9000`, and give the sender one 
 collector that's routed over each path. It pauses for `--interval` (20ms) after each number. Each
 pair of paths under test is a *stream*, and each start of its sender is a *run*.
 
+Only senders should be able to reach that port. A stranger's flood needs no key, and can leave
+numbers unobserved, and so hide an outage.
+
 ## Reading the results
 
 Readers connect over TCP, send `token TOKEN`, and then any of `streams`, `report NAME`,
@@ -79,6 +82,13 @@ paths are four or more numbers apart.
 
 `status` counts datagrams that were accepted, rejected, over a quota or dropped by the collector's
 own machine, and says whether the collector has stalled or is failing to save.
+
+A copy that came while the collector was down isn't its path's loss. Its number is `unobserved`. To
+tell, the collector saves the date at which each run's numbers are due. It may be unable to tell:
+- for a run that's first heard after the restart, or that a crash took before it was first saved
+- if the copy came earlier than that date says, and either did so by over `--wait`, or overtook an
+  earlier copy on its path. That takes a route that's quicker only during the downtime, a date that's
+  set back meanwhile, or clocks that drift that far.
 
 A datagram with a bad UDP checksum never came, as far as the records go, though `status` may count
 it as dropped. Any other drop is the collector's own miss, and leaves numbers `unobserved`. Linux
@@ -192,8 +202,10 @@ counting in memory. What they rest on, such as when a number was due, is under "
   that isn't put down to damage, and being held up for over half of `--wait`. No path is blamed for
   a number that had arrived and was still waiting then, or for the gap after the last one counted.
   If a run begins a whole `--wait` after the last miss, and its copies come in time, none of its
-  numbers is unobserved until the next miss. That the time while the collector was down counts as a
-  miss too is only tested.
+  numbers is unobserved until the next miss. When a run goes on after a miss, no path is blamed for
+  a number that the run's earlier probes show to have been due before the miss ended. That the time
+  while the collector was down counts as a miss too is only tested, and so is working out what those
+  probes show, and remembering it across a restart.
 - **Saving.** A record grows by exactly the numbers that its runs have accounted for, and is handed
   over for saving together with how far those runs have got. After the collector restarts, a run
   reopens no number that it had saved as heard.

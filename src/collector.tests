@@ -106,3 +106,18 @@ test "a quota turns away new streams and runs, but not those already known" {
   expect collector.health() == Health { accepted: 2, over_quota: 2 }
   expect collector.settled("east").tally.a == FateCounts { timely: 2 }
 }
+
+test "a run that an older release saved isn't blamed for the downtime either" {
+  var before = watchful()
+  before.hear("pay", 1, :a, 0)
+  var saved = copy before.take_changes()[0]
+  saved.runs[0].1.began = none
+
+  // B takes 3 s, and A's copy came while the collector was down.
+  var collector = Collector(periods, start + 1s)
+  collector.restore(saved)
+  slow_copy = Probe { stream: "pay", side: :b, run: 1, counter: 1, sent: 500ms }
+  collector.receive(slow_copy, start + 3500ms, Moment.epoch() + 3500ms)
+  for tenth in 10..60 { collector.tick_at(tenth * 100ms) }
+  expect collector.take_changes()[0].record.unobserved == 2
+}

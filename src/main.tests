@@ -794,6 +794,27 @@ test "a real outage after the collector's restart still shows" {
   })
 }
 
+test "a date that's set while the collector is down makes no loss, and hides none for long" {
+  step = each(1h, -1h)
+  with_server(() => {
+    warm_up()
+    _ = tasks.all(
+      () => play(1, 150, (side, nth) => lost_if(side is :a and nth == 130), interval: 1s),
+      () => {
+        _ = tasks.sleep(4500ms)
+        send_sigterm()
+        move_clock(step)
+        start([])
+      },
+    )
+
+    wait(4s)
+    reconnect()
+    expect line_about("numbers") == "counted=148 unobserved=2"
+    expect line_about("path_a").starts_with("timely=147 late=0 lost=1 ")
+  })
+}
+
 test "blips beyond 1,000 are unlisted, and push out no long outage" {
   with_server(() => {
     warm_up()

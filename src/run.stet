@@ -30,6 +30,7 @@ pub data Progress {
   first: Number? = none,  // the number that the run began with, which older releases didn't save
   last_date: Moment? = none,  // of the last number closed, if it was counted
   open_blip: Outage? = none,
+  began: Moment? = none,  // when its stamp 0 was due, which older releases didn't save
 }
 
 // If the first number wasn't saved, this is out by a constant, and only its changes mean anything.
@@ -50,6 +51,9 @@ pub type Run {
   baseline: Baseline = Baseline(),
   highest: PerPath<Number?> = PerPath { a: none, b: none },
   last_delivery: PerPath<MonotonicTime?> = PerPath { a: none, b: none },  // of a first copy
+
+  // When the last closed number that each path delivered was first heard.
+  last_closed_delivery: PerPath<MonotonicTime?> = PerPath { a: none, b: none },
   streaks: Streaks = Streaks {},
   tracker: Tracker = Tracker(),
   last_closed_due: MonotonicTime? = none,  // at the earliest
@@ -89,6 +93,7 @@ pub fn Run.progress(self) -> Progress {
     first,
     last_date: @tracker.last_date,
     open_blip: @tracker.open_blip(),
+    began: @baseline.began,
   }
 }
 
@@ -105,13 +110,14 @@ pub fn Run.resume(edit record: Record, edit outages: Latest, progress: Progress)
   claim result.progress().last_closed == progress.newest.number
   claim result.has_gone_on_from(progress, record.accounted_for() - (old record).accounted_for())
 
-  Progress { newest, last_closed, first, last_date, open_blip } = progress
+  Progress { newest, last_closed, first, last_date, open_blip, began } = progress
   if open_blip is some(blip) { outages.put(:blip, blip) }
   lowest = first else newest.number
   var run = Run {
     newest,
     first: if last_closed is none { lowest } else { first },
     window: Window(newest.number),
+    baseline: Baseline(began),
     tracker: Tracker(if last_closed == newest.number { last_date } else { none }),
   }
 
@@ -151,7 +157,9 @@ pub spec fn Run.has_taken_in(
     slot.timing == known.timing
   } else {
     due = min(@baseline.due(probe.sent), now)
-    slot.timing == Timing { sent: probe.sent, heard: now, due, due_date: date - (now - due) }
+    earliest = @baseline.earliest(probe.sent)
+    slot.timing
+      == Timing { sent: probe.sent, heard: now, due, due_date: date - (now - due), earliest }
   }
 
   earned = periods.fate(now - slot.timing.due + (slot.timing.sent - probe.sent))
@@ -194,9 +202,9 @@ fn time_first_copy(
   date: Moment,
   pause: Duration,
 ) -> Timing {
-  baseline.observe(sent, now, pause)
+  baseline.observe(sent, now, date, pause)
   due = min(baseline.due(sent), now)
-  Timing { sent, heard: now, due, due_date: date - (now - due) }
+  Timing { sent, heard: now, due, due_date: date - (now - due), earliest: baseline.earliest(sent) }
 }
 
 // Returns whether the copy was news. One that wasn't may be a replay, which needs no key.
@@ -363,6 +371,20 @@ fn Run.earliest_due(
   min(max(revised, @last_closed_due else revised), timing.heard)
 }
 
+// The earliest that a missing copy of the oldest number can have come. A path that has delivered no
+// number up to this one since the last miss may have been quicker meanwhile, by up to `wait`.
+fn Run.earliest_missing_copy(
+  self,
+  timing: Timing,
+  wait: Duration,
+  watching_since: MonotonicTime,
+) -> MonotonicTime {
+  PerPath { a, b } = @last_closed_delivery
+  are_both_back = a is some(on_a) and b is some(on_b) and min(on_a, on_b) >= watching_since
+  earliest = if are_both_back { timing.earliest } else { timing.earliest - wait }
+  max(earliest, @last_closed_due else earliest)
+}
+
 // Whether later stamps have leapt so far ahead that they say nothing about this number.
 fn Run.has_leapt_past(self, timing: Timing, wait: Duration) -> Bool {
   timing.heard - @baseline.due(timing.sent) >= wait
@@ -390,7 +412,10 @@ fn Run.count_oldest(
   claim if was_watched and heard >= watching_since { record.unobserved == old record.unobserved }
 
   // It's watching, by its own clock, once a copy comes in time a whole `wait` after its last miss.
-  spec begins_watch = heard - oldest.timing.due < wait and heard - watching_since >= wait
+  // But the run's earlier numbers may show that this was only a slow one.
+  spec begins_watch = heard - oldest.timing.due < wait
+    and heard - watching_since >= wait
+    and (old @window.last_closed is none or oldest.timing.earliest - watching_since >= wait)
   claim if begins_watch or (was_watched and heard >= watching_since) {
     @is_watching(watching_since) and record.unobserved <= old record.unobserved + gap
   }
@@ -405,6 +430,13 @@ fn Run.count_oldest(
   // due afterward.
   claim if not was_watched and oldest.timing.due < watching_since {
     record.tally == old record.tally
+  }
+
+  // Nor for one that the run's earlier probes show to be that old, even those before a restart.
+  spec is_resuming = not was_watched and old @window.last_closed is not none
+  claim if is_resuming and oldest.timing.earliest < watching_since and wait > 0s {
+    record.tally.a.lost == old record.tally.a.lost
+      and record.tally.b.lost == old record.tally.b.lost
   }
 
   // Nor, just after then, for one that a quicker probe has since shown to be that old.
@@ -449,14 +481,24 @@ fn Run.count_oldest(
       and @streaks.pause == 0
   }
 
-  if @window.last_closed is none { @first = @window.oldest()?.number }
+  is_first = @window.last_closed is none
+  if is_first { @first = @window.oldest()?.number }
   closed = @window.close_oldest()
   Slot { timing, fates, .. } = closed.slot
-  due = @earliest_due(timing, wait, watching_since)
+  if fates.a is not :lost { @last_closed_delivery.a = timing.heard }
+  if fates.b is not :lost { @last_closed_delivery.b = timing.heard }
 
-  // A leap casts no doubt on a number whose copies are both here.
+  apparent_due = @earliest_due(timing, wait, watching_since)
+  var due = apparent_due
+  if not is_first {
+    due = min(due, @earliest_missing_copy(timing, wait, watching_since))
+  }
+
+  // A number whose copies are both here has none missing, and a leap casts no doubt on it.
   is_whole = fates.a is not :lost and fates.b is not :lost
-  is_beyond_doubt = is_whole and timing.due >= watching_since and @has_leapt_past(timing, wait)
+  is_beyond_doubt = is_whole
+    and (apparent_due >= watching_since
+      or (timing.due >= watching_since and @has_leapt_past(timing, wait)))
 
   has_watched_gap = @last_closed_due is some(before) and min(before, due) >= watching_since
   if has_watched_gap {

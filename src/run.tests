@@ -191,10 +191,10 @@ test "a burst doesn't reach across unobserved numbers, and nor does the calm bef
   var bench = Bench()
   for nth in 0..10 { bench.arrive(:a, nth) }
   bench.settle()
-  bench.arrive(:b, 20)
-  for nth in 21..24 { bench.arrive(:a, nth) }
+  bench.arrive(:b, 220)
+  for nth in 221..224 { bench.arrive(:a, nth) }
   bench.settle(watching_since: 150ms)
-  expect bench.record.unobserved == 10
+  expect bench.record.unobserved == 210
   expect bench.record.tally.a.lost == 1 and bench.record.onsets.a.incidents() == 0
 
   var lossy = Bench()

@@ -24,8 +24,13 @@ pub fn unwrap(counter: u32, near: Number) -> Int {
 // A number's stamp, when its first copy was heard, and when it was then taken to be due. These are
 // fixed, so that no later probe can move its waiting period, and no change of the date can redate
 // it.
-pub data Timing { sent: Duration, heard: MonotonicTime, due: MonotonicTime, due_date: Moment }
-  where due <= heard
+pub data Timing {
+  sent: Duration,
+  heard: MonotonicTime,
+  due: MonotonicTime,
+  due_date: Moment,
+  earliest: MonotonicTime,  // `due`, going also by the probes before a restart or a silence
+} where due <= heard
 
 // A number that has been heard of. Its fate on a path is `lost` until it arrives there.
 pub data Slot { number: Number, timing: Timing, fates: PerPath<Fate> }

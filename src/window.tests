@@ -4,7 +4,14 @@ expect unwrap(0xffff_ffff, 0) == -1
 expect unwrap(7, 5 << 32) == (5 << 32) + 7
 
 const epoch = MonotonicTime.distant_past()
-const timing = Timing { sent: 0s, heard: epoch, due: epoch, due_date: Moment.epoch() }
+
+const timing = Timing {
+  sent: 0s,
+  heard: epoch,
+  due: epoch,
+  due_date: Moment.epoch(),
+  earliest: epoch,
+}
 
 // Returns each slot's number, with how many were missing before it.
 fn Window.close_all(edit self) -> List<(Int, Int)> {
