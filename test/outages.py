@@ -1,10 +1,11 @@
 #!/usr/bin/env python3
-"""Tries the list of outages in the built program: its dates, its largest size, joining, and a restart."""
+"""Tries the list of outages in the built program: its dates, its largest size, joining, pauses and a restart."""
 import datetime
 import signal
+import threading
 import time
 
-from support.harness import probe, running
+from support.harness import Collector, probe, running
 
 
 def outages(collector, words):
@@ -56,6 +57,28 @@ def check_joined_lists(collector):
         assert int(line["lost"]) == sum(int(it["lost"]) for it in parts), line
 
 
+def check_pauses(collector):
+    """A pause while one reader's list is being made doesn't hold up the next reader's."""
+    done = threading.Event()
+
+    def keep_asking():
+        while not done.is_set():
+            collector.ask("outages full join=3600")
+
+    busy_reader = threading.Thread(target=keep_asking, daemon=True)
+    busy_reader.start()
+    for _ in range(25):
+        time.sleep(0.05)
+        collector.process.send_signal(signal.SIGSTOP)
+        time.sleep(0.5)
+        collector.process.send_signal(signal.SIGCONT)
+        began = time.monotonic()
+        assert len(Collector(None).ask("outages paused")) == 2
+        assert time.monotonic() - began < 1, time.monotonic() - began
+    done.set()
+    busy_reader.join()
+
+
 with running("--wait", "4s") as collector:
     check_dates(collector)
     check_full_lists(collector)
@@ -64,3 +87,4 @@ with running("--wait", "4s") as collector:
 with running() as collector:
     assert collector.ask("outages full") == seen
     check_joined_lists(collector)
+    check_pauses(collector)
