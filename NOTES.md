@@ -95,7 +95,7 @@
 - The limit goes by `from` alone. So it can push out an outage that's still going on, and after the
   date is set back, a full list leaves new outages unlisted until the date catches up.
 - Lists are made one at a time, and get a fifth of the collector's time at most, so a reader may wait
-  behind others.
+  behind others. The rest after a list is never over 0.1 s, even if the collector was paused in it.
 - A period's dates take a capital `T` and `Z`, and no leap second, which the collector never writes.
 - Joining goes by the list's order and its dates, to the microsecond. Outages that overlap are less
   than 0 s apart, so even `join=0` joins them if the earlier one has recovered.
