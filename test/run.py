@@ -81,6 +81,20 @@ def check_backlog(collector):
     assert collector.fields("status")["collector.stalls"] == 0
 
 
+def check_headroom(collector):
+    """The socket holds 0.12 s of 60,000 datagrams a second, whatever keeps the collector from reading it."""
+    dropped, handled = collector.fields("status")["datagrams.dropped"], collector.handled()
+    burst = [probe("burst".ljust(64, "-"), path, 1, counter, 0) for counter in range(3600) for path in "AB"]
+    collector.process.send_signal(signal.SIGSTOP)
+    for datagram in burst:
+        collector.network.send(datagram)
+    collector.process.send_signal(signal.SIGCONT)
+    time.sleep(0.5)
+    status = collector.fields("status")
+    assert status["datagrams.dropped"] == dropped, status
+    wait_until(lambda: collector.handled() == handled + len(burst))
+
+
 def check_overflow(collector):
     began = time.monotonic()
 
@@ -165,6 +179,10 @@ with running() as collector:
     assert collector.ask("report shared") == before
     time.sleep(2)  # Until then, a path that's silent leaves its numbers unobserved.
     check_backlog(collector)
+    if int(pathlib.Path("/proc/sys/net/core/rmem_max").read_text()) >= 4 << 20:
+        check_headroom(collector)
+    else:
+        pathlib.Path(os.environ["SKIP_FILE"]).write_text("the rest passed, but headroom takes an rmem_max of 4 MiB")
 
     # These can't be a script of their own, since it would run beside this one's overflow.
     if raw := open_raw_socket():
