@@ -256,7 +256,6 @@ Only tested:
 - writing to the disk, trying a failed save again, and reading it back after a crash
 
 test/run.py tries the built program on real sockets, and with damaged datagrams if it may open a raw
-one. test/outages.py tries its dates and a full list, plain and joined. slow/quotas.py fills its
+one. test/outages.py tries its dates and a full list, plain, joined and through pauses. slow/quotas.py fills its
 quotas, slow/memory.py measures what it keeps of a finished run, and slow/lists.py checks that 500
-streams' full lists and 16 busy readers cost it none of 60,000 datagrams a second. That check
-fails today, even on a quiet machine. REVIEWS.md has the figures.
+streams' full lists and 16 busy readers cost it none of 60,000 datagrams a second.

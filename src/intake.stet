@@ -12,6 +12,10 @@ import ./probe { SigningKey }
 const batch_size = 30
 const batches_per_turn = 32
 
+// Probes pile up in the socket while records are saved and lists are made. This much room holds a
+// third of a second of 60,000 a second, if net.core.rmem_max allows it.
+const receive_buffer_size = 8 << 20
+
 // Also returns the causes of the machine's drops so far, none of which can be this socket's.
 pub fn listen(address: net.Address) -> (net.Socket, Causes?) {
   causes = drops.read_causes()
@@ -22,6 +26,10 @@ pub fn listen(address: net.Address) -> (net.Socket, Causes?) {
   socket = net.listen_udp(address.host, address.port)
   if Datagrams.set_option(socket, :timestamps, :on) is not :done {
     Log.line("this system doesn't say when a datagram arrived, so a pause would look like delay")
+  }
+
+  if Datagrams.set_option(socket, :receive_buffer, :number(receive_buffer_size)) is not :done {
+    Log.line("this system won't enlarge the socket for probes, so a heavy load may overflow it")
   }
 
   (socket, causes)
