@@ -31,6 +31,11 @@ pair of paths under test is a *stream*, and each start of its sender is a *run*.
 Only senders should be able to reach that port. A stranger's flood needs no key, and can leave
 numbers unobserved, and so hide an outage.
 
+For a heavy load, set Linux's `net.core.rmem_max` to 4 MiB, or better 8 MiB. It limits how many probes
+can wait while the collector saves or makes a list. With 4 MiB and four quiet cores, 60,000 datagrams
+a second from 500 streams, with full lists and 16 busy readers, dropped none in three runs of three.
+The socket was three quarters full at worst. With 1 MiB of room, that load drops some.
+
 ## Reading the results
 
 Readers connect over TCP, send `token TOKEN`, and then any of `streams`, `report NAME`,
