@@ -1,10 +1,5 @@
 # Notes
 
-## Open questions
-- Should every loss in the first `--wait` after a restart be unobserved? A copy that overtook earlier
-  ones on its path, was quicker than any recent probe and came during the downtime leaves the same
-  arrivals as a lost one. It's counted as lost, so that a real outage just after a restart still shows.
-
 ## Rules that must always hold
 1. Once its waiting period ends, each number is counted exactly once per path, as timely, late or lost.
    The exception is a number that's `unobserved` under rule 6, which is counted once as that.
