@@ -13,20 +13,41 @@ import ./probe { Probe, RunId, StreamName }
 with scenarios, Machine = Kernel {}
 
 const key_text = "0123456789abcdef"
-const key: SigningKey = copy key_text.bytes
+const probe_key: SigningKey = copy key_text.bytes
 const token = "the-network-team-token"
 
 fn with_server(options: Str = "", files: [(Str, [u8])] = [], scenario: fn()) {
   command = "serve --probes 0.0.0.0:9000 --reports 127.0.0.1:8090 --data data {options}"
   settings = "{command} PROBE_KEY={key_text} TOKENS=team:{token}"
   scenarios.run(main, settings: settings.words().list(), files: files, () => {
-    udp_connect_to("network", 9000)
     sign_in()
     scenario()
   })
 }
 
-fn deliver(datagram: [u8]) { _ = write_bytes("network", datagram, 0s) }
+// Every probe in a scene is made here.
+fn signed(
+  side: Side = :a,
+  counter: u32 = 0,
+  sent: Duration = 0s,
+  run: RunId = 1,
+  stream: StreamName = "pay",
+  key: SigningKey = probe_key,
+) -> List<u8> {
+  probe.encode(Probe { stream, side, run, counter, sent }, key)
+}
+
+// Puts a datagram in the collector's socket, and doesn't wait for it to be read.
+fn transmit(datagram: [u8]) {
+  :ok(socket) = Udp.connect("127.0.0.1", 9000) else panic("loopback can be reached")
+  expect Udp.write(socket, datagram) is :sent
+}
+
+// Also gives the collector time to read it.
+fn deliver(datagram: [u8]) {
+  transmit(datagram)
+  wait(20ms)
+}
 
 fn ask(command: Str) -> Text {
   write_bytes("reader", "{command}\n", 1s).bytes().utf8_lossy()
@@ -37,20 +58,13 @@ fn sign_in() { expect ask("token {token}") == "ok\n\n" }
 // Until a waiting period has passed, a new collector doesn't blame a path that's silent.
 fn warm_up() { wait(2s) }
 
-fn first_probe(stream: StreamName) -> Probe {
-  Probe { stream, side: :a, run: 1, counter: 0, sent: 0s }
-}
+// One run of a sender, which stamps each probe with the time at which the scene makes it.
+type Sender { started: MonotonicTime }
 
-// Plays one run of the sender of the stream "pay".
-type Sender { run: RunId, began: MonotonicTime }
-
-fn Sender.new(run: RunId) -> Sender { Sender { run, began: Clock.monotonic() } }
+fn Sender.new() -> Sender { Sender { started: Clock.monotonic() } }
 
 fn Sender.datagram(self, side: Side, counter: u32) -> List<u8> {
-  probe.encode(
-    Probe { stream: "pay", side, run: @run, counter, sent: Clock.monotonic() - @began },
-    key,
-  )
+  signed(side, counter, Clock.monotonic() - @started)
 }
 
 fn Sender.send(self, counter: u32, sides: [Side] = Side.all) {
@@ -65,7 +79,7 @@ fn line_about(topic: Str, command: Str = "report pay") -> Text {
 
 test "a report shows each path, and what survived on either" {
   with_server(() => {
-    sender = Sender(1)
+    sender = Sender()
     sender.send(0xffff_fffe, [:a, :b, :a])
     held_up = sender.datagram(:b, 0xffff_ffff)
     wait(500ms)
@@ -90,13 +104,13 @@ test "a report shows each path, and what survived on either" {
 
 test "one stamp of a million seconds doesn't unsettle the numbers before it" {
   with_server(() => {
-    sender = Sender(1)
+    sender = Sender()
     for counter in u32(0)..50 {
       sender.send(counter)
       wait(10ms)
     }
 
-    deliver(probe.encode(Probe { ..first_probe("pay"), counter: 50, sent: 1_000_000s }, key))
+    deliver(signed(:a, counter: 50, sent: 1_000_000s))
     wait(4s)
     expect line_about("numbers") == "counted=51 unobserved=0"
     expect line_about("path_b").starts_with("timely=50 late=0 lost=1 ")
@@ -106,7 +120,7 @@ test "one stamp of a million seconds doesn't unsettle the numbers before it" {
 test "a replay is counted as a spare copy, and doesn't make a stopped sender look alive" {
   with_server(() => {
     warm_up()
-    captured = Sender(1).datagram(:a, 0)
+    captured = Sender().datagram(:a, 0)
     deliver(captured)
     wait(1500ms)
     heard = line_about("stream")
@@ -122,7 +136,7 @@ test "a replay is counted as a spare copy, and doesn't make a stopped sender loo
 
 test "a verdict appears once there are enough losses" {
   with_server(() => {
-    sender = Sender(1)
+    sender = Sender()
     for counter in u32(0)..95 {
       if counter % 10 != 9 { sender.send(counter) }
     }
@@ -173,7 +187,7 @@ fn restart(how: Stop, down_for: Duration) {
 test "the collector's restart keeps the counts, repeats none, and isn't a loss" {
   how = each(Stop.all)
   with_server(() => {
-    sender = Sender(1)
+    sender = Sender()
     first = sender.datagram(:a, 0)
     for counter in u32(0)..3 { sender.send(counter) }
     wait(4s)
@@ -196,7 +210,7 @@ test "numbers that were waiting at a restart are unobserved once, and a replay c
   counted = each(0, 1)
   how = each(Stop.all)
   with_server(() => {
-    sender = Sender(1)
+    sender = Sender()
     if counted == 1 { sender.send(9) }
     wait(4s)
     captured = sender.datagram(:a, 11)
@@ -216,7 +230,7 @@ test "numbers that were waiting at a restart are unobserved once, and a replay c
 
 test "a sender's last copies on the slower path, just after a restart, aren't the other's losses" {
   with_server(() => {
-    sender = Sender(1)
+    sender = Sender()
     sender.send(0)
     wait(4s)
     slow_copies = List.filled_by(10, nth => sender.datagram(:b, u32(nth + 1)))
@@ -230,16 +244,11 @@ test "a sender's last copies on the slower path, just after a restart, aren't th
 
 test "numbers sent while the collector's machine was suspended aren't losses" {
   with_server(() => {
-    Sender(1).send(0)
+    Sender().send(0)
     wait(4s)
     move_clock(1h)
     wait(500ms)
-    for side in Side.all {
-      deliver(
-        probe.encode(Probe { ..first_probe("pay"), side, counter: 1000, sent: 1h + 4.5s }, key)
-      )
-    }
-
+    for side in Side.all { deliver(signed(side, counter: 1000, sent: 1h + 4.5s)) }
     wait(4s)
     expect line_about("numbers") == "counted=2 unobserved=999"
     expect line_about("collector", "status") == "stalls=1 saving=ok"
@@ -250,7 +259,7 @@ test "a shutdown saves what has been counted" {
   offset = each(0ms, 500ms)
   with_server(() => {
     wait(offset)
-    Sender(1).send(0)
+    Sender().send(0)
     wait(2150ms)
     send_sigterm()
     start([])
@@ -263,7 +272,7 @@ test "counting goes on while the disk is full or slow, and is saved afterward" {
   is_full = each(true, false)
   with_server(() => {
     set_disk_fault(if is_full { :full } else { :slow(3s) })
-    sender = Sender(1)
+    sender = Sender()
     for counter in u32(0)..10 {
       sender.send(counter)
       wait(500ms)
@@ -281,7 +290,7 @@ test "counting goes on while the disk is full or slow, and is saved afterward" {
 
 test "whatever fails in the collector, each number is accounted for once and none is lost" {
   with_server(() => {
-    sender = Sender(1)
+    sender = Sender()
     sender.send(0)
     wait(4s)
     copies = Side.all.map(side => sender.datagram(side, 1))
@@ -435,9 +444,9 @@ test "a bad setting is refused" {
 test "a stream is listed once a signed probe has named it" {
   with_server(() => {
     expect ask("streams") == "\n"
-    deliver(probe.encode(first_probe("west"), key))
-    deliver(probe.encode(first_probe("east"), key))
-    deliver(probe.encode(first_probe("forged"), copy "not the collector's key".bytes))
+    deliver(signed(stream: "west"))
+    deliver(signed(stream: "east"))
+    deliver(signed(stream: "forged", key: copy "not the collector's key".bytes))
     deliver("noise")
     wait(2s)
     expect ask("streams") == "stream name=east\nstream name=west\n\n"
@@ -457,7 +466,7 @@ test "a reader without a token is told nothing" {
   )
   has_records = each(true, false)
   with_server(() => {
-    if has_records { Sender(1).send(0) }
+    if has_records { Sender().send(0) }
     wait(4s)
     reply = write_bytes("stranger", "{greeting}\nstreams\n", 1s)
     expect reply.bytes() == "error {refusal}\n\n" and reply.is_closed()
@@ -498,27 +507,23 @@ fn play(
   delay: fn(Side, Int) -> Duration?,
   interval: Duration = 20ms,
   first: Int = 0,
-  stream: StreamName = "pay",
 ) -> Moment {
-  var copies = List<(Duration, Probe)>()
+  var arrivals = List<(Duration, List<u8>)>()
   for nth in 0..numbers {
     for side in Side.all {
       sent = nth * interval
       late_by = delay(side, nth) else continue
-      copies.push(
-        (sent + late_by, Probe { stream, side, run, counter: u32.wrap(first + nth), sent })
-      )
+      arrivals.push((sent + late_by, signed(side, u32.wrap(first + nth), sent, run)))
     }
   }
 
-  :ok(socket) = Udp.connect("127.0.0.1", 9000) else panic("loopback can be reached")
-  (began, date) = (Clock.monotonic(), Clock.now())
-  for (at, copied) in copies.sorted_by(((at, _)) => at) {
-    if Clock.monotonic() < began + at { _ = tasks.sleep(began + at - Clock.monotonic()) }
-    _ = Udp.write(socket, probe.encode(copied, key))  // It's refused while the collector is down.
+  (started, began) = (Clock.monotonic(), Clock.now())
+  for (at, datagram) in arrivals.sorted_by(((at, _)) => at) {
+    if Clock.monotonic() < started + at { _ = tasks.sleep(started + at - Clock.monotonic()) }
+    transmit(datagram)
   }
 
-  date
+  began
 }
 
 fn lost_if(is_lost: Bool) -> Duration? {
@@ -1091,23 +1096,41 @@ LinuxSocket is Datagrams {
   }
 }
 
-// Unlike `deliver`, this doesn't wait for the collector to read each one.
-fn arrive_at_once(probes: [Probe]) {
-  :ok(socket) = Udp.connect("127.0.0.1", 9000) else panic("loopback can be reached")
-  for sent in probes {
+// Has the kernel note when each datagram reaches the machine.
+data StampedArrivals {}
+
+StampedArrivals is Udp {
+  forward listen,
+    connect,
+    connect_public,
+    write_all,
+    send,
+    send_public,
+    receive,
+    receive_now,
+    reply,
+    reply_all,
+    close
+
+  fn write(self, socket: net.Socket, bytes: [u8]) -> Udp.write {
     Machine.note_arrival(Clock.now())
-    expect Udp.write(socket, probe.encode(sent, key)) is :sent
+    Udp.write(socket, bytes)
   }
 }
 
+// Leaves 200 probes of another stream in the socket, for the next one to wait behind.
+fn crowd_the_socket() {
+  for counter in u32(0)..200 { transmit(signed(:a, counter, stream: "other")) }
+}
+
 test "a copy that came in time isn't lost by waiting behind others until its period has ended"
-    with Datagrams = LinuxSocket { read_time: 4ms } {
+    with Datagrams = LinuxSocket { read_time: 4ms }, Udp = StampedArrivals {} {
   with_server(() => {
     warm_up()
-    arrive_at_once([first_probe("pay")])
+    transmit(signed(:a))
     wait(1600ms)
-    others = List.filled_by(200, nth => Probe { ..first_probe("other"), counter: u32(nth) })
-    arrive_at_once(others + [Probe { ..first_probe("pay"), side: :b }])
+    crowd_the_socket()
+    transmit(signed(:b))
     wait(4s)
     expect line_about("path_b").starts_with("timely=0 late=1 lost=0 ")
     expect line_about("collector", "status") == "stalls=0 saving=ok"
@@ -1115,12 +1138,12 @@ test "a copy that came in time isn't lost by waiting behind others until its per
 }
 
 test "an outage isn't dated by how long its numbers waited to be read"
-    with Datagrams = LinuxSocket { read_time: 4ms } {
+    with Datagrams = LinuxSocket { read_time: 4ms }, Udp = StampedArrivals {} {
   with_server(() => {
     warm_up()
-    others = List.filled_by(200, nth => Probe { ..first_probe("other"), counter: u32(nth) })
     began = Clock.now()
-    arrive_at_once(others + [first_probe("pay"), Probe { ..first_probe("pay"), counter: 2 }])
+    crowd_the_socket()
+    for counter in [u32(0), 2] { transmit(signed(:a, counter)) }
     wait(4s)
     expect outages_since(began)
       == [nothing_unlisted, "kind=blip from=0s to=0s lost=1 recovered=yes"]
@@ -1172,7 +1195,7 @@ test "damage is never a miss of the collector's, and any other drop is" (events:
   (snmp, snmp6) = (snmp_after([]), snmp6_after([]))
   with_server(files: [("/proc/net/snmp", snmp), ("/proc/net/snmp6", snmp6)], () => {
     warm_up()
-    sender = Sender(1)
+    sender = Sender()
     sender.send(0)
     var over_v4 = List<Trouble>(), over_v6 = List<Trouble>()
     for nth, event in events {
