@@ -502,11 +502,11 @@ test "a shutdown doesn't wait for an idle reader" {
 // Plays one run with a number every `interval`, and returns the date at which it began. `delay`
 // says how late a path's copy of the nth number is, or none if it's lost.
 fn play(
-  run: RunId,
   numbers: Size,
   delay: fn(Side, Int) -> Duration?,
   interval: Duration = 20ms,
   first: Int = 0,
+  run: RunId = 1,
 ) -> Moment {
   var arrivals = List<(Duration, List<u8>)>()
   for nth in 0..numbers {
@@ -566,7 +566,7 @@ const overlap_both = "kind=both from=2.38s to=3s lost=30 recovered=yes"
 test "outages that overlap are listed for each path and for both" {
   with_server(() => {
     warm_up()
-    began = play(1, 500, overlap)
+    began = play(500, overlap)
     wait(4s)
     expect outages_since(began) == [nothing_unlisted, overlap_a, overlap_b, overlap_both]
   })
@@ -575,7 +575,7 @@ test "outages that overlap are listed for each path and for both" {
 test "a period keeps the outages that touch it, whole, and a bad one leaves the connection open" {
   with_server(() => {
     warm_up()
-    began = play(1, 500, overlap)
+    began = play(500, overlap)
     wait(4s)
     expect outages_since(began, "outages pay {began + 3500ms}") == [nothing_unlisted, overlap_b]
     expect outages_since(began, "outages pay {began} {began + 2200ms}")
@@ -609,13 +609,13 @@ test "a period keeps the outages that touch it, whole, and a bad one leaves the 
 test "readers who ask for lists at once, while probes arrive, each get a whole one" {
   with_server(() => {
     warm_up()
-    _ = play(1, 12, (side, nth) => lost_if(side is :a and 0 < nth < 11))
+    _ = play(12, (side, nth) => lost_if(side is :a and 0 < nth < 11))
     wait(4s)
     expected = "ok\n\n{ask("outages pay")}"
     expect expected.contains("\noutage kind=a ")
     simulate(only: [], () => {
       _ = tasks.all(
-        () => play(2, 3, (_, _) => 0s),
+        () => play(3, (_, _) => 0s, run: 2),
         () => tasks.map(["ann", "bo", "cy"], reader => {
           expect write_bytes(reader, "token {token}\noutages pay\n", 1s).bytes() == expected
         }),
@@ -632,7 +632,7 @@ fn short_losses(side: Side, nth: Int) -> Duration? {
 test "nine lost on one path are no outage, and nor is lateness, but one lost on both is a blip" {
   with_server(() => {
     warm_up()
-    began = play(1, 300, short_losses)
+    began = play(300, short_losses)
     wait(4s)
     expect outages_since(began) == [
       nothing_unlisted,
@@ -646,7 +646,7 @@ test "an outage ends when the next number was due, however late that comes" {
   with_server(() => {
     warm_up()
     began =
-      play(1, 300, (_, nth) => if nth == 200 { 1s } else { lost_if(100 <= nth < 200) }, first: -150)
+      play(300, (_, nth) => if nth == 200 { 1s } else { lost_if(100 <= nth < 200) }, first: -150)
     wait(4s)
     expect outages_since(began)
       == [nothing_unlisted]
@@ -657,7 +657,7 @@ test "an outage ends when the next number was due, however late that comes" {
 test "old probes that are released after a long outage are expired, and don't date it" {
   with_server(() => {
     warm_up()
-    began = play(1, 6700, (_, nth) => {
+    began = play(6700, (_, nth) => {
       if nth is 100..=109 { 131_990ms - nth * 20ms } else { lost_if(nth is 110..=6599) }
     })
 
@@ -677,7 +677,7 @@ test "old probes that are released after a long outage are expired, and don't da
 test "clocks that drift through a long outage make nothing late" {
   with_server(() => {
     warm_up()
-    _ = play(1, 6700, (_, nth) => if nth is 100..=6599 { none } else { nth * 18us })
+    _ = play(6700, (_, nth) => if nth is 100..=6599 { none } else { nth * 18us })
     wait(4s)
     reconnect()
     for path in ["path_a", "path_b"] {
@@ -689,39 +689,41 @@ test "clocks that drift through a long outage make nothing late" {
 test "a sender's restart ends an outage, and doesn't join it to the next" {
   with_server(() => {
     warm_up()
-    began = play(1, 100, (side, _) => lost_if(side is :b))
+    began = play(100, (side, _) => lost_if(side is :b))
     wait(4s)
     first = "kind=b from=0s to=1.98s lost=100 recovered=no"
     expect outages_since(began) == [nothing_unlisted, first]
 
     _ = tasks.sleep(began + 10s - Clock.now())
-    _ = play(2, 100, (side, nth) => lost_if(side is :b and nth < 50))
+    _ = play(100, (side, nth) => lost_if(side is :b and nth < 50), run: 2)
     wait(4s)
     expect outages_since(began)
       == [nothing_unlisted, first, "kind=b from=10s to=11s lost=50 recovered=yes"]
   })
 }
 
-fn lost_in(line: Str) -> Int {
-  field(line, "lost").to_int() else panic("a count is a number")
+fn count_in(line: Str, name: Str) -> Int {
+  field(line, name).to_int() else panic("a count is a number")
 }
+
+fn lost_in(line: Str) -> Int { count_in(line, "lost") }
 
 test "the collector's restart cuts an outage in two, and takes back nothing that a reader saw" {
   how = each(Stop.all)
   with_server(() => {
     warm_up()
-    (began, seen) = tasks.all(
-      () => play(1, 1000, (side, nth) => lost_if(side is :b and 100 <= nth < 900)),
+    began = Clock.now()
+    seen = play_through(
+      1000,
+      (side, nth) => lost_if(side is :b and 100 <= nth < 900),
+      at: 8s,
       () => {
-        began_at = Clock.now()
-        _ = tasks.sleep(8s)
-        listed = outages_since(began_at)
+        listed = outages_since(began)
         restart(how, down_for: 2s)
         listed
       },
     )
 
-    wait(4s)
     [_, before] = seen else panic("there was one outage")
     [unlisted, first, second] = outages_since(began) else panic("there are two outages")
     expect unlisted == nothing_unlisted and field(before, "recovered") == "no"
@@ -735,35 +737,40 @@ test "the collector's restart cuts an outage in two, and takes back nothing that
   })
 }
 
-// As `play`, but the collector is down between two times.
-fn play_through_restart(
-  how: Stop,
-  down: (Duration, Duration),
+// As `play`, but `event` interrupts the collector `at` that time into the run. Waits until all is
+// saved, checks that the report accounts for every number, and returns what `event` did.
+fn play_through<T>(
   numbers: Size,
   delay: fn(Side, Int) -> Duration?,
+  at: Duration,
+  event: fn() -> T,
   interval: Duration = 20ms,
-) -> Moment {
-  warm_up()
-  (began, _) = tasks.all(
-    () => play(1, numbers, delay, interval),
+) -> T {
+  (_, outcome) = tasks.all(
+    () => play(numbers, delay, interval),
     () => {
-      _ = tasks.sleep(down.0)
-      restart(how, down_for: down.1 - down.0)
+      _ = tasks.sleep(at)
+      event()
     },
   )
 
   wait(4s)
-  counts = ["counted", "unobserved"].filter_map(name => field(line_about("numbers"), name).to_int())
-  expect counts.sum() == numbers
-  began
+  reconnect()
+  counts = line_about("numbers")
+  expect count_in(counts, "counted") + count_in(counts, "unobserved") == numbers
+  outcome
 }
 
 test "a path that slows down as the collector restarts has no outage" {
   (how, slow_side, delay) = (each(Stop.sigterm, :kill), each(Side.all), each(500ms, 1500ms))
   with_server(() => {
-    _ = play_through_restart(how, (5s, 6s), 600, (side, nth) => {
-      if side == slow_side or nth >= 300 { delay } else { 0s }
-    })
+    warm_up()
+    play_through(
+      600,
+      (side, nth) => if side == slow_side or nth >= 300 { delay } else { 0s },
+      at: 5s,
+      () => restart(how, down_for: 1s),
+    )
 
     for path in ["path_a", "path_b"] { expect lost_in(line_about(path)) == 0 }
     expect ask("outages pay") == "{nothing_unlisted}\n\n"
@@ -771,15 +778,17 @@ test "a path that slows down as the collector restarts has no outage" {
 }
 
 test "a path that's slower than the waiting period doesn't turn a restart into the other's loss" {
-  (numbers, interval, down) = each((300, 20ms, (5s, 6s)), (5, 5s, (9s, 10_300ms)))
+  (numbers, interval, at, down_for) = each((300, 20ms, 5s, 1s), (5, 5s, 9s, 1300ms))
   with_server(() => {
-    _ = play_through_restart(
-      :sigterm,
-      down,
+    warm_up()
+    play_through(
       numbers,
       (side, _) => if side is :b { 3s } else { 0s },
+      at,
+      () => restart(:sigterm, down_for),
       interval,
     )
+
     expect lost_in(line_about("path_a")) == 0
     expect ask("outages pay")
       .lines()
@@ -790,9 +799,14 @@ test "a path that's slower than the waiting period doesn't turn a restart into t
 test "a real outage after the collector's restart still shows" {
   first = each(310, 550)
   with_server(() => {
-    began = play_through_restart(:sigterm, (5s, 6s), 700, (side, nth) => {
-      if side is :b { 500ms } else { lost_if(first <= nth < first + 50) }
-    })
+    warm_up()
+    began = Clock.now()
+    play_through(
+      700,
+      (side, nth) => if side is :b { 500ms } else { lost_if(first <= nth < first + 50) },
+      at: 5s,
+      () => restart(:sigterm, down_for: 1s),
+    )
 
     dates = "from={(first - 1) * 20ms} to={(first + 50) * 20ms}"
     expect outages_since(began) == [nothing_unlisted, "kind=a {dates} lost=50 recovered=yes"]
@@ -803,18 +817,18 @@ test "a date that's set while the collector is down makes no loss, and hides non
   step = each(1h, -1h)
   with_server(() => {
     warm_up()
-    _ = tasks.all(
-      () => play(1, 150, (side, nth) => lost_if(side is :a and nth == 130), interval: 1s),
+    play_through(
+      150,
+      (side, nth) => lost_if(side is :a and nth == 130),
+      at: 4500ms,
       () => {
-        _ = tasks.sleep(4500ms)
         send_sigterm()
         move_clock(step)
         start([])
       },
+      interval: 1s,
     )
 
-    wait(4s)
-    reconnect()
     expect line_about("numbers") == "counted=148 unobserved=2"
     expect line_about("path_a").starts_with("timely=147 late=0 lost=1 ")
   })
@@ -824,7 +838,6 @@ test "blips beyond 1,000 are unlisted, and push out no long outage" {
   with_server(() => {
     warm_up()
     began = play(
-      1,
       10_200,
       (_, nth) => lost_if(10 <= nth < 30 or (100 <= nth <= 10_140 and nth % 10 == 0)),
       interval: 1ms,
@@ -846,15 +859,14 @@ test "blips beyond 1,000 are unlisted, and push out no long outage" {
 test "an outage doesn't end before it began if the date is set back, and keeps its `from`" {
   with_server(() => {
     warm_up()
-    (began, _) = tasks.all(
-      () => play(1, 200, (side, nth) => lost_if(side is :a and nth is 50..=99 | 150..=159)),
-      () => {
-        _ = tasks.sleep(1510ms)  // Number 49 has come, but is yet to be counted.
-        move_clock(-1h)
-      },
+    began = Clock.now()
+    play_through(
+      200,
+      (side, nth) => lost_if(side is :a and nth is 50..=99 | 150..=159),
+      at: 1510ms,  // Number 49 has come, but is yet to be counted.
+      () => move_clock(-1h),
     )
 
-    wait(4s)
     expect outages_since(began - 1h) == [
       nothing_unlisted,
       "kind=a from=2.98s to=3.2s lost=10 recovered=yes",
@@ -876,7 +888,7 @@ const all_flaps = "kind=a from=1.98s to=8.4s lost=95 recovered=yes parts=3"
 test "outages share a line if the path came back for no longer than the reader says" {
   with_server(() => {
     warm_up()
-    began = play(1, 600, flaps)
+    began = play(600, flaps)
     wait(4s)
     plain = ask("outages pay")
     expect plain.count("\noutage ") == 3 and not plain.contains("parts")
@@ -894,7 +906,7 @@ test "outages share a line if the path came back for no longer than the reader s
 test "`join=0` joins outages that have one number between them" {
   with_server(() => {
     warm_up()
-    began = play(1, 200, (side, nth) => lost_if(side is :b and nth is 50..=59 | 61..=79))
+    began = play(200, (side, nth) => lost_if(side is :b and nth is 50..=59 | 61..=79))
     wait(4s)
     expect outages_since(began, "outages pay join=0")
       == [nothing_unlisted, "kind=b from=980ms to=1.6s lost=29 recovered=yes parts=2"]
@@ -904,7 +916,7 @@ test "`join=0` joins outages that have one number between them" {
 test "each kind is joined by itself, and the lines keep their order" {
   with_server(() => {
     warm_up()
-    began = play(1, 300, (_, nth) => lost_if(nth is 100 | 110..=129 | 140..=142))
+    began = play(300, (_, nth) => lost_if(nth is 100 | 110..=129 | 140..=142))
     wait(4s)
     expect outages_since(began, "outages pay join=1")
       == [nothing_unlisted, "kind=blip from=1.98s to=2.86s lost=4 recovered=yes parts=2"]
@@ -917,7 +929,7 @@ test "each kind is joined by itself, and the lines keep their order" {
 test "a joined line leaves out short bursts, and ends as its last outage does" {
   with_server(() => {
     warm_up()
-    began = play(1, 300, (side, nth) => lost_if(side is :b and nth is 100..=149 | 155 | 160..=299))
+    began = play(300, (side, nth) => lost_if(side is :b and nth is 100..=149 | 155 | 160..=299))
     wait(4s)
     expect outages_since(began, "outages pay join=1")
       == [nothing_unlisted, "kind=b from=1.98s to=5.98s lost=190 recovered=no parts=2"]
@@ -927,7 +939,7 @@ test "a joined line leaves out short bursts, and ends as its last outage does" {
 test "a period keeps or leaves out each joined line whole" {
   with_server(() => {
     warm_up()
-    began = play(1, 600, flaps)
+    began = play(600, flaps)
     wait(4s)
     between = "outages pay {began + 3200ms} {began + 3300ms}"
     expect outages_since(began, between) == [nothing_unlisted]
@@ -940,8 +952,8 @@ test "a joined line lasts as long as its longest outage, when two senders share 
   with_server(() => {
     warm_up()
     (began, _) = tasks.all(
-      () => play(1, 300, (side, nth) => lost_if(side is :a and nth is 50..=249)),
-      () => play(2, 300, (side, nth) => lost_if(side is :a and nth is 100..=119 | 275..=289)),
+      () => play(300, (side, nth) => lost_if(side is :a and nth is 50..=249)),
+      () => play(300, (side, nth) => lost_if(side is :a and nth is 100..=119 | 275..=289), run: 2),
     )
 
     wait(4s)
@@ -958,7 +970,7 @@ test "a joined line lasts as long as its longest outage, when two senders share 
 test "a bad join comes after the other errors, and leaves the connection open" {
   with_server(() => {
     warm_up()
-    began = play(1, 600, flaps)
+    began = play(600, flaps)
     wait(4s)
     for seconds in ["", "1.5", "-1", "+1", "5s", "3601"] {
       expect ask("outages pay join={seconds}") == "error bad join\n\n"
@@ -978,8 +990,7 @@ test "a bad join comes after the other errors, and leaves the connection open" {
 test "only the outages that are kept are joined" {
   with_server(() => {
     warm_up()
-    began =
-      play(1, 10_200, (_, nth) => lost_if(100 <= nth <= 10_140 and nth % 10 == 0), interval: 1ms)
+    began = play(10_200, (_, nth) => lost_if(100 <= nth <= 10_140 and nth % 10 == 0), interval: 1ms)
     wait(4s)
     expect outages_since(began, "outages pay join=3600") == [
       "unlisted a=0 b=0 both=0 blip=5",
@@ -992,9 +1003,9 @@ test "a sender's restart parts two lines if it cut the first short, and not if t
   has_recovered = each(false, true)
   with_server(() => {
     warm_up()
-    began = play(1, 100, (side, nth) => lost_if(side is :b and (nth < 99 or not has_recovered)))
+    began = play(100, (side, nth) => lost_if(side is :b and (nth < 99 or not has_recovered)))
     _ = tasks.sleep(began + 10s - Clock.now())
-    _ = play(2, 100, (side, nth) => lost_if(side is :b and nth is 0..=49 | 60..=69))
+    _ = play(100, (side, nth) => lost_if(side is :b and nth is 0..=49 | 60..=69), run: 2)
     wait(4s)
     expected: List<Text> = if has_recovered {
       ["kind=b from=0s to=11.4s lost=159 recovered=yes parts=3"]
@@ -1013,15 +1024,10 @@ test "the halves of an outage aren't joined across the collector's restart or st
   restarts = each(true, false)
   with_server(() => {
     warm_up()
-    _ = tasks.all(
-      () => play(1, 700, (side, nth) => lost_if(side is :b and 100 <= nth < 650)),
-      () => {
-        _ = tasks.sleep(6s)
-        if restarts { restart(:kill, down_for: 1s) } else { main_host().pause(1500ms) }
-      },
-    )
+    play_through(700, (side, nth) => lost_if(side is :b and 100 <= nth < 650), at: 6s, () => {
+      if restarts { restart(:kill, down_for: 1s) } else { main_host().pause(1500ms) }
+    })
 
-    wait(4s)
     [unlisted, first, second] =
       ask("outages pay").trim().lines() else panic("there are two outages")
     expect ask("outages pay join=3600") == "{unlisted}\n{first} parts=1\n{second} parts=1\n\n"
@@ -1031,7 +1037,7 @@ test "the halves of an outage aren't joined across the collector's restart or st
 test "readers who ask at once, with and without `join=`, each get their own list" {
   with_server(() => {
     warm_up()
-    _ = play(1, 23, (side, nth) => lost_if(side is :a and nth % 11 != 0))
+    _ = play(23, (side, nth) => lost_if(side is :a and nth % 11 != 0))
     wait(4s)
     commands: List<Text> = ["outages pay", "outages pay join=0", "outages pay join=x"]
     replies = commands.map(command => "ok\n\n{ask(command)}")
