@@ -16,6 +16,11 @@ const key_text = "0123456789abcdef"
 const probe_key: SigningKey = copy key_text.bytes
 const token = "the-network-team-token"
 
+const waiting_period = 2s  // the default of --wait
+
+// A number is counted when its waiting period ends, and saved within a second. Another is to spare.
+const time_to_save = waiting_period + 2s
+
 fn with_server(options: Str = "", files: [(Str, [u8])] = [], scenario: fn()) {
   command = "serve --probes 0.0.0.0:9000 --reports 127.0.0.1:8090 --data data {options}"
   settings = "{command} PROBE_KEY={key_text} TOKENS=team:{token}"
@@ -56,7 +61,10 @@ fn ask(command: Str) -> Text {
 fn sign_in() { expect ask("token {token}") == "ok\n\n" }
 
 // Until a waiting period has passed, a new collector doesn't blame a path that's silent.
-fn warm_up() { wait(2s) }
+fn warm_up() { wait(waiting_period) }
+
+// Afterward, readers see every number that has been sent.
+fn wait_until_saved() { wait(time_to_save) }
 
 // One run of a sender, which stamps each probe with the time at which the scene makes it.
 type Sender { started: MonotonicTime }
@@ -88,7 +96,7 @@ test "a report shows each path, and what survived on either" {
     wait(1s)  // long enough for a save, but not for the waiting period
     expect line_about("numbers") == "counted=0 unobserved=0"
 
-    wait(4s)
+    wait_until_saved()
     expect line_about("numbers") == "counted=4 unobserved=0"
     expect line_about("path_a")
       == "timely=2 late=0 lost=2 loss=50.0000% reordered=0 repeated=1 expired=0 stray=0"
@@ -111,7 +119,7 @@ test "one stamp of a million seconds doesn't unsettle the numbers before it" {
     }
 
     deliver(signed(:a, counter: 50, sent: 1_000_000s))
-    wait(4s)
+    wait_until_saved()
     expect line_about("numbers") == "counted=51 unobserved=0"
     expect line_about("path_b").starts_with("timely=50 late=0 lost=1 ")
   })
@@ -122,12 +130,12 @@ test "a replay is counted as a spare copy, and doesn't make a stopped sender loo
     warm_up()
     captured = Sender().datagram(:a, 0)
     deliver(captured)
-    wait(1500ms)
+    wait(1500ms)  // long enough for a save, but not for the waiting period
     heard = line_about("stream")
     deliver(captured)
-    wait(3s)
+    wait(3s)  // until the number has been counted
     for _ in 0..5 { deliver(captured) }
-    wait(4s)
+    wait_until_saved()
     expect line_about("stream") == heard
     expect line_about("path_a")
       == "timely=1 late=0 lost=0 loss=0.0000% reordered=0 repeated=1 expired=5 stray=0"
@@ -141,14 +149,14 @@ test "a verdict appears once there are enough losses" {
       if counter % 10 != 9 { sender.send(counter) }
     }
 
-    wait(4s)
+    wait_until_saved()
     expect line_about("independence") == "verdict=none incidents_a=9 incidents_b=9 needed=10"
 
     for counter in u32(95)..=100 {
       if counter != 99 { sender.send(counter) }
     }
 
-    wait(4s)
+    wait_until_saved()
     expect line_about("together") == "lost=10 expected_by_chance=0.99 ratio=10.10"
     expect line_about("independence")
       == "verdict=inconclusive incidents_a=10 incidents_b=10 p=1.000000"
@@ -159,7 +167,7 @@ test "a verdict appears once there are enough losses" {
     }
 
     // Twenty numbers were trials, and the same ten were lost on both, so p is 2 / C(20, 10).
-    wait(4s)
+    wait_until_saved()
     expect line_about("independence")
       == "verdict=dependent incidents_a=19 incidents_b=19 p=0.000011"
   })
@@ -190,7 +198,7 @@ test "the collector's restart keeps the counts, repeats none, and isn't a loss" 
     sender = Sender()
     first = sender.datagram(:a, 0)
     for counter in u32(0)..3 { sender.send(counter) }
-    wait(4s)
+    wait_until_saved()
     sender.send(3, [:a])  // Its other copy will come while the collector is down.
 
     restart(how, down_for: 10s)
@@ -198,7 +206,7 @@ test "the collector's restart keeps the counts, repeats none, and isn't a loss" 
 
     deliver(first)
     for counter in [u32(100), 102] { sender.send(counter) }
-    wait(4s)
+    wait_until_saved()
     expect line_about("stream").starts_with("name=pay runs=1 ")
     expect line_about("numbers") == "counted=6 unobserved=97"
     expect line_about("path_a")
@@ -212,7 +220,7 @@ test "numbers that were waiting at a restart are unobserved once, and a replay c
   with_server(() => {
     sender = Sender()
     if counted == 1 { sender.send(9) }
-    wait(4s)
+    wait_until_saved()
     captured = sender.datagram(:a, 11)
     for counter in u32(10)..13 { sender.send(counter) }
     wait(1200ms)  // long enough for a save, but not for the waiting period
@@ -220,7 +228,7 @@ test "numbers that were waiting at a restart are unobserved once, and a replay c
     for replays in 1..=2 {
       restart(how, down_for: 1s)
       deliver(captured)
-      wait(4s)
+      wait_until_saved()
       expect line_about("numbers") == "counted={counted} unobserved=3"
       expect line_about("path_a").contains(" expired={replays} ")
       expect line_about("path_b").contains(" lost=0 ")
@@ -232,11 +240,11 @@ test "a sender's last copies on the slower path, just after a restart, aren't th
   with_server(() => {
     sender = Sender()
     sender.send(0)
-    wait(4s)
+    wait_until_saved()
     slow_copies = List.filled_by(10, nth => sender.datagram(:b, u32(nth + 1)))
     restart(:sigterm, down_for: 500ms)  // Their copies on path A come meanwhile.
     for datagram in slow_copies { deliver(datagram) }
-    wait(4s)
+    wait_until_saved()
     expect line_about("path_a").starts_with("timely=1 late=0 lost=0 ")
     expect line_about("numbers") == "counted=1 unobserved=10"
   })
@@ -245,11 +253,11 @@ test "a sender's last copies on the slower path, just after a restart, aren't th
 test "numbers sent while the collector's machine was suspended aren't losses" {
   with_server(() => {
     Sender().send(0)
-    wait(4s)
+    wait_until_saved()
     move_clock(1h)
     wait(500ms)
     for side in Side.all { deliver(signed(side, counter: 1000, sent: 1h + 4.5s)) }
-    wait(4s)
+    wait_until_saved()
     expect line_about("numbers") == "counted=2 unobserved=999"
     expect line_about("collector", "status") == "stalls=1 saving=ok"
   })
@@ -278,11 +286,11 @@ test "counting goes on while the disk is full or slow, and is saved afterward" {
       wait(500ms)
     }
 
-    wait(4s)
+    wait(time_to_save)  // though the disk won't have taken it
     expect line_about("collector", "status")
       == if is_full { "stalls=0 saving=failing" } else { "stalls=0 saving=ok" }
     set_disk_fault(:ok)
-    wait(30s)
+    wait(30s)  // for the store to recover
     expect line_about("collector", "status") == "stalls=0 saving=ok"
     expect line_about("either") == "timely=10 late=0 lost=0 loss=0.0000%"
   })
@@ -292,15 +300,15 @@ test "whatever fails in the collector, each number is accounted for once and non
   with_server(() => {
     sender = Sender()
     sender.send(0)
-    wait(4s)
+    wait_until_saved()
     copies = Side.all.map(side => sender.datagram(side, 1))
     for datagram in copies { deliver(datagram) }
-    simulate(() => wait(4s))
+    simulate(wait_until_saved)
 
     wait(1s)
     sender.send(2)
     for datagram in copies { deliver(datagram) }
-    wait(30s)
+    wait(30s)  // for the store to recover
     reconnect()
     expect line_about("numbers") is "counted=3 unobserved=0" | "counted=2 unobserved=1"
     for path in ["path_a", "path_b"] { expect line_about(path).contains(" late=0 lost=0 ") }
@@ -312,12 +320,12 @@ const both_paths = "--path-a 127.0.0.1:9000 --path-b 127.0.0.1:9000"
 test "the sender is stopped and started again without a loss" {
   with_server(() => {
     first = start_command("send --stream pay {both_paths}")
-    wait(3010ms)
+    wait(3010ms)  // for 151 numbers
     first.signal(:term)
     expect first.wait_for_exit(1s) == 0
     expect start_command("send --stream pay {both_paths} --count 9").wait_for_exit(1s) == 0
 
-    wait(4s)
+    wait_until_saved()
     expect line_about("stream").starts_with("name=pay runs=2 ")
     for path in ["path_a", "path_b"] {
       expect line_about(path).starts_with("timely=160 late=0 lost=0 ")
@@ -337,7 +345,7 @@ test "a pause that outlasts a short waiting period isn't a loss, wherever it fal
     start_branch(100)
     wait(400ms + offset)
     main_host().pause(70ms)
-    wait(3s)
+    wait(3s)  // for the rest to be sent, counted and saved
     expect line_about("either").contains(" lost=0 ")
     expect line_about("collector", "status") == "stalls=1 saving=ok"
   })
@@ -358,7 +366,7 @@ test "a sender whose machine is suspended doesn't look like an outage of both pa
     start_branch(100)
     wait(500ms)
     suspend_branch(3s)
-    wait(5s)
+    wait(5s)  // for the rest to be sent, counted and saved
     expect line_about("either") == "timely=100 late=0 lost=0 loss=0.0000%"
   })
 }
@@ -388,7 +396,7 @@ test "whatever happens to the sender's clocks, perfect paths look perfect" (mish
       }
     }
 
-    wait(4s)
+    wait_until_saved()
     reconnect()
     for path in ["path_a", "path_b"] {
       expect line_about(path).starts_with("timely=30 late=0 lost=0 ")
@@ -400,7 +408,7 @@ test "a path that refuses every probe doesn't hold up the other" {
   with_server(() => {
     warm_up()
     _ = run_command("send --stream pay --path-a 127.0.0.1:9001 --path-b 127.0.0.1:9000 --count 20")
-    wait(4s)
+    wait_until_saved()
     expect line_about("path_a").starts_with("timely=0 late=0 lost=20 ")
     expect line_about("path_b").starts_with("timely=20 late=0 lost=0 ")
   })
@@ -418,7 +426,7 @@ test "senders and a reader that act at once don't disturb each other" {
       )
     })
 
-    wait(4s)
+    wait_until_saved()
     expect line_about("either") == "timely=4 late=0 lost=0 loss=0.0000%"
     expect line_about("either", "report other") == "timely=2 late=0 lost=0 loss=0.0000%"
   })
@@ -448,7 +456,7 @@ test "a stream is listed once a signed probe has named it" {
     deliver(signed(stream: "east"))
     deliver(signed(stream: "forged", key: copy "not the collector's key".bytes))
     deliver("noise")
-    wait(2s)
+    wait(2s)  // for a save
     expect ask("streams") == "stream name=east\nstream name=west\n\n"
     expect ask("status").starts_with("datagrams accepted=2 rejected=2 over_quota=0")
     for name in ["forged", "no/name"] { expect ask("report {name}") == "error unknown stream\n\n" }
@@ -467,7 +475,7 @@ test "a reader without a token is told nothing" {
   has_records = each(true, false)
   with_server(() => {
     if has_records { Sender().send(0) }
-    wait(4s)
+    wait_until_saved()
     reply = write_bytes("stranger", "{greeting}\nstreams\n", 1s)
     expect reply.bytes() == "error {refusal}\n\n" and reply.is_closed()
   })
@@ -567,7 +575,7 @@ test "outages that overlap are listed for each path and for both" {
   with_server(() => {
     warm_up()
     began = play(500, overlap)
-    wait(4s)
+    wait_until_saved()
     expect outages_since(began) == [nothing_unlisted, overlap_a, overlap_b, overlap_both]
   })
 }
@@ -576,7 +584,7 @@ test "a period keeps the outages that touch it, whole, and a bad one leaves the 
   with_server(() => {
     warm_up()
     began = play(500, overlap)
-    wait(4s)
+    wait_until_saved()
     expect outages_since(began, "outages pay {began + 3500ms}") == [nothing_unlisted, overlap_b]
     expect outages_since(began, "outages pay {began} {began + 2200ms}")
       == [nothing_unlisted, overlap_a]
@@ -610,7 +618,7 @@ test "readers who ask for lists at once, while probes arrive, each get a whole o
   with_server(() => {
     warm_up()
     _ = play(12, (side, nth) => lost_if(side is :a and 0 < nth < 11))
-    wait(4s)
+    wait_until_saved()
     expected = "ok\n\n{ask("outages pay")}"
     expect expected.contains("\noutage kind=a ")
     simulate(only: [], () => {
@@ -633,7 +641,7 @@ test "nine lost on one path are no outage, and nor is lateness, but one lost on 
   with_server(() => {
     warm_up()
     began = play(300, short_losses)
-    wait(4s)
+    wait_until_saved()
     expect outages_since(began) == [
       nothing_unlisted,
       "kind=a from=1.98s to=2.2s lost=10 recovered=yes",
@@ -647,7 +655,7 @@ test "an outage ends when the next number was due, however late that comes" {
     warm_up()
     began =
       play(300, (_, nth) => if nth == 200 { 1s } else { lost_if(100 <= nth < 200) }, first: -150)
-    wait(4s)
+    wait_until_saved()
     expect outages_since(began)
       == [nothing_unlisted]
         + ["a", "b", "both"].map(kind => { "kind={kind} from=1.98s to=4s lost=100 recovered=yes" })
@@ -661,7 +669,7 @@ test "old probes that are released after a long outage are expired, and don't da
       if nth is 100..=109 { 131_990ms - nth * 20ms } else { lost_if(nth is 110..=6599) }
     })
 
-    wait(4s)
+    wait_until_saved()
     reconnect()
     for path in ["path_a", "path_b"] {
       expect line_about(path).starts_with("timely=200 late=0 lost=6500 ")
@@ -678,7 +686,7 @@ test "clocks that drift through a long outage make nothing late" {
   with_server(() => {
     warm_up()
     _ = play(6700, (_, nth) => if nth is 100..=6599 { none } else { nth * 18us })
-    wait(4s)
+    wait_until_saved()
     reconnect()
     for path in ["path_a", "path_b"] {
       expect line_about(path).starts_with("timely=200 late=0 lost=6500 ")
@@ -690,13 +698,13 @@ test "a sender's restart ends an outage, and doesn't join it to the next" {
   with_server(() => {
     warm_up()
     began = play(100, (side, _) => lost_if(side is :b))
-    wait(4s)
+    wait_until_saved()
     first = "kind=b from=0s to=1.98s lost=100 recovered=no"
     expect outages_since(began) == [nothing_unlisted, first]
 
     _ = tasks.sleep(began + 10s - Clock.now())
     _ = play(100, (side, nth) => lost_if(side is :b and nth < 50), run: 2)
-    wait(4s)
+    wait_until_saved()
     expect outages_since(began)
       == [nothing_unlisted, first, "kind=b from=10s to=11s lost=50 recovered=yes"]
   })
@@ -754,7 +762,7 @@ fn play_through<T>(
     },
   )
 
-  wait(4s)
+  wait_until_saved()
   reconnect()
   counts = line_about("numbers")
   expect count_in(counts, "counted") + count_in(counts, "unobserved") == numbers
@@ -842,7 +850,7 @@ test "blips beyond 1,000 are unlisted, and push out no long outage" {
       (_, nth) => lost_if(10 <= nth < 30 or (100 <= nth <= 10_140 and nth % 10 == 0)),
       interval: 1ms,
     )
-    wait(4s)
+    wait_until_saved()
     expected = ["unlisted a=0 b=0 both=0 blip=5"]
       + ["a", "b", "both"].map(kind => "kind={kind} from=9ms to=30ms lost=20 recovered=yes")
       + List.filled_by(1000, nth => {
@@ -889,7 +897,7 @@ test "outages share a line if the path came back for no longer than the reader s
   with_server(() => {
     warm_up()
     began = play(600, flaps)
-    wait(4s)
+    wait_until_saved()
     plain = ask("outages pay")
     expect plain.count("\noutage ") == 3 and not plain.contains("parts")
     expect ask("outages pay join=0") == plain.replace("=yes\n", "=yes parts=1\n")
@@ -907,7 +915,7 @@ test "`join=0` joins outages that have one number between them" {
   with_server(() => {
     warm_up()
     began = play(200, (side, nth) => lost_if(side is :b and nth is 50..=59 | 61..=79))
-    wait(4s)
+    wait_until_saved()
     expect outages_since(began, "outages pay join=0")
       == [nothing_unlisted, "kind=b from=980ms to=1.6s lost=29 recovered=yes parts=2"]
   })
@@ -917,7 +925,7 @@ test "each kind is joined by itself, and the lines keep their order" {
   with_server(() => {
     warm_up()
     began = play(300, (_, nth) => lost_if(nth is 100 | 110..=129 | 140..=142))
-    wait(4s)
+    wait_until_saved()
     expect outages_since(began, "outages pay join=1")
       == [nothing_unlisted, "kind=blip from=1.98s to=2.86s lost=4 recovered=yes parts=2"]
         + ["a", "b", "both"].map(
@@ -930,7 +938,7 @@ test "a joined line leaves out short bursts, and ends as its last outage does" {
   with_server(() => {
     warm_up()
     began = play(300, (side, nth) => lost_if(side is :b and nth is 100..=149 | 155 | 160..=299))
-    wait(4s)
+    wait_until_saved()
     expect outages_since(began, "outages pay join=1")
       == [nothing_unlisted, "kind=b from=1.98s to=5.98s lost=190 recovered=no parts=2"]
   })
@@ -940,7 +948,7 @@ test "a period keeps or leaves out each joined line whole" {
   with_server(() => {
     warm_up()
     began = play(600, flaps)
-    wait(4s)
+    wait_until_saved()
     between = "outages pay {began + 3200ms} {began + 3300ms}"
     expect outages_since(began, between) == [nothing_unlisted]
     expect outages_since(began, "{between} join=1") == [nothing_unlisted, two_flaps]
@@ -956,7 +964,7 @@ test "a joined line lasts as long as its longest outage, when two senders share 
       () => play(300, (side, nth) => lost_if(side is :a and nth is 100..=119 | 275..=289), run: 2),
     )
 
-    wait(4s)
+    wait_until_saved()
     first = "kind=a from=980ms to=5s lost=220 recovered=yes parts=2"
     expect outages_since(began, "outages pay join=0")
       == [nothing_unlisted, first, "kind=a from=5.48s to=5.8s lost=15 recovered=yes parts=1"]
@@ -971,7 +979,7 @@ test "a bad join comes after the other errors, and leaves the connection open" {
   with_server(() => {
     warm_up()
     began = play(600, flaps)
-    wait(4s)
+    wait_until_saved()
     for seconds in ["", "1.5", "-1", "+1", "5s", "3601"] {
       expect ask("outages pay join={seconds}") == "error bad join\n\n"
     }
@@ -991,7 +999,7 @@ test "only the outages that are kept are joined" {
   with_server(() => {
     warm_up()
     began = play(10_200, (_, nth) => lost_if(100 <= nth <= 10_140 and nth % 10 == 0), interval: 1ms)
-    wait(4s)
+    wait_until_saved()
     expect outages_since(began, "outages pay join=3600") == [
       "unlisted a=0 b=0 both=0 blip=5",
       "kind=blip from=149ms to=10.141s lost=1000 recovered=yes parts=1000",
@@ -1006,7 +1014,7 @@ test "a sender's restart parts two lines if it cut the first short, and not if t
     began = play(100, (side, nth) => lost_if(side is :b and (nth < 99 or not has_recovered)))
     _ = tasks.sleep(began + 10s - Clock.now())
     _ = play(100, (side, nth) => lost_if(side is :b and nth is 0..=49 | 60..=69), run: 2)
-    wait(4s)
+    wait_until_saved()
     expected: List<Text> = if has_recovered {
       ["kind=b from=0s to=11.4s lost=159 recovered=yes parts=3"]
     } else {
@@ -1038,7 +1046,7 @@ test "readers who ask at once, with and without `join=`, each get their own list
   with_server(() => {
     warm_up()
     _ = play(23, (side, nth) => lost_if(side is :a and nth % 11 != 0))
-    wait(4s)
+    wait_until_saved()
     commands: List<Text> = ["outages pay", "outages pay join=0", "outages pay join=x"]
     replies = commands.map(command => "ok\n\n{ask(command)}")
     expect replies.map(reply => reply.count("\noutage ")) == [2, 1, 0]
@@ -1137,7 +1145,7 @@ test "a copy that came in time isn't lost by waiting behind others until its per
     wait(1600ms)
     crowd_the_socket()
     transmit(signed(:b))
-    wait(4s)
+    wait_until_saved()
     expect line_about("path_b").starts_with("timely=0 late=1 lost=0 ")
     expect line_about("collector", "status") == "stalls=0 saving=ok"
   })
@@ -1150,7 +1158,7 @@ test "an outage isn't dated by how long its numbers waited to be read"
     began = Clock.now()
     crowd_the_socket()
     for counter in [u32(0), 2] { transmit(signed(:a, counter)) }
-    wait(4s)
+    wait_until_saved()
     expect outages_since(began)
       == [nothing_unlisted, "kind=blip from=0s to=0s lost=1 recovered=yes"]
   })
@@ -1214,7 +1222,7 @@ test "damage is never a miss of the collector's, and any other drop is" (events:
     }
 
     sender.send(4)
-    wait(4s)
+    wait_until_saved()
     troubles = over_v4 + over_v6
     expect line_about("datagrams", "status").ends_with(" dropped={troubles.sum(it => it.dropped)}")
     expect line_about("path_a").contains(" late=0 lost=0 ")
