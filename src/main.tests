@@ -1,89 +1,22 @@
 // These tests run the real main on a simulated network, disk and clock.
-import net
-import sockets { Datagrams, Received, SocketOption }
+import sockets { Datagrams }
 import tasks
 import time
 import server/scenarios {
-  checkpoint, close, host, kill, main_host, move_clock, power_loss, run_command, set_disk_fault,
-  start_command, start, send_sigterm, udp_connect_to, wait, write_bytes, write_file,
+  checkpoint, host, main_host, move_clock, run_command, send_sigterm, set_disk_fault, start,
+  start_command, wait, write_bytes, write_file,
 }
 import ./paths { Side }
-import ./probe { Probe, RunId, StreamName }
+import ./scenes/support/kernel { Kernel, LinuxSocket, Machine, StampedArrivals }
+import ./scenes/support/network { Sender, deliver, key_text, lost_if, play, signed, transmit }
+import ./scenes/support/reader {
+  ask, date_in, field, line_about, lost_in, nothing_unlisted, outages_since, reconnect, token,
+}
+import ./scenes/support/serving {
+  Stop, play_through, restart, time_to_save, wait_until_saved, warm_up, with_server,
+}
 
 with scenarios, Machine = Kernel {}
-
-const key_text = "0123456789abcdef"
-const probe_key: SigningKey = copy key_text.bytes
-const token = "the-network-team-token"
-
-const waiting_period = 2s  // the default of --wait
-
-// A number is counted when its waiting period ends, and saved within a second. Another is to spare.
-const time_to_save = waiting_period + 2s
-
-fn with_server(options: Str = "", files: [(Str, [u8])] = [], scenario: fn()) {
-  command = "serve --probes 0.0.0.0:9000 --reports 127.0.0.1:8090 --data data {options}"
-  settings = "{command} PROBE_KEY={key_text} TOKENS=team:{token}"
-  scenarios.run(main, settings: settings.words().list(), files: files, () => {
-    sign_in()
-    scenario()
-  })
-}
-
-// Every probe in a scene is made here.
-fn signed(
-  side: Side = :a,
-  counter: u32 = 0,
-  sent: Duration = 0s,
-  run: RunId = 1,
-  stream: StreamName = "pay",
-  key: SigningKey = probe_key,
-) -> List<u8> {
-  probe.encode(Probe { stream, side, run, counter, sent }, key)
-}
-
-// Puts a datagram in the collector's socket, and doesn't wait for it to be read.
-fn transmit(datagram: [u8]) {
-  :ok(socket) = Udp.connect("127.0.0.1", 9000) else panic("loopback can be reached")
-  expect Udp.write(socket, datagram) is :sent
-}
-
-// Also gives the collector time to read it.
-fn deliver(datagram: [u8]) {
-  transmit(datagram)
-  wait(20ms)
-}
-
-fn ask(command: Str) -> Text {
-  write_bytes("reader", "{command}\n", 1s).bytes().utf8_lossy()
-}
-
-fn sign_in() { expect ask("token {token}") == "ok\n\n" }
-
-// Until a waiting period has passed, a new collector doesn't blame a path that's silent.
-fn warm_up() { wait(waiting_period) }
-
-// Afterward, readers see every number that has been sent.
-fn wait_until_saved() { wait(time_to_save) }
-
-// One run of a sender, which stamps each probe with the time at which the scene makes it.
-type Sender { started: MonotonicTime }
-
-fn Sender.new() -> Sender { Sender { started: Clock.monotonic() } }
-
-fn Sender.datagram(self, side: Side, counter: u32) -> List<u8> {
-  signed(side, counter, Clock.monotonic() - @started)
-}
-
-fn Sender.send(self, counter: u32, sides: [Side] = Side.all) {
-  for datagram in sides.map(side => @datagram(side, counter)) { deliver(datagram) }
-}
-
-fn line_about(topic: Str, command: Str = "report pay") -> Text {
-  reply = ask(command)
-  line = reply.lines().first_where(line => line.starts_with("{topic} ")) else panic("no such line")
-  line.trim_prefix("{topic} ")
-}
 
 test "a report shows each path, and what survived on either" {
   with_server(() => {
@@ -171,25 +104,6 @@ test "a verdict appears once there are enough losses" {
     expect line_about("independence")
       == "verdict=dependent incidents_a=19 incidents_b=19 p=0.000011"
   })
-}
-
-fn reconnect() {
-  close("reader")
-  sign_in()
-}
-
-type Stop = sigterm | kill | power_loss
-
-fn restart(how: Stop, down_for: Duration) {
-  match how {
-    :sigterm => send_sigterm()
-    :kill => kill()
-    :power_loss => power_loss()
-  }
-
-  wait(down_for)
-  start([])
-  reconnect()
 }
 
 test "the collector's restart keeps the counts, repeats none, and isn't a loss" {
@@ -507,68 +421,14 @@ test "a shutdown doesn't wait for an idle reader" {
 
 // ## Outages
 
-// Plays one run with a number every `interval`, and returns the date at which it began. `delay`
-// says how late a path's copy of the nth number is, or none if it's lost.
-fn play(
-  numbers: Size,
-  delay: fn(Side, Int) -> Duration?,
-  interval: Duration = 20ms,
-  first: Int = 0,
-  run: RunId = 1,
-) -> Moment {
-  var arrivals = List<(Duration, List<u8>)>()
-  for nth in 0..numbers {
-    for side in Side.all {
-      sent = nth * interval
-      late_by = delay(side, nth) else continue
-      arrivals.push((sent + late_by, signed(side, u32.wrap(first + nth), sent, run)))
-    }
-  }
-
-  (started, began) = (Clock.monotonic(), Clock.now())
-  for (at, datagram) in arrivals.sorted_by(((at, _)) => at) {
-    if Clock.monotonic() < started + at { _ = tasks.sleep(started + at - Clock.monotonic()) }
-    transmit(datagram)
-  }
-
-  began
-}
-
-fn lost_if(is_lost: Bool) -> Duration? {
-  if is_lost { none } else { 0s }
-}
-
-const nothing_unlisted = "unlisted a=0 b=0 both=0 blip=0"
-
-fn field(line: Str, name: Str) -> Text {
-  pair = line.words().first_where(word => word.starts_with("{name}=")) else panic("no such field")
-  pair.trim_prefix("{name}=")
-}
-
-fn date_in(line: Str, name: Str) -> Moment {
-  time.parse(field(line, name)) else panic("the field is a date")
-}
-
-// Returns a list's lines without their `seconds`, which it checks, and with each date as the time
-// since `began`. That's in whole milliseconds, since a scene's date runs up to one ahead.
-fn outages_since(began: Moment, command: Str = "outages pay") -> List<Text> {
-  reply = ask(command)
-  expect reply.ends_with("\n\n")
-  reply.trim().lines().map(line => {
-    if not line.starts_with("outage ") { return "{line}" }
-    (from, to) = (date_in(line, "from"), date_in(line, "to"))
-    expect field(line, "seconds") == (F64((to - from).ms()) / 1000).to_fixed(3)
-    dates = "from={(from - began).ms() * 1ms} to={(to - began).ms() * 1ms}"
-    "kind={field(line, "kind")} {dates} {line.words().list()[5..].join(" ")}"
-  })
-}
-
 fn overlap(side: Side, nth: Int) -> Duration? {
   lost_if(if side is :a { 100 <= nth < 150 } else { 120 <= nth < 200 })
 }
 
 const overlap_a = "kind=a from=1.98s to=3s lost=50 recovered=yes"
+
 const overlap_b = "kind=b from=2.38s to=4s lost=80 recovered=yes"
+
 const overlap_both = "kind=both from=2.38s to=3s lost=30 recovered=yes"
 
 test "outages that overlap are listed for each path and for both" {
@@ -710,12 +570,6 @@ test "a sender's restart ends an outage, and doesn't join it to the next" {
   })
 }
 
-fn count_in(line: Str, name: Str) -> Int {
-  field(line, name).to_int() else panic("a count is a number")
-}
-
-fn lost_in(line: Str) -> Int { count_in(line, "lost") }
-
 test "the collector's restart cuts an outage in two, and takes back nothing that a reader saw" {
   how = each(Stop.all)
   with_server(() => {
@@ -743,30 +597,6 @@ test "the collector's restart cuts an outage in two, and takes back nothing that
     expect field(second, "to") == "18s"
     expect lost_in(first) + lost_in(second) == lost_in(line_about("path_b"))
   })
-}
-
-// As `play`, but `event` interrupts the collector `at` that time into the run. Waits until all is
-// saved, checks that the report accounts for every number, and returns what `event` did.
-fn play_through<T>(
-  numbers: Size,
-  delay: fn(Side, Int) -> Duration?,
-  at: Duration,
-  event: fn() -> T,
-  interval: Duration = 20ms,
-) -> T {
-  (_, outcome) = tasks.all(
-    () => play(numbers, delay, interval),
-    () => {
-      _ = tasks.sleep(at)
-      event()
-    },
-  )
-
-  wait_until_saved()
-  reconnect()
-  counts = line_about("numbers")
-  expect count_in(counts, "counted") + count_in(counts, "unobserved") == numbers
-  outcome
 }
 
 test "a path that slows down as the collector restarts has no outage" {
@@ -890,7 +720,9 @@ fn flaps(side: Side, nth: Int) -> Duration? {
 }
 
 const two_flaps = "kind=a from=1.98s to=4s lost=75 recovered=yes parts=2"
+
 const last_flap = "kind=a from=7.98s to=8.4s lost=20 recovered=yes parts=1"
+
 const all_flaps = "kind=a from=1.98s to=8.4s lost=95 recovered=yes parts=3"
 
 test "outages share a line if the path came back for no longer than the reader says" {
@@ -1060,77 +892,6 @@ test "readers who ask at once, with and without `join=`, each get their own list
 }
 
 // ## The collector's socket
-
-// What Linux knows of the socket, and a scene's network doesn't.
-type Kernel { arrivals: Deque<Moment> = Deque(), drops: Int = 0 }
-
-shared port Machine = Kernel { note_arrival, take_arrival, note_drops, dropped }
-
-fn Kernel.note_arrival(edit self, date: Moment) { @arrivals.push_back(date) }
-
-fn Kernel.take_arrival(edit self) -> Moment? { @arrivals.pop_front() }
-
-fn Kernel.note_drops(edit self, count: Int) { @drops += count }
-
-fn Kernel.dropped(self) -> Int { @drops }
-
-data LinuxSocket { read_time: Duration = 0s }
-
-LinuxSocket is Datagrams {
-  forward open,
-    set_option,
-    bind,
-    connect,
-    listen,
-    accept,
-    local_address,
-    accept_sender,
-    set_permissions,
-    join_multicast,
-    leave_multicast,
-    send,
-    send_path,
-    reply_from,
-    receive_local
-
-  fn get_option(self, socket: net.Socket, what: SocketOption) -> Datagrams.get_option {
-    if what is :dropped {
-      :ok(:number(Machine.dropped()))
-    } else {
-      Datagrams.get_option(socket, what)
-    }
-  }
-
-  fn receive(self, socket: net.Socket, edit into: List<u8>, limit: Int) -> Datagrams.receive {
-    _ = tasks.sleep(@read_time)
-    match Datagrams.receive(socket, edit into, limit) {
-      :ok(received) => :ok(Received { ..received, time: Machine.take_arrival() })
-      other => other
-    }
-  }
-}
-
-// Has the kernel note when each datagram reaches the machine.
-data StampedArrivals {}
-
-StampedArrivals is Udp {
-  forward listen,
-    connect,
-    connect_public,
-    write_all,
-    send,
-    send_public,
-    receive,
-    receive_now,
-    reply,
-    reply_all,
-    close
-
-  fn write(self, socket: net.Socket, bytes: [u8]) -> Udp.write {
-    Machine.note_arrival(Clock.now())
-    Udp.write(socket, bytes)
-  }
-}
 
 // Leaves 200 probes of another stream in the socket, for the next one to wait behind.
 fn crowd_the_socket() {
