@@ -1,6 +1,6 @@
 // Stands in for a sender and its two paths. The stream is "pay", unless a scene names another.
 import tasks
-import server/scenarios { wait }
+import server/scenarios { host, wait }
 import /src/paths { Side }
 import /src/probe { Probe, RunId, SigningKey, StreamName }
 
@@ -74,4 +74,10 @@ pub fn play(
 
 pub fn lost_if(is_lost: Bool) -> Duration? {
   if is_lost { none } else { 0s }
+}
+
+// Runs the real sender on a machine of its own.
+pub fn start_branch(count: Size) {
+  send = "send --stream pay --path-a server:9000 --path-b server:9000 --interval 10ms"
+  _ = host("branch").start_command("PROBE_KEY={key_text} {send} --count {count}")
 }
