@@ -1,6 +1,6 @@
 // Starting, stopping and who may read. These tests run the real main on a simulated network, disk
 // and clock, as do those in src/scenes.
-import server/scenarios { checkpoint, send_sigterm, start_command, write_bytes }
+import server/scenarios { checkpoint, send_sigterm, start, start_command, write_bytes }
 import ./scenes/support/network { Sender, key_text }
 import ./scenes/support/reader { ask, token }
 import ./scenes/support/serving { wait_until_saved, with_server }
@@ -22,6 +22,37 @@ test "a bad setting is refused" {
   scenarios.run(main, autostart: false, () => {
     process = start_command(command)
     expect process.wait_for_exit(1s) == 2 and process.stderr().contains(complaint)
+  })
+}
+
+test "a second collector on the same data exits with 3, and leaves the first alone" {
+  with_server(() => {
+    Sender().send(0)
+    wait_until_saved()
+    before = ask("report pay")
+    expect before.contains("\nnumbers counted=1 ")
+
+    second = start_command("serve --probes 0.0.0.0:9002 --reports 127.0.0.1:9003 --data data")
+    expect second.wait_for_exit(30s) == 3
+    expect ask("report pay") == before
+  })
+}
+
+test "each token lets a reader in, and neither its name nor its whole pair does" {
+  night_token = "the-night-shift-token"
+  with_server(() => {
+    Sender().send(0)
+    start(["TOKENS=team:{token},night:{night_token}"])
+    for valid in [token, night_token] {
+      expect write_bytes(valid, "token {valid}\nstreams\n", 1s).bytes()
+        == "ok\n\nstream name=pay\n\n"
+    }
+
+    wrong_tokens: List<Text> = ["night", "night:{night_token}"]
+    for wrong in wrong_tokens {
+      reply = write_bytes("stranger", "token {wrong}\nstreams\n", 1s)
+      expect reply.bytes() == "error wrong token\n\n" and reply.is_closed()
+    }
   })
 }
 

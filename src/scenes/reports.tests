@@ -1,7 +1,8 @@
 // What a reader is told of each stream, and of the collector.
+import sha256
 import server/scenarios { wait }
-import ./support/network { Sender, deliver, signed }
-import ./support/reader { ask, line_about }
+import ./support/network { Sender, deliver, key_text, signed }
+import ./support/reader { ask, field, line_about, nothing_unlisted }
 import ./support/serving { wait_until_saved, warm_up, with_server }
 
 with scenarios
@@ -28,6 +29,25 @@ test "a report shows each path, and what survived on either" {
       == "count=1 longest=2 of_1=0 of_2-9=1 of_10-99=0 of_100-999=0 of_1000+=0"
     expect line_about("bursts_b").starts_with("count=1 longest=1 of_1=1")
     expect line_about("bursts_both").starts_with("count=1 longest=1 of_1=1")
+  })
+}
+
+test "a report with nothing counted yet has no rates, no verdict and no outages" {
+  with_server("--wait 10s", () => {
+    warm_up()
+    Sender().send(0)
+    wait(2s)  // long enough for a save, but not for the waiting period
+    expect line_about("numbers") == "counted=0 unobserved=0"
+    for topic in ["path_a", "path_b", "either"] {
+      expect field(line_about(topic), "loss") == "none"
+    }
+
+    expect ask("report pay").trim().lines().last_items(2) == [
+      "together lost=0 expected_by_chance=0.00 ratio=none",
+      "independence verdict=none incidents_a=0 incidents_b=0 needed=10",
+    ]
+
+    expect ask("outages pay") == "{nothing_unlisted}\n\n"
   })
 }
 
@@ -105,5 +125,21 @@ test "a stream is listed once a signed probe has named it" {
     expect ask("streams") == "stream name=east\nstream name=west\n\n"
     expect ask("status").starts_with("datagrams accepted=2 rejected=2 over_quota=0")
     for name in ["forged", "no/name"] { expect ask("report {name}") == "error unknown stream\n\n" }
+  })
+}
+
+test "a datagram that's longer than any probe isn't even rejected" {
+  name = "n".repeat(64)
+  longest = signed(stream: name)
+  expect longest.size == 121
+  one_letter_more = concat([longest[..longest.size - 32], "n"])
+  with_server(() => {
+    deliver(longest)
+    for size in [121, 122] { deliver(List.filled(size, u8(0))) }
+    deliver(longest + [0])
+    deliver(concat([one_letter_more, sha256.hmac(key_text, one_letter_more).to_send()]))
+    wait_until_saved()
+    expect line_about("datagrams", "status") == "accepted=1 rejected=1 over_quota=0 dropped=0"
+    expect ask("streams") == "stream name={name}\n\n"
   })
 }

@@ -2,15 +2,19 @@
 import time
 import server/scenarios { main_host, move_clock, send_sigterm, set_disk_fault, start, wait }
 import /src/paths { Side }
-import ./support/network { Sender, deliver, lost_if, signed, start_branch }
+import ./support/network { Sender, deliver, lost_if, play, signed, start_branch }
 import ./support/reader {
   ask, field, line_about, lost_in, nothing_unlisted, outages_since, reconnect,
 }
 import ./support/serving {
-  Stop, play_through, restart, time_to_save, wait_until_saved, warm_up, with_server,
+  Stop, play_through, restart, serve_command, time_to_save, wait_until_saved, warm_up, with_server,
 }
 
 with scenarios
+
+fn slow_on_b(side: Side, _nth: Int) -> Duration? {
+  if side is :b { 500ms } else { 0s }
+}
 
 test "the collector's restart keeps the counts, repeats none, and isn't a loss" {
   how = each(Stop.all)
@@ -93,6 +97,27 @@ test "a shutdown saves what has been counted" {
     start([])
     reconnect()
     expect line_about("numbers") == "counted=1 unobserved=0"
+  })
+}
+
+test "a new --timely leaves earlier counts as they are, and applies to later numbers" {
+  with_server(() => {
+    warm_up()
+    _ = play(100, slow_on_b)
+    wait_until_saved()
+    expect line_about("path_b").starts_with("timely=0 late=100 lost=0 ")
+    before = ask("report pay")
+
+    send_sigterm()
+    start(serve_command("--timely 1s"))
+    reconnect()
+    expect ask("report pay") == before
+
+    warm_up()
+    _ = play(100, slow_on_b, run: 2)
+    wait_until_saved()
+    expect line_about("path_a").starts_with("timely=200 late=0 lost=0 ")
+    expect line_about("path_b").starts_with("timely=100 late=100 lost=0 ")
   })
 }
 

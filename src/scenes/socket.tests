@@ -1,11 +1,12 @@
 // Datagrams that wait in the collector's socket, or that its machine drops.
 import sockets { Datagrams }
-import server/scenarios { wait, write_file }
+import time
+import server/scenarios { main_host, wait, write_file }
 import /src/paths { Side }
 import ./support/kernel { Kernel, LinuxSocket, Machine, StampedArrivals }
-import ./support/network { Sender, signed, transmit }
-import ./support/reader { line_about, nothing_unlisted, outages_since }
-import ./support/serving { wait_until_saved, warm_up, with_server }
+import ./support/network { Sender, lost_if, signed, transmit }
+import ./support/reader { field, line_about, lost_in, nothing_unlisted, outages_since }
+import ./support/serving { play_through, wait_until_saved, warm_up, with_server }
 
 with scenarios, Machine = Kernel {}
 
@@ -53,6 +54,41 @@ table Gap      | time: Duration {
 }
 
 data Event { trouble: Trouble, is_over_v6: Bool, until_next: Gap }
+
+// Of 700 numbers, A loses `first` to `last`, and the collector is stopped from 5 s to 6.5 s, as by
+// SIGSTOP. Returns the only outage.
+fn outage_through_stall(first: Int, last: Int) -> Text {
+  warm_up()
+  began = Clock.now()
+  play_through(
+    700,
+    (side, nth) => lost_if(side is :a and first <= nth <= last),
+    at: 5s,
+    () => main_host().pause(1500ms),
+  )
+
+  expect lost_in(line_about("path_b")) == 0
+  expect line_about("collector", "status") == "stalls=1 saving=ok"
+  [unlisted, outage] = outages_since(began) else panic("there is one outage")
+  expect unlisted == nothing_unlisted
+  outage
+}
+
+test "an outage just after a stall is listed whole"
+    with Datagrams = LinuxSocket {}, Udp = StampedArrivals {} {
+  with_server(() => {
+    expect outage_through_stall(350, 399) == "kind=a from=6.98s to=8s lost=50 recovered=yes"
+  })
+}
+
+test "an outage that spans a stall is listed from one waiting period after it"
+    with Datagrams = LinuxSocket {}, Udp = StampedArrivals {} {
+  with_server(() => {
+    outage = outage_through_stall(200, 599)
+    expect ["kind", "to", "recovered"].map(name => field(outage, name)) == ["a", "12s", "yes"]
+    expect time.parse_duration(field(outage, "from")) is some(from) and 8.5s <= from <= 8.7s
+  })
+}
 
 test "a copy that came in time isn't lost by waiting behind others until its period has ended"
     with Datagrams = LinuxSocket { read_time: 4ms }, Udp = StampedArrivals {} {

@@ -11,10 +11,13 @@ const waiting_period = 2s  // the default of --wait
 // A number is counted when its waiting period ends, and saved within a second. Another is to spare.
 pub const time_to_save = waiting_period + 2s
 
-pub fn with_server(options: Str = "", files: [(Str, [u8])] = [], scenario: fn()) {
+pub fn serve_command(options: Str) -> List<Text> {
   command = "serve --probes 0.0.0.0:9000 --reports 127.0.0.1:8090 --data data {options}"
-  settings = "{command} PROBE_KEY={key_text} TOKENS=team:{token}"
-  scenarios.run(main.main, settings: settings.words().list(), files: files, () => {
+  "{command} PROBE_KEY={key_text} TOKENS=team:{token}".words().map(word => "{word}")
+}
+
+pub fn with_server(options: Str = "", files: [(Str, [u8])] = [], scenario: fn()) {
+  scenarios.run(main.main, settings: serve_command(options), files: files, () => {
     sign_in()
     scenario()
   })
