@@ -8,6 +8,67 @@ import ./record { Record }
 import ./run { Periods }
 import ./tally { FateCounts }
 
+// ## Feeding a collector
+
+const periods = Periods { timely: 100ms, wait: 300ms }
+
+// Times are in milliseconds since these.
+const zero_time = MonotonicTime.distant_past() + 1000h
+const zero_date = Moment.epoch() + 1000h
+
+// The collector hears nothing meanwhile, because it's down or because its socket overflows.
+data DeafSpell { from_ms: Int, until_ms: Int, is_down: Bool }
+
+data Schedule {
+  start_ms: Int,
+  end_ms: Int,
+  tick_every_ms: Int = 100,
+  save_every_ms: Int = 100,
+  deaf: List<DeafSpell> = [],
+}
+
+// What the collector has saved.
+data Collected { record: Record, outages: Latest }
+
+// Runs a collector on this schedule, and gives it each probe at its time.
+fn feed(all: [(Int, Probe)], schedule: Schedule) -> Collected {
+  var coming = Deque.of(all.filter(((ms, _)) => ms >= schedule.start_ms).sorted_by(((ms, _)) => ms))
+  var collector = Collector(periods, zero_time + schedule.start_ms * 1ms), dropped = 0
+  var saved: StreamChange? = none, outages = Latest()
+  for ms in schedule.start_ms..=schedule.end_ms {
+    if ms % schedule.tick_every_ms != 0 { continue }
+
+    // A tick is told of the drops before it, as in src/intake.stet.
+    while coming.first() is some((at, probe)) and at < ms {
+      if schedule.deaf.any(spell => spell.from_ms <= at < spell.until_ms) {
+        dropped += 1
+      } else {
+        collector.receive(probe, zero_time + at * 1ms, zero_date + at * 1ms)
+      }
+
+      coming.pop_front()
+    }
+
+    now = zero_time + ms * 1ms
+    if schedule.deaf.any(spell => spell.is_down and spell.from_ms <= ms <= spell.until_ms) {
+      collector = Collector(periods, now)
+      dropped = 0
+      collector.restore(saved else panic("the run was saved before the collector went down"))
+      continue
+    }
+
+    collector.tick(now, zero_date + ms * 1ms, dropped, now)
+    if ms % schedule.save_every_ms == 0 and collector.take_changes() is [change] {
+      outages.put_all(change.outages)
+      saved = change
+    }
+  }
+
+  Collected { record: saved?.record else Record(), outages }
+}
+
+// ## Fates, bursts and spare copies
+
 table Delay       | ms: Int {
   quickest        | 0
   barely_timely   | 100
@@ -98,32 +159,13 @@ fn arrivals(runs: [RunPlan]) -> List<(Int, Probe)> {
     }
   }
 
-  all.sorted_by(((ms, _)) => ms)
+  all
 }
 
-data Collected { record: Record = Record(), outages: Latest = Latest() }
-
+// The collector has been up for a whole waiting period, and misses nothing.
 fn collect(all: [(Int, Probe)]) -> Collected {
-  start = Clock.monotonic()
-  var collector = Collector(Periods { timely: 100ms, wait: 300ms }, start - 300ms)
-  var coming = Deque.of(all), collected = Collected {}
-  end_ms = (coming.last()?.0 else 0) + 400
-  for ms in -300..=end_ms {
-    while coming.first() is some((at, probe)) and at == ms {
-      collector.receive(probe, start + ms * 1ms, Moment.epoch() + ms * 1ms)
-      coming.pop_front()
-    }
-
-    if ms % 100 == 0 {
-      collector.tick(start + ms * 1ms, Moment.epoch(), 0, start + ms * 1ms)
-      for change in collector.take_changes() {
-        collected.record = change.record
-        collected.outages.put_all(change.outages)
-      }
-    }
-  }
-
-  collected
+  last_ms = all.map(((ms, _)) => ms).max() else 0
+  feed(all, Schedule { start_ms: -300, end_ms: last_ms + 400 })
 }
 
 test "the collector recovers what the network did" (runs: List<RunPlan>) {
@@ -164,7 +206,7 @@ test "replays change nothing but the counts of spare copies" (
   })
 
   honest = collect(genuine)
-  var attacked = collect((genuine + replayed).sorted_by(((ms, _)) => ms))
+  var attacked = collect(genuine + replayed)
   for side in Side.all {
     (before, after) = (honest.record.oddities.on(side), attacked.record.oddities.on(side))
     expect after.reordered == before.reordered and after.stray == 0
@@ -227,8 +269,8 @@ test "the collector finds each outage that the network caused, with its dates" (
   for kind in Kind.all {
     found = outages.of(kind).map(it => {
       (
-        it.start.from.micros() / 1000,
-        it.extent.to.micros() / 1000,
+        (it.start.from - zero_date) / 1ms,
+        (it.extent.to - zero_date) / 1ms,
         Int(it.extent.lost),
         it.extent.has_recovered,
       )
@@ -266,30 +308,15 @@ test "paths that lose nothing are blamed for nothing, whatever the collector mis
     }
   }
 
-  start = Clock.monotonic()
-  periods = Periods { timely: 100ms, wait: 300ms }
   hears_from_ms = Int(deafness.from_ms) + deafness.for_ms
-  first_ms = if deafness.is_start { hears_from_ms } else { -1000 }
-  var collector = Collector(periods, start + first_ms * 1ms), dropped = 0
-  var coming = Deque.of(all.filter(((ms, _)) => ms >= first_ms).sorted_by(((ms, _)) => ms))
-  for ms in first_ms..Int(numbers) * pace.ms + 1000 {
-    // A tick is told of the drops before it, as in src/intake.stet.
-    now = start + ms * 1ms
-    if ms % 50 == 0 { collector.tick(now, Moment.epoch(), dropped, now) }
-    while coming.first() is some((at, probe)) and at == ms {
-      if deafness.from_ms <= ms < hears_from_ms {
-        dropped += 1
-      } else {
-        collector.receive(probe, now, Moment.epoch())
-      }
+  collected = feed(all, Schedule {
+    start_ms: if deafness.is_start { hears_from_ms } else { -1000 },
+    end_ms: Int(numbers) * pace.ms + 1000,
+    tick_every_ms: 50,
+    deaf: [DeafSpell { from_ms: deafness.from_ms, until_ms: hears_from_ms, is_down: false }],
+  })
 
-      coming.pop_front()
-    }
-  }
-
-  for change in collector.take_changes() {
-    expect change.record.tally.a.lost == 0 and change.record.tally.b.lost == 0
-  }
+  expect collected.record.tally.a.lost == 0 and collected.record.tally.b.lost == 0
 }
 
 table Span | ms: Int {
@@ -317,16 +344,16 @@ test "a run that's been heard blames no miss on a sound path, however its delay 
   misses: [Miss; 2],
   sends_on: Bool,
 ) {
-  var lags: List<(Int, Lag)> = [(0, first_lag)], deaf = List<(Int, Int, Bool)>(), end_ms = 1100
+  var lags: List<(Int, Lag)> = [(0, first_lag)], deaf = List<DeafSpell>(), end_ms = 1100
   for miss in misses {
     back_ms = end_ms + miss.deaf_for.ms
     lags += [(end_ms, miss.deaf_lag), (back_ms, miss.later_lag)]
-    deaf.push((end_ms, back_ms, miss.is_restart))
+    deaf.push(DeafSpell { from_ms: end_ms, until_ms: back_ms, is_down: miss.is_restart })
     end_ms = back_ms + if miss.is_back_briefly { 600 } else { 3000 }
   }
 
   var all = List<(Int, Probe)>(), arrival_ms = 0
-  for nth in 0..(if sends_on { end_ms } else { deaf[1].1 }) / pace.ms {
+  for nth in 0..(if sends_on { end_ms } else { deaf[1].until_ms }) / pace.ms {
     sent_ms = nth * pace.ms
     (_, lag) = lags.last_where(((from, _)) => from <= sent_ms) else panic("the first is from 0")
     arrival_ms = max(arrival_ms, sent_ms + lag)
@@ -336,33 +363,8 @@ test "a run that's been heard blames no miss on a sound path, however its delay 
     }
   }
 
-  (start, date) = (Clock.monotonic(), Moment.epoch() + 1000h)
-  periods = Periods { timely: 100ms, wait: 300ms }
-  var collector = Collector(periods, start), dropped = 0, saved: StreamChange? = none
-  var coming = Deque.of(all.sorted_by(((ms, _)) => ms))
-  for ms in 0..end_ms + 7000 by 100 {
-    while coming.first() is some((at, probe)) and at < ms {
-      if deaf.any(((from, to, _)) => from <= at < to) {
-        dropped += 1
-      } else {
-        collector.receive(probe, start + at * 1ms, date + at * 1ms)
-      }
-
-      coming.pop_front()
-    }
-
-    now = start + ms * 1ms
-    if deaf.any(((from, to, is_restart)) => is_restart and from <= ms <= to) {
-      collector = Collector(periods, now)
-      dropped = 0
-      collector.restore(saved else panic("the run was saved before the first miss"))
-      continue
-    }
-
-    collector.tick(now, date + ms * 1ms, dropped, now)
-    if ms % 500 == 0 { saved = collector.take_changes().first() else saved }
-  }
-
-  tally = saved?.record.tally else panic("the run has been saved")
-  expect (if sound is :a { tally.a } else { tally.b }).lost == 0
+  record =
+    feed(all, Schedule { start_ms: 0, end_ms: end_ms + 7000, save_every_ms: 500, deaf }).record
+  expect record.runs == 1
+  expect (if sound is :a { record.tally.a } else { record.tally.b }).lost == 0
 }
