@@ -210,6 +210,28 @@ test "through crashes and failed saves, the list agrees with the record and take
 
 // ## Outages
 
+test "an outage that's counted while a save is failing is kept, along with the one in that save" {
+  var rig = Rig(), being_saved = List<StreamChange>()
+  rig.pass(3s)
+  began = rig.date
+  for nth in 0..300 {
+    rig.send(0, 0, PerPath { a: nth is not 50..=99 | 200..=249, b: true })
+    rig.pass(20ms)
+    if nth == 225 { being_saved = rig.collector.take_changes() }
+  }
+
+  expect being_saved[0].outages.of(:a).map(it => it.extent.lost) == [50]
+  rig.pass(periods.wait)
+  rig.collector.put_back(being_saved)
+  rig.save()
+
+  expect rig.kept(:a).map(it => (it.start.from - began, it.extent.to - began))
+    == [(980ms, 2s), (3980ms, 5s)]
+  [unlisted, first, second] = rig.outage_lines() else panic("there are two outages")
+  expect unlisted == "unlisted a=0 b=0 both=0 blip=0"
+  expect [first, second].all(line => line.ends_with(" lost=50 recovered=yes"))
+}
+
 test "a blip that grows into a `both` leaves the other blips as they were" {
   var rig = watching()
   rig.lose(1_000, 1)
