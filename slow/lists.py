@@ -6,7 +6,7 @@ import sys
 import time
 
 sys.path.append(str(pathlib.Path(__file__).resolve().parent.parent / "test"))
-from support.harness import Collector, probe, running
+from support.harness import Reader, probe, running
 
 STREAMS = 500
 INTERVAL = 1 / 60  # between a stream's numbers, which makes 60,000 datagrams a second
@@ -15,7 +15,7 @@ READERS = 16
 
 
 def keep_asking():
-    reader = Collector(None)
+    reader = Reader()
     while True:
         reader.ask("outages 0")
 
@@ -46,7 +46,7 @@ with running() as collector:
     for reader in readers:
         reader.terminate()
     time.sleep(2.3)  # All has been counted, and what isn't saved yet is left to the shutdown.
-    status = Collector(None).fields("status")
+    status = Reader().fields("status")
     assert status["datagrams.dropped"] == status["collector.stalls"] == 0, status
 
 with running() as collector:

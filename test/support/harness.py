@@ -45,17 +45,16 @@ def wait_until(condition):
         time.sleep(0.001)
 
 
-class Collector:
-    def __init__(self, process):
-        self.process = process
-        self.network = socket.socket(type=socket.SOCK_DGRAM)
-        self.network.connect(ADDRESS)
-        self.reader = socket.create_connection(ADDRESS, timeout=30).makefile("rw")
+class Reader:
+    """A connection of its own to the running collector, which has shown its token."""
+
+    def __init__(self):
+        self.connection = socket.create_connection(ADDRESS, timeout=30).makefile("rw")
         assert self.ask("token " + TOKEN) == ["ok"]
 
     def ask(self, command):
-        print(command, file=self.reader, flush=True)
-        return list(iter(lambda: self.reader.readline().strip(), ""))
+        print(command, file=self.connection, flush=True)
+        return list(iter(lambda: self.connection.readline().strip(), ""))
 
     def fields(self, command):
         """Returns a reply's values by names such as "path_a.lost"."""
@@ -65,6 +64,16 @@ class Collector:
                 name, _, value = pair.partition("=")
                 fields[f"{topic}.{name}"] = int(value) if value.isdigit() else value
         return fields
+
+
+class Collector(Reader):
+    """A reader that also has the collector's process, and a socket to send it probes."""
+
+    def __init__(self, process):
+        super().__init__()
+        self.process = process
+        self.network = socket.socket(type=socket.SOCK_DGRAM)
+        self.network.connect(ADDRESS)
 
     def handled(self):
         status = self.fields("status")
