@@ -69,23 +69,6 @@ pub fn Window.oldest(self) -> Slot? {
   @waiting.first()
 }
 
-// Whether this number is waiting, and has arrived on this path with this fate.
-pub spec fn Window.holds(self, number: Int, side: Side, fate: Fate) -> Bool {
-  fate is not :lost and any i in 0..@waiting.size {
-    @waiting[i].number == number and @waiting[i].fates.on(side) == fate
-  }
-}
-
-spec fn covers(newer: Slot, older: Slot) -> Bool {
-  newer.number == older.number
-    and (older.fates.a is :lost or newer.fates.a == older.fates.a)
-    and (older.fates.b is :lost or newer.fates.b == older.fates.b)
-}
-
-spec fn Window.keeps(self, slot: Slot) -> Bool {
-  any i in 0..@waiting.size { covers(@waiting[i], slot) }
-}
-
 // Returns where this number's slot is, or would go.
 fn Window.position(self, number: Number) -> Size {
   claim result <= @waiting.size
@@ -127,11 +110,7 @@ pub spec fn Window.count_arrived(self) -> Int {
 // Notes that a copy of a number arrived. Only the first on each path sets its fate there.
 pub fn Window.mark(edit self, number: Number, timing: Timing, side: Side, fate: Fate) -> Arrival {
   claim @last_closed == old @last_closed
-  claim if result is :first { @holds(number, side, fate) }
   claim (result is :expired) == (fate is :lost or @is_closed(number))
-
-  // No earlier arrival is forgotten or changed.
-  claim every i in 0..old @waiting.size { @keeps((old @waiting)[i]) }
 
   // The first copy on a path sets the number's fate on that path, and nothing else changes.
   spec is_first = not (old self).is_closed(number) and (old self).fate(number, side) is :lost
@@ -159,10 +138,12 @@ pub fn Window.mark(edit self, number: Number, timing: Timing, side: Side, fate: 
   is_new = @waiting[at].fates.on(side) is :lost
   if is_new { @waiting[at].fates.on(side) = fate }
 
-  prove @waiting[at].number == number and (not is_new or @waiting[at].fates.on(side) == fate)
+  // Steps for the claims on `find` and `fate`: where this slot is, and where the others went.
+  prove @find(number) == @waiting[at]
   spec added = @waiting.size - old @waiting.size
   prove every i in 0..old @waiting.size {
-    covers(@waiting[if i < at { i } else { i + added }], (old @waiting)[i])
+    slot = (old @waiting)[i]
+    slot.number == number or @waiting[if i < at { i } else { i + added }] == slot
   }
 
   if fate is :lost { :expired } else if is_new { :first } else { :repeated }
