@@ -3,6 +3,9 @@
 // Probes come too fast to wait for the disk, so the collector counts in memory and its changes are
 // saved every second. A record is saved together with its runs' progress and its outages, and all
 // are whole values and not increments, so neither a crash nor a repeated save can count one twice.
+// src/save_rules.stet checks each save.
+part save_rules
+
 import tasks
 import server/rules
 import server/saved_state
@@ -40,113 +43,8 @@ pub const database = saved_state.Database<State>.new()
 
 pub State is saved_state.Stored {
   fn rules(before: State, after: State, edit tx: saved_state.Tx) {
-    only_grows = after.records.all_changes(before.records, (_, old_record, new_record) => {
-      new_record is some(record) and record.includes(old_record else Record())
-    })
-
-    tx.guard_rule("a count is never taken back", only_grows)
-
-    only_advances = after.runs.all_changes(before.runs, (_, old_progress, new_progress) => {
-      new_progress is some(progress) and (old_progress?.leads_to(progress) else true)
-    })
-
-    tx.guard_rule("a closed number is never opened again", only_advances)
-    tx.guard_rule("a record grows by the numbers that its runs closed", adds_up(before, after))
-    tx.guard_rule("the outages are the record's bursts", outages_add_up(before, after))
-    tx.guard_rule("an outage is never taken back", keeps_outages(before, after))
+    check_save(before, after, edit tx)
   }
-}
-
-fn adds_up(before: State, after: State) -> Bool {
-  var surplus = Map<StreamName, i128>()
-  _ = after.records.all_changes(before.records, (name, old_record, new_record) => {
-    surplus[name] = (new_record?.accounted_for() else 0) - (old_record?.accounted_for() else 0)
-    true
-  })
-
-  _ = after.runs.all_changes(before.runs, ((name, _), old_progress, new_progress) => {
-    surplus.get_or_insert(name, 0) -= i128(new_progress?.numbers_closed() else 0)
-      - (old_progress?.numbers_closed() else 0)
-    true
-  })
-
-  surplus.all((_, numbers) => numbers == 0)
-}
-
-fn State.is_full(self, name: StreamName, kind: Str) -> Bool {
-  @outages.count_under((name, kind)) == max_kept
-}
-
-// Whether each list grew by as much as its record's count, or by less if it's full.
-fn outages_add_up(before: State, after: State) -> Bool {
-  var unlisted = Map<(StreamName, Text), Int>()
-  _ = after.records.all_changes(before.records, (name, old_record, new_record) => {
-    for kind in Kind.all {
-      added = (new_record?.outages(kind) else 0) - (old_record?.outages(kind) else 0)
-      if added != 0 { unlisted[(name, kind.name)] = added }
-    }
-
-    true
-  })
-
-  _ = after.outages.all_changes(before.outages, ((name, kind, _), old_extent, new_extent) => {
-    if old_extent is none { unlisted.get_or_insert((name, kind), 0) -= 1 }
-    if new_extent is none { unlisted.get_or_insert((name, kind), 0) += 1 }
-    true
-  })
-
-  _ = after.runs.all_changes(before.runs, ((name, _), old_progress, new_progress) => {
-    if old_progress?.open_blip is not none {
-      unlisted.get_or_insert((name, Kind.blip.name), 0) += 1
-    }
-
-    if new_progress?.open_blip is not none {
-      unlisted.get_or_insert((name, Kind.blip.name), 0) -= 1
-    }
-
-    true
-  })
-
-  unlisted.all(((name, kind), count) => count == 0 or (count > 0 and after.is_full(name, kind)))
-}
-
-// Whether this outage is older than all of a full list.
-fn State.has_pushed_out(self, name: StreamName, kind: Str, start: Start) -> Bool {
-  @is_full(name, kind) and @outages.all().under((name, kind)).limit(1).keys()[0].2 > start
-}
-
-fn keeps_outages(before: State, after: State) -> Bool {
-  // Looking at a list for each outage that left it would take longer than the save itself.
-  var last_removed = Map<(StreamName, Text), Start>()
-  only_grew = after.outages.all_changes(
-    before.outages,
-    ((name, kind, start), old_extent, new_extent) => {
-      was = old_extent else return true
-      if new_extent is some(extent) { return was.leads_to(extent) }
-      edit last = last_removed.get_or_insert((name, kind), start)
-      if start > last { last = start }
-      true
-    },
-  )
-
-  only_grew
-    and last_removed.all(((name, kind), start) => after.has_pushed_out(name, kind, start))
-    and keeps_open_blips(before, after)
-}
-
-fn keeps_open_blips(before: State, after: State) -> Bool {
-  after.runs.all_changes(before.runs, ((name, _), old_progress, new_progress) => {
-    was = old_progress?.open_blip else return true
-    if new_progress?.open_blip is some(blip) and blip.start == was.start {
-      return was.extent.leads_to(blip.extent)
-    }
-
-    [Kind.blip, :both].any(kind => {
-      extent = after.outages.get((name, kind.name, was.start))
-        else return after.has_pushed_out(name, kind.name, was.start)
-      was.extent.leads_to(extent)
-    })
-  })
 }
 
 fn State.restore_into(self, edit collector: Collector) {
