@@ -2,10 +2,15 @@
 must only panic explicitly
 
 import server/store
+import ./outage
 import ./tally { Count, increase }
 
-// Bursts are grouped by length. These are the shortest in each group.
+// Bursts are grouped by length. These are the shortest in each group. Saved counts depend on them.
 pub const group_starts: [Int; 5] = [1, 2, 10, 100, 1000]
+
+// A record knows how many outages it has had only by this group, and each save checks its lists
+// against that. So the build stops unless a group starts just where outages do.
+const outage_group = group_starts.find(outage.min_lost) else panic("no group starts at min_lost")
 
 // A burst that's still going on is included, at its length so far.
 pub type Bursts {
@@ -19,7 +24,7 @@ pub fn Bursts.new() -> Bursts { Bursts {} }
 
 pub fn Bursts.total(self) -> Count { @at_least[0] }
 
-pub fn Bursts.of_ten_or_more(self) -> Count { @at_least[2] }
+pub fn Bursts.of_outage_length(self) -> Count { @at_least[outage_group] }
 
 pub fn Bursts.by_group(self) -> List<Int> {
   List.filled_by(@at_least.size, group => {

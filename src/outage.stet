@@ -7,7 +7,8 @@ import ./tally { Count }
 // In the order that breaks ties in a list.
 pub type Kind = a | b | both | blip
 
-// A shorter burst is a blip if it's on both paths, and otherwise no outage at all.
+// A shorter burst is a blip if it's on both paths, and otherwise no outage at all. It has to be one
+// of `bursts.group_starts`.
 pub const min_lost = 10
 
 pub const max_kept = 1_000  // of each kind, in each stream

@@ -37,10 +37,10 @@ pub fn Record.accounted_for(self) -> i128 { i128(@tally.numbers) + @unobserved }
 // How many of the bursts are outages of this kind, whether or not they're still kept.
 pub fn Record.outages(self, kind: Kind) -> Int {
   match kind {
-    :a => @bursts.a.of_ten_or_more()
-    :b => @bursts.b.of_ten_or_more()
-    :both => @joint_bursts.of_ten_or_more()
-    :blip => @joint_bursts.total() - @joint_bursts.of_ten_or_more()
+    :a => @bursts.a.of_outage_length()
+    :b => @bursts.b.of_outage_length()
+    :both => @joint_bursts.of_outage_length()
+    :blip => @joint_bursts.total() - @joint_bursts.of_outage_length()
   }
 }
 
