@@ -33,15 +33,15 @@ with running() as collector:
     time.sleep(2)
 
     # The gaps are of ten numbers and of one, in turn, so each of the four lists gets half of them.
-    began = time.monotonic()
+    started = time.monotonic()
     for nth in range(NUMBERS + 1):
-        time.sleep(max(began + nth * INTERVAL - time.monotonic(), 0))
+        time.sleep(max(started + nth * INTERVAL - time.monotonic(), 0))
         counter = 13 * (nth // 2) + 11 * (nth % 2)
-        sent = time.monotonic() - began
+        sent = time.monotonic() - started
         for stream in range(STREAMS):
             for path in "AB":
                 collector.network.send(probe(str(stream), path, 1, counter, sent))
-    print(f"{2 * STREAMS * NUMBERS / (time.monotonic() - began):.0f} datagrams a second")
+    print(f"{2 * STREAMS * NUMBERS / (time.monotonic() - started):.0f} datagrams a second")
 
     for reader in readers:
         reader.terminate()

@@ -1,5 +1,5 @@
-// Datagrams wait in the socket while the collector is busy or paused. That isn't a path's delay, so
-// this says when each one reached the machine, and how far the collector has got through them.
+// Datagrams wait in the socket while the collector is busy or held up. That isn't a path's delay,
+// so this says when each one reached the machine, and how far the collector has got through them.
 must not panic
 
 pub shared port Unread = Backlog { note_read, note_tick }

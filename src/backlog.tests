@@ -1,6 +1,6 @@
 import ./collector { Collector }
 import ./probe { Probe }
-import ./run { Periods }
+import ./run { Deadlines }
 import ./tally { FateCounts }
 
 test "a tick doesn't get ahead of what's unread, and catches up once the socket is quiet" {
@@ -28,11 +28,10 @@ table Lag | ms: Int {
 
 type Tenths = u8 where it <= 9
 
-// A scene can't show this, since its pause stops the whole machine, with the stamping of arrivals.
 test "a pause that's too short to be a stall changes no fate" (
   lags: [Lag; 4],
-  pause_after: Tenths,
-  pause_for: Tenths,
+  held_up_after: Tenths,
+  held_up_for: Tenths,
 ) {
   var arrivals = List<(Int, Probe)>()
   for counter, lag in lags {
@@ -43,10 +42,10 @@ test "a pause that's too short to be a stall changes no fate" (
 
   start = Clock.monotonic()
   var socket = Deque.of(arrivals.sorted_by(((ms, _)) => ms)), next_tick = 0
-  var backlog = Backlog(start), collector = Collector(Periods { timely: 100ms, wait: 2s }, start)
-  pause_ms = Int(pause_after) * 300
+  var backlog = Backlog(start), collector = Collector(Deadlines { timely: 100ms, wait: 2s }, start)
+  held_up_ms = Int(held_up_after) * 300
   for ms in 0..5000 by 10 {
-    if pause_ms <= ms < pause_ms + Int(pause_for) * 90 { continue }
+    if held_up_ms <= ms < held_up_ms + Int(held_up_for) * 90 { continue }
 
     // When it wakes, it ticks before it reads, and then it reads slowly.
     now = start + ms * 1ms

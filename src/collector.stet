@@ -5,7 +5,7 @@ import ./outage { Latest }
 import ./paths { Fate, Side }
 import ./probe { Probe, RunId, StreamName }
 import ./record { Record }
-import ./run { Periods, Progress, Run }
+import ./run { Deadlines, Progress, Run }
 import ./tally { Count, increase }
 
 pub shared port Live = Collector {
@@ -64,10 +64,10 @@ spec fn Stream.has_taken_in(
   probe: Probe,
   now: MonotonicTime,
   date: Moment,
-  periods: Periods,
+  deadlines: Deadlines,
 ) -> Bool {
   earlier = before.runs.get(probe.run) else Run.beginning_with(probe)
-  @runs.get(probe.run) is some(run) and run.has_taken_in(earlier, probe, now, date, periods)
+  @runs.get(probe.run) is some(run) and run.has_taken_in(earlier, probe, now, date, deadlines)
 }
 
 spec fn Stream.is_spare(self, probe: Probe, now: MonotonicTime, wait: Duration) -> Bool {
@@ -85,7 +85,7 @@ fn Stream.receive(
   now: MonotonicTime,
   date: Moment,
   unread_for: Duration,
-  periods: Periods,
+  deadlines: Deadlines,
 ) {
   // A probe touches only its own run, so a restart can't open a gap in an earlier one.
   claim every id: RunId {
@@ -93,12 +93,15 @@ fn Stream.receive(
   }
 
   claim @record.tally == old @record.tally
-  claim @has_taken_in(old self, probe, now, date - unread_for, periods)
-  claim if (old self).is_spare(probe, now, periods.wait) { @has_only_noted(old self, probe) }
+  claim @has_taken_in(old self, probe, now, date - unread_for, deadlines)
+  claim if (old self).is_spare(probe, now, deadlines.wait) { @has_only_noted(old self, probe) }
 
   if not @runs.has(probe.run) { increase(edit @record.runs, 1) }
   edit run = @runs.get_or_insert(probe.run, Run.beginning_with(probe))
-  if run.receive(edit @record, probe, now, date - unread_for, periods) { @record.last_heard = date }
+  if run.receive(edit @record, probe, now, date - unread_for, deadlines) {
+    @record.last_heard = date
+  }
+
   @active_runs.add(probe.run)
 }
 
@@ -180,7 +183,7 @@ fn Stream.take_progress(edit self) -> List<(RunId, Progress)> {
 }
 
 pub type Collector {
-  periods: Periods,
+  deadlines: Deadlines,
   quotas: Quotas,
   watching_since: MonotonicTime,
   last_tick: MonotonicTime,
@@ -190,11 +193,11 @@ pub type Collector {
 }
 
 pub fn Collector.new(
-  periods: Periods,
+  deadlines: Deadlines,
   now: MonotonicTime,
   quotas: Quotas = Quotas {},
 ) -> Collector {
-  Collector { periods, quotas, watching_since: now, last_tick: now }
+  Collector { deadlines, quotas, watching_since: now, last_tick: now }
 }
 
 fn Collector.has_room_for(self, probe: Probe) -> Bool {
@@ -218,11 +221,11 @@ pub fn Collector.receive(
   spec has_run = before.runs.has(probe.run) or before.runs.size < quotas.runs_per_stream
   claim if has_stream and has_run {
     @streams.get(probe.stream) is some(stream)
-      and stream.has_taken_in(before, probe, now, date - unread_for, @periods)
+      and stream.has_taken_in(before, probe, now, date - unread_for, @deadlines)
   }
 
   // A replay adds one to a count of spare copies, and changes nothing else in its stream.
-  claim if before.is_spare(probe, now, @periods.wait) {
+  claim if before.is_spare(probe, now, @deadlines.wait) {
     @streams.get(probe.stream) is some(stream) and stream.has_only_noted(before, probe)
   }
 
@@ -233,7 +236,7 @@ pub fn Collector.receive(
   if not @has_room_for(probe) { return increase(edit @counters.over_quota, 1) }
   increase(edit @counters.accepted, 1)
   edit stream = @streams.get_or_insert_by(probe.stream, () => Stream {})
-  stream.receive(probe, now, date, unread_for, @periods)
+  stream.receive(probe, now, date, unread_for, @deadlines)
 }
 
 pub fn Collector.reject(edit self) {
@@ -246,7 +249,7 @@ pub fn Collector.reject(edit self) {
 // that may be unread. `dropped` is the socket's running count, and `is_damage` says that all of its
 // rise since the last tick is known to be damaged datagrams, which count as never having come.
 //
-// A collector that's overrun or paused misses both copies of a number, which looks just like the
+// A collector that's overrun or stalled misses both copies of a number, which looks just like the
 // shared weak point that it's there to find. So it gives up on whatever was due before it noticed.
 pub fn Collector.tick(
   edit self,
@@ -257,17 +260,17 @@ pub fn Collector.tick(
   is_damage: Bool = false,
 ) {
   // It stops answering for the past exactly when it may have dropped a sound datagram, or been held
-  // up for over half of the waiting period. A pause can take up all of the time between two ticks.
-  spec longest_pause = old @periods.wait / 2
+  // up for over half of the waiting period. A stall can take up all of the time between two ticks.
+  spec stall_limit = old @deadlines.wait / 2
   spec has_missed = (dropped != old @counters.dropped and not is_damage)
-    or now - old @last_tick > longest_pause
-    or (old @last_tick_date is some(then) and date - then > longest_pause)
+    or now - old @last_tick > stall_limit
+    or (old @last_tick_date is some(then) and date - then > stall_limit)
   claim @watching_since == if has_missed { now } else { old @watching_since }
   claim @last_tick == now and @last_tick_date == date and @counters.dropped == dropped
 
   // It reaches every run of every stream.
   claim every name, before in old @streams {
-    @streams.get(name) is some(stream) and stream.is_settled(before, read_through, @periods.wait)
+    @streams.get(name) is some(stream) and stream.is_settled(before, read_through, @deadlines.wait)
   }
 
   // What was waiting at its last miss is blamed on no path, and what's in view is never unobserved.
@@ -276,21 +279,23 @@ pub fn Collector.tick(
   }
 
   claim every name, before in old @streams {
-    if before.is_in_view(@periods.wait, @watching_since) {
+    if before.is_in_view(@deadlines.wait, @watching_since) {
       @streams.get(name)?.record.unobserved == before.record.unobserved
     }
   }
 
   // The steady clock may stand still while the machine is suspended, and then only the date moves.
   elapsed = max(now - @last_tick, date - (@last_tick_date else date))
-  has_stalled = elapsed > @periods.wait / 2
+  has_stalled = elapsed > @deadlines.wait / 2
   if has_stalled { increase(edit @counters.stalls, 1) }
   if has_stalled or (dropped != @counters.dropped and not is_damage) { @watching_since = now }
   @last_tick = now
   @last_tick_date = date
   @counters.dropped = dropped
 
-  for _, edit stream in @streams { stream.settle(read_through, @periods.wait, @watching_since) }
+  for _, edit stream in @streams {
+    stream.settle(read_through, @deadlines.wait, @watching_since)
+  }
 }
 
 pub fn Collector.health(self) -> Health { @counters }

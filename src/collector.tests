@@ -2,7 +2,7 @@ import ./paths { Side }
 import ./tally { FateCounts }
 
 const start = MonotonicTime.distant_past() + 1000h
-const periods = Periods { timely: 100ms, wait: 2s }
+const deadlines = Deadlines { timely: 100ms, wait: 2s }
 
 fn Collector.hear(edit self, stream: StreamName, run: RunId, side: Side, counter: u32) {
   @receive(Probe { stream, side, run, counter, sent: 0s }, start, Moment.epoch())
@@ -14,7 +14,7 @@ fn Collector.tick_at(edit self, time: Duration, dropped: Int = 0) {
 
 // It has been watching for a whole waiting period by `start`.
 fn watchful(quotas: Quotas = Quotas {}) -> Collector {
-  var collector = Collector(periods, start - 2s, quotas)
+  var collector = Collector(deadlines, start - 2s, quotas)
   for tenth in -20..0 { collector.tick_at(tenth * 100ms) }
   collector
 }
@@ -26,7 +26,7 @@ fn Collector.settled(edit self, name: StreamName) -> Record {
 
 test "a restart is no loss, wherever the new counter begins and while old copies still arrive" {
   restart_at = each(u32(0), 1001, 1003, 5000, 0xffff_ffff)
-  var collector = Collector(periods, start)
+  var collector = Collector(deadlines, start)
   for i in u32(0)..3 { collector.hear("pay", 1, :a, 1000 + i) }
   for i in u32(0)..3 {
     for side in Side.all { collector.hear("pay", 2, side, restart_at +% i) }
@@ -47,8 +47,8 @@ test "losses on either side of a restart aren't joined into one burst" {
 }
 
 // Sends a number every 100 ms for 10 s, of which 40 to 59 never reach the collector.
-fn with_two_seconds_missing(is_paused: Bool, dropped: Int) -> Collector {
-  var collector = Collector(periods, start)
+fn with_two_seconds_missing(is_stalled: Bool, dropped: Int) -> Collector {
+  var collector = Collector(deadlines, start)
   for counter in u32(0)..120 {
     sent = Int(counter) * 100ms
     is_missing = 40 <= counter < 60
@@ -62,7 +62,7 @@ fn with_two_seconds_missing(is_paused: Bool, dropped: Int) -> Collector {
       }
     }
 
-    if not (is_missing and is_paused) {
+    if not (is_missing and is_stalled) {
       collector.tick_at(sent, if counter < 60 { 0 } else { dropped })
     }
   }
@@ -77,16 +77,16 @@ test "numbers that go missing under a healthy collector are lost" {
 }
 
 test "a pause or an overflow in the collector isn't blamed on the paths" {
-  (is_paused, dropped) = each((true, 0), (false, 40))
-  collector = with_two_seconds_missing(is_paused, dropped)
+  (is_stalled, dropped) = each((true, 0), (false, 40))
+  collector = with_two_seconds_missing(is_stalled, dropped)
   record = collector.streams.get("pay")?.record else panic("the stream was heard")
 
-  // Numbers 20 to 39 were still waiting when the pause began.
-  unobserved = if is_paused { 40 } else { 20 }
+  // Numbers 20 to 39 were still waiting when the stall began.
+  unobserved = if is_stalled { 40 } else { 20 }
   expect record.tally.either == FateCounts { timely: 100 - unobserved }
   expect record.unobserved == unobserved
   expect collector.health()
-    == Health { accepted: 160, dropped, stalls: if is_paused { 1 } else { 0 } }
+    == Health { accepted: 160, dropped, stalls: if is_stalled { 1 } else { 0 } }
 }
 
 test "streams are counted apart" {
@@ -114,7 +114,7 @@ test "a run that an older release saved isn't blamed for the downtime either" {
   saved.runs[0].1.began = none
 
   // B takes 3 s, and A's copy came while the collector was down.
-  var collector = Collector(periods, start + 1s)
+  var collector = Collector(deadlines, start + 1s)
   collector.restore(saved)
   slow_copy = Probe { stream: "pay", side: :b, run: 1, counter: 1, sent: 500ms }
   collector.receive(slow_copy, start + 3500ms, Moment.epoch() + 3500ms)

@@ -15,7 +15,7 @@ import ./collector { Collector, Live, tick_interval }
 import ./intake
 import ./paths { PerPath }
 import ./probe { SigningKey, StreamName }
-import ./run { Periods }
+import ./run { Deadlines }
 import ./sender
 import ./state { database }
 import ./talk { ListTurns }
@@ -38,7 +38,9 @@ data ServeOptions is cli.Cli {
   data: cli.File,            // the folder that holds the records
   timely: Duration = 100ms,  // the longest delay that isn't late
   wait: Duration = 2s,       // how long to wait for a number before it's lost
-} where 0s <= timely < wait <= baseline.period, "--wait must be above --timely, and at most 1m"
+}
+  where 0s <= timely < wait <= baseline.round_length,
+    "--wait must be above --timely, and at most 1m"
 
 data SendOptions is cli.Cli {
   stream: StreamName,         // the name that the collector reports it under
@@ -64,10 +66,10 @@ fn signing_key() -> SigningKey {
 // Returns when the server has been told to stop.
 fn collect(options: ServeOptions, key: SigningKey, tokens: config.Tokens) {
   (socket, first_causes) = intake.listen(options.probes)
-  began = Clock.monotonic()
-  var collector = Collector(Periods { timely: options.timely, wait: options.wait }, began)
+  started = Clock.monotonic()
+  var collector = Collector(Deadlines { timely: options.timely, wait: options.wait }, started)
   state.restore(edit collector)
-  with Live = take collector, Unread = Backlog(began), ListTurns = Semaphore.new(1) {
+  with Live = take collector, Unread = Backlog(started), ListTurns = Semaphore.new(1) {
     has_listened = listener.serve(
       options.reports.host,
       options.reports.port,

@@ -5,12 +5,12 @@ import ./outage { Kind, Latest }
 import ./paths { PerPath, Side }
 import ./probe { Probe }
 import ./record { Record }
-import ./run { Periods }
+import ./run { Deadlines }
 import ./tally { FateCounts }
 
 // ## Feeding a collector
 
-const periods = Periods { timely: 100ms, wait: 300ms }
+const deadlines = Deadlines { timely: 100ms, wait: 300ms }
 
 // Times are in milliseconds since these.
 const zero_time = MonotonicTime.distant_past() + 1000h
@@ -33,7 +33,7 @@ data Collected { record: Record, outages: Latest }
 // Runs a collector on this schedule, and gives it each probe at its time.
 fn feed(all: [(Int, Probe)], schedule: Schedule) -> Collected {
   var coming = Deque.of(all.filter(((ms, _)) => ms >= schedule.start_ms).sorted_by(((ms, _)) => ms))
-  var collector = Collector(periods, zero_time + schedule.start_ms * 1ms), dropped = 0
+  var collector = Collector(deadlines, zero_time + schedule.start_ms * 1ms), dropped = 0
   var saved: StreamChange? = none, outages = Latest()
   for ms in schedule.start_ms..=schedule.end_ms {
     if ms % schedule.tick_every_ms != 0 { continue }
@@ -51,7 +51,7 @@ fn feed(all: [(Int, Probe)], schedule: Schedule) -> Collected {
 
     now = zero_time + ms * 1ms
     if schedule.deaf.any(spell => spell.is_down and spell.from_ms <= ms <= spell.until_ms) {
-      collector = Collector(periods, now)
+      collector = Collector(deadlines, now)
       dropped = 0
       collector.restore(saved else panic("the run was saved before the collector went down"))
       continue

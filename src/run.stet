@@ -12,9 +12,9 @@ import ./tracker { Counted, Tracker }
 import ./window { Number, Slot, Timing, Window }
 
 // Both are measured from when a number was due.
-pub data Periods { timely: Duration, wait: Duration } where 0s <= timely < wait
+pub data Deadlines { timely: Duration, wait: Duration } where 0s <= timely < wait
 
-fn Periods.fate(self, delay: Duration) -> Fate {
+fn Deadlines.fate(self, delay: Duration) -> Fate {
   claim (result is :lost) == (delay >= @wait)
   claim (result is :timely) == (delay <= @timely)
 
@@ -148,7 +148,7 @@ pub spec fn Run.has_taken_in(
   probe: Probe,
   now: MonotonicTime,
   date: Moment,
-  periods: Periods,
+  deadlines: Deadlines,
 ) -> Bool {
   if not before.is_open_to(probe) { return identical(self, before) }
   number = Number.of(window.unwrap(probe.counter, before.newest.number)) else return false
@@ -162,7 +162,7 @@ pub spec fn Run.has_taken_in(
       == Timing { sent: probe.sent, heard: now, due, due_date: date - (now - due), earliest }
   }
 
-  earned = periods.fate(now - slot.timing.due + (slot.timing.sent - probe.sent))
+  earned = deadlines.fate(now - slot.timing.due + (slot.timing.sent - probe.sent))
   has_fates = every side: Side {
     earlier = before.window.fate(number, side)
     slot.fates.on(side) == if side == probe.side and earlier is :lost { earned } else { earlier }
@@ -200,9 +200,9 @@ fn time_first_copy(
   sent: Duration,
   now: MonotonicTime,
   date: Moment,
-  pause: Duration,
+  sender_gap: Duration,
 ) -> Timing {
-  baseline.observe(sent, now, date, pause)
+  baseline.observe(sent, now, date, sender_gap)
   due = min(baseline.due(sent), now)
   Timing { sent, heard: now, due, due_date: date - (now - due), earliest: baseline.earliest(sent) }
 }
@@ -214,13 +214,13 @@ pub fn Run.receive(
   probe: Probe,
   now: MonotonicTime,
   date: Moment,
-  periods: Periods,
+  deadlines: Deadlines,
 ) -> Bool {
-  claim @has_taken_in(old self, probe, now, date, periods)
+  claim @has_taken_in(old self, probe, now, date, deadlines)
 
   // Sending the same copy again, at any later time, makes it a spare, and a spare is only counted.
-  claim every later: MonotonicTime { later < now or @is_spare(probe, later, periods.wait) }
-  claim result == not (old self).is_spare(probe, now, periods.wait)
+  claim every later: MonotonicTime { later < now or @is_spare(probe, later, deadlines.wait) }
+  claim result == not (old self).is_spare(probe, now, deadlines.wait)
   claim result or (identical(self, old self) and record.has_one_more_spare(old record, probe.side))
 
   // An arrival never changes what has been counted.
@@ -237,13 +237,13 @@ pub fn Run.receive(
     return false
   }
 
-  pause = if number == @newest.number + 1 { probe.sent - @newest.sent } else { 0s }
+  sender_gap = if number == @newest.number + 1 { probe.sent - @newest.sent } else { 0s }
   if number > @newest.number { @newest = Stamp { number, sent: probe.sent } }
   known = @window.find(number)
-  timing = known?.timing else time_first_copy(edit @baseline, probe.sent, now, date, pause)
+  timing = known?.timing else time_first_copy(edit @baseline, probe.sent, now, date, sender_gap)
 
   // The two stamps differ if this is a replay from an earlier lap of the counter.
-  fate = periods.fate(now - timing.due + (timing.sent - probe.sent))
+  fate = deadlines.fate(now - timing.due + (timing.sent - probe.sent))
   arrival = @window.mark(number, timing, probe.side, fate)
   match arrival {
     :expired => increase(edit oddities.expired, 1)

@@ -3,7 +3,7 @@ import ./record { Oddities }
 import ./tally { FateCounts }
 
 const start = MonotonicTime.distant_past() + 1000h
-const periods = Periods { timely: 100ms, wait: 2s }
+const deadlines = Deadlines { timely: 100ms, wait: 2s }
 
 // A run that sends a number every 10 ms, and the record that it's counted in.
 type Bench { first: u32, run: Run, record: Record = Record(), outages: Latest = Latest() }
@@ -23,13 +23,13 @@ fn Bench.arrive(edit self, side: Side, nth: Size, delay: Duration = 0s) {
     probe,
     start + probe.sent + delay,
     Moment.epoch() + probe.sent + delay,
-    periods,
+    deadlines,
   )
 }
 
 // By default, the collector was watching for a whole waiting period before the run began.
 fn Bench.settle(edit self, now: Duration = 1000h, watching_since: Duration = -2s) {
-  @run.settle(edit @record, edit @outages, start + now, periods.wait, start + watching_since)
+  @run.settle(edit @record, edit @outages, start + now, deadlines.wait, start + watching_since)
 }
 
 test "a copy is timely through 100 ms, late until 2 s, and lost from then on" {
@@ -129,7 +129,7 @@ fn Bench.leap(edit self, nth: Size, leap: Duration) {
     Probe { ..probe, sent: probe.sent + leap },
     start + probe.sent,
     Moment.epoch() + probe.sent,
-    periods,
+    deadlines,
   )
 }
 
@@ -261,7 +261,7 @@ test "a delay still becomes normal for a sender with a long interval" {
   for nth in 0..30 {
     probe = Probe { ..nth_probe(0, :a, nth), sent: nth * interval }
     now = start + probe.sent + if nth == 0 { 0s } else { 3s }
-    _ = bench.run.receive(edit bench.record, probe, now, Moment.epoch(), periods)
+    _ = bench.run.receive(edit bench.record, probe, now, Moment.epoch(), deadlines)
 
     is_timely = bench.run.window.find(nth)?.fates.a == :timely
     slow_for = (nth - 1) * interval

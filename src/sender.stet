@@ -48,18 +48,18 @@ pub fn run(
   interval: Duration,
   count: Size?,
 ) {
-  var last = clocks.read(), began = last.steady, id = new_run_id(), numbers_sent = 0
+  var last = clocks.read(), started = last.steady, id = new_run_id(), numbers_sent = 0
   while numbers_sent != count {
     now = clocks.read()
     if may_have_slept(last, now) {
       // In the same run, every later probe would look delayed by that long.
       id = new_run_id()
-      began = now.steady
+      started = now.steady
     }
 
     last = now
     counter = first_counter +% u32.wrap(numbers_sent)
-    sent = now.steady - began
+    sent = now.steady - started
     for side in Side.all {
       transmit(sockets.on(side), probe.encode(Probe { stream, side, run: id, counter, sent }, key))
     }

@@ -2,7 +2,7 @@ import ./paths { PerPath, Side }
 import ./period { Period }
 import ./probe { Probe }
 import ./report
-import ./run { Periods }
+import ./run { Deadlines }
 
 // Makes a change as a save would, and returns the rule that it breaks.
 fn State.try_change(edit self, change: fn(edit State)) -> Text? {
@@ -15,7 +15,7 @@ fn State.try_change(edit self, change: fn(edit State)) -> Text? {
 
 // ## The rig
 
-const periods = Periods { timely: 100ms, wait: 2s }
+const deadlines = Deadlines { timely: 100ms, wait: 2s }
 const on_both = PerPath { a: true, b: true }
 const on_neither = PerPath { a: false, b: false }
 
@@ -35,7 +35,7 @@ type Rig {
 fn Rig.new() -> Rig {
   now = Clock.monotonic()
   feeds = [Feed { id: 11, started: now }, Feed { id: 12, started: now }]
-  Rig { collector: Collector(periods, now), now, feeds }
+  Rig { collector: Collector(deadlines, now), now, feeds }
 }
 
 // Moves both clocks, with a tick at least every second, so that the collector doesn't stall.
@@ -63,7 +63,7 @@ fn Rig.send(edit self, nth: Size, missing: Int, comes: PerPath<Bool>) {
   }
 
   if comes == on_neither {
-    @pass(periods.wait)
+    @pass(deadlines.wait)
     @hear(probe)
   }
 }
@@ -88,12 +88,12 @@ fn Rig.save(edit self, saving: Saving = :works) {
 }
 
 fn Rig.count_and_save(edit self) {
-  @pass(periods.wait)
+  @pass(deadlines.wait)
   @save()
 }
 
 fn Rig.crash(edit self) {
-  @collector = Collector(periods, @now)
+  @collector = Collector(deadlines, @now)
   @dropped = 0
   @disk.restore_into(edit @collector)
 }
@@ -219,7 +219,7 @@ test "an outage that's counted while a save is failing is kept, along with the o
   }
 
   expect being_saved[0].outages.of(:a).map(it => it.extent.lost) == [50]
-  rig.pass(periods.wait)
+  rig.pass(deadlines.wait)
   rig.collector.put_back(being_saved)
   rig.save()
 

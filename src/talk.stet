@@ -60,16 +60,16 @@ fn report_on(name: Str) -> List<Text>? {
 
 pub shared port ListTurns = Semaphore
 
-// A list that seems to take longer than this was held up, as by a pause of the collector.
+// A list that seems to take longer than this was held up, as when the collector stalls.
 const longest_list = 25ms
 
 // Probes wait while a list is being made, and a full one takes about a millisecond. So lists are
 // made one at a time, and get a fifth of the time at most, however many readers ask.
 fn in_turn(make_list: fn() -> List<Text>?) -> List<Text>? {
   semaphore.with_permit(ListTurns, () => {
-    began = Clock.monotonic()
+    started = Clock.monotonic()
     lines = make_list()
-    _ = tasks.sleep(min(Clock.monotonic() - began, longest_list) * 4)
+    _ = tasks.sleep(min(Clock.monotonic() - started, longest_list) * 4)
     lines
   }) catch _ {
     fail listener.EndReason.aborted

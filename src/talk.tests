@@ -15,11 +15,11 @@ test "however long the collector is held up in a list, the next is made within a
 
 test "lists get a fifth of the time" with ListTurns = Semaphore.new(1) {
   time = each(1ms, 25ms)
-  began = Clock.monotonic()
+  started = Clock.monotonic()
   _ = in_turn(() => {
     _ = tasks.sleep(time)
     none
   })
 
-  expect Clock.monotonic() - began == time * 5
+  expect Clock.monotonic() - started == time * 5
 }

@@ -84,9 +84,9 @@ def check_pauses(collector, full):
         collector.process.send_signal(signal.SIGSTOP)
         time.sleep(0.5)
         collector.process.send_signal(signal.SIGCONT)
-        began = time.monotonic()
+        started = time.monotonic()
         assert len(Reader().ask("outages short")) == 2
-        assert time.monotonic() - began < 1, time.monotonic() - began
+        assert time.monotonic() - started < 1, time.monotonic() - started
     done.set()
     busy_reader.join()
 

@@ -12,9 +12,9 @@ from support.harness import (
 )
 
 
-def probes(stream, began, paths_by_counter):
+def probes(stream, started, paths_by_counter):
     for counter, paths in paths_by_counter:
-        sent = time.monotonic() - began
+        sent = time.monotonic() - started
         for path in paths:
             yield probe(stream, path, 1, counter, sent)
 
@@ -52,11 +52,11 @@ def check_sender(collector):
 
 def check_pause(collector):
     """A copy that came in time isn't lost or late because the collector was slow to read it."""
-    began = time.monotonic()
+    started = time.monotonic()
     collector.deliver([probe("paused", "A", 1, 0, 0)])
     time.sleep(3)
     collector.process.send_signal(signal.SIGSTOP)
-    for datagram in [probe("paused", "B", 1, 0, 0), *probes("paused", began, [(1, "AB")])]:
+    for datagram in [probe("paused", "B", 1, 0, 0), *probes("paused", started, [(1, "AB")])]:
         collector.network.send(datagram)
     time.sleep(1.2)
     collector.process.send_signal(signal.SIGCONT)
@@ -96,10 +96,10 @@ def check_headroom(collector):
 
 
 def check_overflow(collector):
-    began = time.monotonic()
+    started = time.monotonic()
 
     def flood(counters):
-        return probes("flood", began, ((counter, "AB") for counter in counters))
+        return probes("flood", started, ((counter, "AB") for counter in counters))
 
     collector.process.send_signal(signal.SIGSTOP)
     for datagram in flood(range(20_000)):
@@ -116,10 +116,10 @@ def check_overflow(collector):
 
 def paced(numbers):
     """Yields each counter and its stamp, 20 ms apart."""
-    began = time.monotonic()
+    started = time.monotonic()
     for counter in range(numbers):
-        time.sleep(max(began + counter * 0.02 - time.monotonic(), 0))
-        yield counter, time.monotonic() - began
+        time.sleep(max(started + counter * 0.02 - time.monotonic(), 0))
+        yield counter, time.monotonic() - started
 
 
 def check_damage(collector, raw):
