@@ -1,3 +1,4 @@
+import ./clocks { Instant }
 import ./collector { Collector }
 import ./probe { Probe }
 import ./run { Deadlines }
@@ -55,7 +56,8 @@ test "a pause that's too short to be a stall changes no fate" (
     }
 
     if socket.first() is some((arrived_ms, probe)) and arrived_ms <= ms {
-      collector.receive(probe, backlog.note_read((ms - arrived_ms) * 1ms, now), Moment.epoch())
+      steady = backlog.note_read((ms - arrived_ms) * 1ms, now)
+      collector.receive(probe, Instant { steady, date: Moment.epoch() }, Moment.epoch())
       socket.pop_front()
     }
   }

@@ -6,6 +6,8 @@
 // change of route doesn't make probes late forever.
 must not panic
 
+import ./clocks { Instant }
+
 // A probe counts in the round that it comes in, and in the next.
 pub const round_length = 1m
 
@@ -48,42 +50,36 @@ pub fn Baseline.new(began: Moment? = none) -> Baseline { Baseline { began } }
 // Takes a number's first copy. `sender_gap` is how long the sender is known to have sent nothing
 // before it. That time always counts, or a sender with a long interval would never get a new
 // baseline.
-pub fn Baseline.observe(
-  edit self,
-  sent: Duration,
-  now: MonotonicTime,
-  date: Moment,
-  sender_gap: Duration,
-) {
+pub fn Baseline.observe(edit self, sent: Duration, arrived: Instant, sender_gap: Duration) {
   // A probe is never due after it arrives, and one that's on its own is due just then.
-  spec is_on_the_clock = 0s <= sent <= now - MonotonicTime.distant_past()
-  claim if is_on_the_clock { @due(sent) <= now }
-  claim if is_on_the_clock and old self == Baseline() { @due(sent) == now }
+  spec is_on_the_clock = 0s <= sent <= arrived.steady - MonotonicTime.distant_past()
+  claim if is_on_the_clock { @due(sent) <= arrived.steady }
+  claim if is_on_the_clock and old self == Baseline() { @due(sent) == arrived.steady }
 
   // In a round, it's due at the speed of the quickest probe, which is this or an earlier one.
   claim if is_on_the_clock
-      and now - old @round_started < round_length
-      and now - old @last_heard <= 10s {
-    @due(sent) == min((old self).due(sent), now)
+      and arrived.steady - old @round_started < round_length
+      and arrived.steady - old @last_heard <= 10s {
+    @due(sent) == min((old self).due(sent), arrived.steady)
   }
 
   if @last_heard == MonotonicTime.distant_past() and @began is some(saved) {
-    @for_misses.this_round = now - (date - saved)
+    @for_misses.this_round = arrived.steady - (arrived.date - saved)
   }
 
-  unheard_for = now - @last_heard
-  @last_heard = now
+  unheard_for = arrived.steady - @last_heard
+  @last_heard = arrived.steady
   if unheard_for > longest_lull {
     @round_started += max(unheard_for - sender_gap, 0s)
     @for_delays.this_round += drift(unheard_for)
     @for_delays.last_round += drift(unheard_for)
   }
 
-  is_new_round = now - @round_started >= round_length
-  if is_new_round { @round_started = now }
-  @for_delays.add(now - sent, is_new_round)
-  @for_misses.add(now - sent, is_new_round)
-  @began = date - (now - @for_misses.origin())
+  is_new_round = arrived.steady - @round_started >= round_length
+  if is_new_round { @round_started = arrived.steady }
+  @for_delays.add(arrived.steady - sent, is_new_round)
+  @for_misses.add(arrived.steady - sent, is_new_round)
+  @began = arrived.back_to(@for_misses.origin()).date
 }
 
 // When a probe with this stamp would arrive, if it were as quick as the quickest.

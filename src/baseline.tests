@@ -2,7 +2,7 @@ const start = MonotonicTime.distant_past() + 1000h
 
 fn Baseline.delay(edit self, sent: Duration, transit: Duration) -> Duration {
   now = start + sent + transit
-  @observe(sent, now, Moment.epoch(), sender_gap: 0s)
+  @observe(sent, Instant { steady: now, date: Moment.epoch() }, sender_gap: 0s)
   now - @due(sent)
 }
 

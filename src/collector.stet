@@ -1,6 +1,7 @@
 // Every stream that the collector knows, and each one's runs. Nothing here waits or reads a clock.
 must only panic explicitly
 
+import ./clocks { Instant }
 import ./outage { Latest }
 import ./paths { Fate, Side }
 import ./probe { Probe, RunId, StreamName }
@@ -62,12 +63,11 @@ spec fn Stream.has_taken_in(
   self,
   before: Stream,
   probe: Probe,
-  now: MonotonicTime,
-  date: Moment,
+  arrived: Instant,
   deadlines: Deadlines,
 ) -> Bool {
   earlier = before.runs.get(probe.run) else Run.beginning_with(probe)
-  @runs.get(probe.run) is some(run) and run.has_taken_in(earlier, probe, now, date, deadlines)
+  @runs.get(probe.run) is some(run) and run.has_taken_in(earlier, probe, arrived, deadlines)
 }
 
 spec fn Stream.is_spare(self, probe: Probe, now: MonotonicTime, wait: Duration) -> Bool {
@@ -82,9 +82,8 @@ spec fn Stream.has_only_noted(self, before: Stream, spare: Probe) -> Bool {
 fn Stream.receive(
   edit self,
   probe: Probe,
-  now: MonotonicTime,
-  date: Moment,
-  unread_for: Duration,
+  arrived: Instant,
+  read_date: Moment,
   deadlines: Deadlines,
 ) {
   // A probe touches only its own run, so a restart can't open a gap in an earlier one.
@@ -93,14 +92,14 @@ fn Stream.receive(
   }
 
   claim @record.tally == old @record.tally
-  claim @has_taken_in(old self, probe, now, date - unread_for, deadlines)
-  claim if (old self).is_spare(probe, now, deadlines.wait) { @has_only_noted(old self, probe) }
+  claim @has_taken_in(old self, probe, arrived, deadlines)
+  claim if (old self).is_spare(probe, arrived.steady, deadlines.wait) {
+    @has_only_noted(old self, probe)
+  }
 
   if not @runs.has(probe.run) { increase(edit @record.runs, 1) }
   edit run = @runs.get_or_insert(probe.run, Run.beginning_with(probe))
-  if run.receive(edit @record, probe, now, date - unread_for, deadlines) {
-    @record.last_heard = date
-  }
+  if run.receive(edit @record, probe, arrived, deadlines) { @record.last_heard = read_date }
 
   @active_runs.add(probe.run)
 }
@@ -205,15 +204,9 @@ fn Collector.has_room_for(self, probe: Probe) -> Bool {
   stream.runs.size < @quotas.runs_per_stream or stream.runs.has(probe.run)
 }
 
-// `now` is when the probe reached this machine, where it then lay `unread_for` a time. `date` is
-// when it was read, and is only for showing to readers.
-pub fn Collector.receive(
-  edit self,
-  probe: Probe,
-  now: MonotonicTime,
-  date: Moment,
-  unread_for: Duration = 0s,
-) {
+// A probe is timed, dated and judged by when it `arrived` at this machine. It may then have waited
+// in the socket until `read_date`, which is only shown to readers, as `last_heard`.
+pub fn Collector.receive(edit self, probe: Probe, arrived: Instant, read_date: Moment) {
   // Within the quotas, a probe always reaches its own run of its own stream.
   spec before = (old @streams).get(probe.stream) else Stream {}
   spec quotas = old @quotas
@@ -221,11 +214,11 @@ pub fn Collector.receive(
   spec has_run = before.runs.has(probe.run) or before.runs.size < quotas.runs_per_stream
   claim if has_stream and has_run {
     @streams.get(probe.stream) is some(stream)
-      and stream.has_taken_in(before, probe, now, date - unread_for, @deadlines)
+      and stream.has_taken_in(before, probe, arrived, @deadlines)
   }
 
   // A replay adds one to a count of spare copies, and changes nothing else in its stream.
-  claim if before.is_spare(probe, now, @deadlines.wait) {
+  claim if before.is_spare(probe, arrived.steady, @deadlines.wait) {
     @streams.get(probe.stream) is some(stream) and stream.has_only_noted(before, probe)
   }
 
@@ -236,7 +229,7 @@ pub fn Collector.receive(
   if not @has_room_for(probe) { return increase(edit @counters.over_quota, 1) }
   increase(edit @counters.accepted, 1)
   edit stream = @streams.get_or_insert_by(probe.stream, () => Stream {})
-  stream.receive(probe, now, date, unread_for, @deadlines)
+  stream.receive(probe, arrived, read_date, @deadlines)
 }
 
 pub fn Collector.reject(edit self) {

@@ -4,8 +4,13 @@ import ./tally { FateCounts }
 const start = MonotonicTime.distant_past() + 1000h
 const deadlines = Deadlines { timely: 100ms, wait: 2s }
 
+fn Collector.receive_at(edit self, time: Duration, probe: Probe) {
+  date = Moment.epoch() + time
+  @receive(probe, Instant { steady: start + time, date }, date)
+}
+
 fn Collector.hear(edit self, stream: StreamName, run: RunId, side: Side, counter: u32) {
-  @receive(Probe { stream, side, run, counter, sent: 0s }, start, Moment.epoch())
+  @receive_at(0s, Probe { stream, side, run, counter, sent: 0s })
 }
 
 fn Collector.tick_at(edit self, time: Duration, dropped: Int = 0) {
@@ -54,11 +59,7 @@ fn with_two_seconds_missing(is_stalled: Bool, dropped: Int) -> Collector {
     is_missing = 40 <= counter < 60
     if counter < 100 and not is_missing {
       for side in Side.all {
-        collector.receive(
-          Probe { stream: "pay", side, run: 1, counter, sent },
-          start + sent,
-          Moment.epoch(),
-        )
+        collector.receive_at(sent, Probe { stream: "pay", side, run: 1, counter, sent })
       }
     }
 
@@ -117,7 +118,7 @@ test "a run that an older release saved isn't blamed for the downtime either" {
   var collector = Collector(deadlines, start + 1s)
   collector.restore(saved)
   slow_copy = Probe { stream: "pay", side: :b, run: 1, counter: 1, sent: 500ms }
-  collector.receive(slow_copy, start + 3500ms, Moment.epoch() + 3500ms)
+  collector.receive_at(3500ms, slow_copy)
   for tenth in 10..60 { collector.tick_at(tenth * 100ms) }
   expect collector.take_changes()[0].record.unobserved == 2
 }

@@ -4,7 +4,7 @@ import net
 import sockets { Datagrams }
 import tasks
 import ./backlog { Unread }
-import ./clocks
+import ./clocks { Instant }
 import ./collector { Live }
 import ./drops { Causes, Drops }
 import ./probe { SigningKey }
@@ -35,18 +35,18 @@ pub fn listen(address: net.Address) -> (net.Socket, Causes?) {
   (socket, causes)
 }
 
-fn handle_datagram(datagram: [u8], key: SigningKey, arrived: MonotonicTime, now: clocks.Now) {
+fn handle_datagram(datagram: [u8], key: SigningKey, arrived: Instant, read_date: Moment) {
   // Every valid probe is passed on, once.
   claim Live.receive.calls.size == if probe.decode(datagram, key) is none { 0 } else { 1 }
 
   received = probe.decode(datagram, key) else return Live.reject()
-  Live.receive(received, arrived, now.date, unread_for: now.steady - arrived)
+  Live.receive(received, arrived, read_date)
 }
 
 fn receive_batch(socket: net.Socket, key: SigningKey) {
   // The collector is given a probe only if it's the one whose signature has just been checked with
   // this key.
-  claim before Live.receive(given, _, _, _) {
+  claim before Live.receive(given, _, _) {
     last probe.decode(_, key) returned some(checked) and checked == given
   }
 
@@ -57,7 +57,8 @@ fn receive_batch(socket: net.Socket, key: SigningKey) {
       :ok(received) => {
         now = clocks.read()
         age = now.date - (received.time else now.date)
-        handle_datagram(datagram, key, Unread.note_read(age, now.steady), now)
+        arrived = now.back_to(Unread.note_read(age, now.steady))
+        handle_datagram(datagram, key, arrived, read_date: now.date)
       }
       :failed(:refused) | :timed_out => {}
       :canceled => return

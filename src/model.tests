@@ -1,5 +1,6 @@
 // Plans what a network does to each probe, and checks that the collector works that out again from
 // the arrivals alone. The expected counts come straight from the plan.
+import ./clocks { Instant }
 import ./collector { Collector, StreamChange }
 import ./outage { Kind, Latest }
 import ./paths { PerPath, Side }
@@ -43,7 +44,8 @@ fn feed(all: [(Int, Probe)], schedule: Schedule) -> Collected {
       if schedule.deaf.any(spell => spell.from_ms <= at < spell.until_ms) {
         dropped += 1
       } else {
-        collector.receive(probe, zero_time + at * 1ms, zero_date + at * 1ms)
+        arrived = Instant { steady: zero_time + at * 1ms, date: zero_date + at * 1ms }
+        collector.receive(probe, arrived, arrived.date)
       }
 
       coming.pop_front()

@@ -3,6 +3,7 @@
 must only panic explicitly
 
 import ./baseline { Baseline }
+import ./clocks { Instant }
 import ./outage { Latest, Outage }
 import ./paths { Fate, PerPath, Side }
 import ./probe { Probe }
@@ -146,10 +147,10 @@ pub spec fn Run.has_taken_in(
   self,
   before: Run,
   probe: Probe,
-  now: MonotonicTime,
-  date: Moment,
+  arrived: Instant,
   deadlines: Deadlines,
 ) -> Bool {
+  (now, date) = (arrived.steady, arrived.date)
   if not before.is_open_to(probe) { return identical(self, before) }
   number = Number.of(window.unwrap(probe.counter, before.newest.number)) else return false
   slot = @window.find(number) else return false
@@ -198,13 +199,13 @@ fn Run.number_of(self, probe: Probe) -> Number? {
 fn time_first_copy(
   edit baseline: Baseline,
   sent: Duration,
-  now: MonotonicTime,
-  date: Moment,
+  arrived: Instant,
   sender_gap: Duration,
 ) -> Timing {
-  baseline.observe(sent, now, date, sender_gap)
-  due = min(baseline.due(sent), now)
-  Timing { sent, heard: now, due, due_date: date - (now - due), earliest: baseline.earliest(sent) }
+  baseline.observe(sent, arrived, sender_gap)
+  due = min(baseline.due(sent), arrived.steady)
+  due_date = arrived.back_to(due).date
+  Timing { sent, heard: arrived.steady, due, due_date, earliest: baseline.earliest(sent) }
 }
 
 // Returns whether the copy was news. One that wasn't may be a replay, which needs no key.
@@ -212,15 +213,17 @@ pub fn Run.receive(
   edit self,
   edit record: Record,
   probe: Probe,
-  now: MonotonicTime,
-  date: Moment,
+  arrived: Instant,
   deadlines: Deadlines,
 ) -> Bool {
-  claim @has_taken_in(old self, probe, now, date, deadlines)
+  claim @has_taken_in(old self, probe, arrived, deadlines)
 
   // Sending the same copy again, at any later time, makes it a spare, and a spare is only counted.
-  claim every later: MonotonicTime { later < now or @is_spare(probe, later, deadlines.wait) }
-  claim result == not (old self).is_spare(probe, now, deadlines.wait)
+  claim every later: MonotonicTime {
+    later < arrived.steady or @is_spare(probe, later, deadlines.wait)
+  }
+
+  claim result == not (old self).is_spare(probe, arrived.steady, deadlines.wait)
   claim result or (identical(self, old self) and record.has_one_more_spare(old record, probe.side))
 
   // An arrival never changes what has been counted.
@@ -240,10 +243,10 @@ pub fn Run.receive(
   sender_gap = if number == @newest.number + 1 { probe.sent - @newest.sent } else { 0s }
   if number > @newest.number { @newest = Stamp { number, sent: probe.sent } }
   known = @window.find(number)
-  timing = known?.timing else time_first_copy(edit @baseline, probe.sent, now, date, sender_gap)
+  timing = known?.timing else time_first_copy(edit @baseline, probe.sent, arrived, sender_gap)
 
   // The two stamps differ if this is a replay from an earlier lap of the counter.
-  fate = deadlines.fate(now - timing.due + (timing.sent - probe.sent))
+  fate = deadlines.fate(arrived.steady - timing.due + (timing.sent - probe.sent))
   arrival = @window.mark(number, timing, probe.side, fate)
   match arrival {
     :expired => increase(edit oddities.expired, 1)
@@ -253,7 +256,7 @@ pub fn Run.receive(
     :first => @highest.on(probe.side) = number
   }
 
-  if arrival is :first { @last_delivery.on(probe.side) = now }
+  if arrival is :first { @last_delivery.on(probe.side) = arrived.steady }
   known is none or arrival is :first
 }
 

@@ -16,15 +16,14 @@ fn Bench.new(first: u32 = 0) -> Bench {
   Bench { first, run: Run.beginning_with(nth_probe(first, :a, 0)) }
 }
 
+fn Bench.receive_at(edit self, time: Duration, probe: Probe) {
+  arrived = Instant { steady: start + time, date: Moment.epoch() + time }
+  _ = @run.receive(edit @record, probe, arrived, deadlines)
+}
+
 fn Bench.arrive(edit self, side: Side, nth: Size, delay: Duration = 0s) {
   probe = nth_probe(@first, side, nth)
-  _ = @run.receive(
-    edit @record,
-    probe,
-    start + probe.sent + delay,
-    Moment.epoch() + probe.sent + delay,
-    deadlines,
-  )
+  @receive_at(probe.sent + delay, probe)
 }
 
 // By default, the collector was watching for a whole waiting period before the run began.
@@ -124,13 +123,7 @@ test "a path that's dead from the collector's start is blamed after one waiting 
 // Sends A's copy of a number, with a stamp that's ahead of the time at which it arrives.
 fn Bench.leap(edit self, nth: Size, leap: Duration) {
   probe = nth_probe(@first, :a, nth)
-  _ = @run.receive(
-    edit @record,
-    Probe { ..probe, sent: probe.sent + leap },
-    start + probe.sent,
-    Moment.epoch() + probe.sent,
-    deadlines,
-  )
+  @receive_at(probe.sent, Probe { ..probe, sent: probe.sent + leap })
 }
 
 test "a stamp that leaps ahead leaves earlier numbers their fates and their waiting periods" {
@@ -260,8 +253,7 @@ test "a delay still becomes normal for a sender with a long interval" {
   var bench = Bench()
   for nth in 0..30 {
     probe = Probe { ..nth_probe(0, :a, nth), sent: nth * interval }
-    now = start + probe.sent + if nth == 0 { 0s } else { 3s }
-    _ = bench.run.receive(edit bench.record, probe, now, Moment.epoch(), deadlines)
+    bench.receive_at(probe.sent + if nth == 0 { 0s } else { 3s }, probe)
 
     is_timely = bench.run.window.find(nth)?.fates.a == :timely
     slow_for = (nth - 1) * interval

@@ -2,7 +2,7 @@
 import net
 import settings
 import tasks
-import ./clocks { Now }
+import ./clocks { Instant }
 import ./paths { PerPath, Side }
 import ./probe { Probe, RunId, SigningKey, StreamName }
 
@@ -36,7 +36,7 @@ fn transmit(socket: net.Socket, datagram: [u8]) {
 fn new_run_id() -> RunId { Random.bytes(8).be64(0) else panic("there are eight bytes") }
 
 // The steady clock may stand still while the machine is suspended, and then only the date moves.
-fn may_have_slept(before: Now, after: Now) -> Bool {
+fn may_have_slept(before: Instant, after: Instant) -> Bool {
   (after.date - before.date) - (after.steady - before.steady) >= clocks.tolerance * 10
 }
 

@@ -1,3 +1,4 @@
+import ./clocks { Instant }
 import ./paths { PerPath, Side }
 import ./period { Period }
 import ./probe { Probe }
@@ -49,7 +50,9 @@ fn Rig.pass(edit self, time: Duration) {
   }
 }
 
-fn Rig.hear(edit self, probe: Probe) { @collector.receive(probe, @now, @date) }
+fn Rig.hear(edit self, probe: Probe) {
+  @collector.receive(probe, Instant { steady: @now, date: @date }, @date)
+}
 
 // Has a feed skip `missing` numbers and send the next. One that comes on neither path shows up once
 // its waiting period has ended.
