@@ -23,19 +23,13 @@ data Quickest {
   last_round: MonotonicTime = MonotonicTime.distant_future(),
 }
 
-fn Quickest.add(edit self, origin: MonotonicTime, is_new_round: Bool) {
-  if is_new_round {
-    self = Quickest { this_round: origin, last_round: @this_round }
-  } else {
-    @this_round = min(@this_round, origin)
-  }
-}
+fn Quickest.add(edit self, origin: MonotonicTime) { @this_round = min(@this_round, origin) }
 
 fn Quickest.origin(self) -> MonotonicTime { min(@this_round, @last_round) }
 
 pub type Baseline {
-  last_heard: MonotonicTime = MonotonicTime.distant_past(),
-  round_started: MonotonicTime = MonotonicTime.distant_past(),
+  last_heard: MonotonicTime? = none,  // none until the first probe since the collector started
+  round_age: Duration = 0s,           // how much of this round had gone by then
   for_delays: Quickest = Quickest {},
 
   // A path is blamed if its delays are measured from too early a time, but also if the collector's
@@ -48,8 +42,7 @@ pub type Baseline {
 pub fn Baseline.new(began: Moment? = none) -> Baseline { Baseline { began } }
 
 // Takes a number's first copy. `sender_gap` is how long the sender is known to have sent nothing
-// before it. That time always counts, or a sender with a long interval would never get a new
-// baseline.
+// before it.
 pub fn Baseline.observe(edit self, sent: Duration, arrived: Instant, sender_gap: Duration) {
   // A probe is never due after it arrives, and one that's on its own is due just then.
   spec is_on_the_clock = 0s <= sent <= arrived.steady - MonotonicTime.distant_past()
@@ -57,29 +50,46 @@ pub fn Baseline.observe(edit self, sent: Duration, arrived: Instant, sender_gap:
   claim if is_on_the_clock and old self == Baseline() { @due(sent) == arrived.steady }
 
   // In a round, it's due at the speed of the quickest probe, which is this or an earlier one.
-  claim if is_on_the_clock
-      and arrived.steady - old @round_started < round_length
-      and arrived.steady - old @last_heard <= 10s {
+  spec is_in_round = old @last_heard is some(last)
+    and arrived.steady - last <= 10s
+    and old @round_age + (arrived.steady - last) < round_length
+  claim if is_on_the_clock and is_in_round {
     @due(sent) == min((old self).due(sent), arrived.steady)
   }
 
-  if @last_heard == MonotonicTime.distant_past() and @began is some(saved) {
-    @for_misses.this_round = arrived.steady - (arrived.date - saved)
+  match @last_heard.map(last => arrived.steady - last) {
+    none => @start(arrived, sender_gap)
+    some(lull) if lull <= longest_lull => @round_age += lull
+    some(silence) => @allow_for_silence(silence, sender_gap)
   }
 
-  unheard_for = arrived.steady - @last_heard
+  if @round_age >= round_length { @start_next_round() }
+
+  @for_delays.add(arrived.steady - sent)
+  @for_misses.add(arrived.steady - sent)
   @last_heard = arrived.steady
-  if unheard_for > longest_lull {
-    @round_started += max(unheard_for - sender_gap, 0s)
-    @for_delays.this_round += drift(unheard_for)
-    @for_delays.last_round += drift(unheard_for)
-  }
-
-  is_new_round = arrived.steady - @round_started >= round_length
-  if is_new_round { @round_started = arrived.steady }
-  @for_delays.add(arrived.steady - sent, is_new_round)
-  @for_misses.add(arrived.steady - sent, is_new_round)
   @began = arrived.back_to(@for_misses.origin()).date
+}
+
+// A saved date is put back on the steady clock here, since it takes a reading of both clocks. Of
+// the time before this probe, only the sender's own gap counts toward the round, as in a silence.
+fn Baseline.start(edit self, now: Instant, sender_gap: Duration) {
+  if @began is some(saved) { @for_misses.add(now.steady - (now.date - saved)) }
+  @round_age = sender_gap
+}
+
+// Silence says nothing about the route, so it's no part of a round, and only excuses the drift that
+// it may hide. The sender's own gap does count, or one with a long interval would never adapt.
+fn Baseline.allow_for_silence(edit self, silence: Duration, sender_gap: Duration) {
+  @round_age += min(silence, sender_gap)
+  @for_delays.this_round += drift(silence)
+  @for_delays.last_round += drift(silence)
+}
+
+fn Baseline.start_next_round(edit self) {
+  @round_age = 0s
+  @for_delays = Quickest { last_round: @for_delays.this_round }
+  @for_misses = Quickest { last_round: @for_misses.this_round }
 }
 
 // When a probe with this stamp would arrive, if it were as quick as the quickest.
