@@ -355,13 +355,9 @@ pub fn Collector.note_save(edit self, has_succeeded: Bool) { @counters.is_saving
 
 pub fn Collector.restore(edit self, saved: StreamChange) {
   var stream = Stream { record: saved.record }
-  for (id, as_saved) in saved.runs {
-    // If an older release saved the run, its newest number is taken to be the stream's last news.
-    began = as_saved.began else (saved.record.last_heard - as_saved.newest.sent)
-    progress = Progress { ..as_saved, began }
-    run = Run.resume(edit stream.record, edit stream.unsaved_outages, progress)
-    if run.progress() != progress { stream.active_runs.add(id) }
-    stream.runs[id] = run
+  for (id, progress) in saved.runs {
+    stream.runs[id] = Run.resume(edit stream.record, edit stream.unsaved_outages, progress)
+    if progress.has_loose_ends() { stream.active_runs.add(id) }
   }
 
   @streams[saved.name] = stream

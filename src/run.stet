@@ -45,6 +45,11 @@ pub fn Progress.leads_to(self, later: Progress) -> Bool {
   later.first == @first and later.last_closed is some(to) and to >= from
 }
 
+// Whether resuming from here has numbers to close or a blip to end, and so something to save.
+pub fn Progress.has_loose_ends(self) -> Bool {
+  @last_closed != @newest.number or @open_blip is not none
+}
+
 pub type Run {
   newest: Stamp,   // the highest number on either path
   first: Number?,  // the first to be closed
@@ -111,9 +116,18 @@ pub fn Run.resume(edit record: Record, edit outages: Latest, progress: Progress)
   claim result.progress().last_closed == progress.newest.number
   claim result.has_gone_on_from(progress, record.accounted_for() - (old record).accounted_for())
 
-  Progress { newest, last_closed, first, last_date, open_blip, began } = progress
-  if open_blip is some(blip) { outages.put(:blip, blip) }
+  // Apart from filling in `began`, it changes what was saved exactly when that has loose ends.
+  claim progress.has_loose_ends()
+    == (Progress { ..result.progress(), began: progress.began } != progress)
+
+  Progress { newest, last_closed, first, last_date, open_blip, .. } = progress
+
+  // Older releases didn't save these two. So the newest number is taken to be the only one that the
+  // run has had, if none is closed, and to be the stream's last news.
   lowest = first else newest.number
+  began = progress.began else (record.last_heard - newest.sent)
+
+  if open_blip is some(blip) { outages.put(:blip, blip) }
   var run = Run {
     newest,
     first: if last_closed is none { lowest } else { first },
