@@ -95,5 +95,6 @@ fn Baseline.start_next_round(edit self) {
 // When a probe with this stamp would arrive, if it were as quick as the quickest.
 pub fn Baseline.due(self, sent: Duration) -> MonotonicTime { @for_delays.origin() + sent }
 
-// The same, for judging whether the collector may have missed it.
-pub fn Baseline.earliest(self, sent: Duration) -> MonotonicTime { @for_misses.origin() + sent }
+// The same, but going also by the probes before a restart, and excusing no drift. It's for judging
+// whether the collector may have missed a copy.
+pub fn Baseline.forecast(self, sent: Duration) -> MonotonicTime { @for_misses.origin() + sent }

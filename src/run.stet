@@ -4,13 +4,14 @@ must only panic explicitly
 
 import ./baseline { Baseline }
 import ./clocks { Instant }
+import ./observer { Evidence, Observer }
 import ./outage { Latest, Outage }
 import ./paths { Fate, PerPath, Side }
 import ./probe { Probe }
 import ./record { Record, Streaks }
 import ./tally { Count, increase }
 import ./tracker { Counted, Tracker }
-import ./window { Number, Slot, Timing, Window }
+import ./window { Closed, Number, Timing, Window }
 
 // Both are measured from when a number was due.
 pub data Deadlines { timely: Duration, wait: Duration } where 0s <= timely < wait
@@ -56,20 +57,16 @@ pub type Run {
   window: Window = Window(),
   baseline: Baseline = Baseline(),
   highest: PerPath<Number?> = PerPath { a: none, b: none },
-  last_delivery: PerPath<MonotonicTime?> = PerPath { a: none, b: none },  // of a first copy
-
-  // When the last closed number that each path delivered was first heard.
-  last_closed_delivery: PerPath<MonotonicTime?> = PerPath { a: none, b: none },
+  observer: Observer = Observer(),
   streaks: Streaks = Streaks {},
   tracker: Tracker = Tracker(),
-  last_closed_due: MonotonicTime? = none,  // at the earliest
 }
   claim every number: Number {
     number <= @newest.number or (@window.find(number) is none and not @window.is_closed(number))
   }
 
   // Nothing carries over from before the sender's restart, or the collector's.
-  claim if @last_closed_due is none {
+  claim if @observer.not_before is none {
     @streaks == Streaks {} and @tracker == Tracker(@tracker.last_date)
   }
 
@@ -172,9 +169,9 @@ pub spec fn Run.has_taken_in(
     slot.timing == known.timing
   } else {
     due = min(@baseline.due(probe.sent), now)
-    earliest = @baseline.earliest(probe.sent)
+    forecast = @baseline.forecast(probe.sent)
     slot.timing
-      == Timing { sent: probe.sent, heard: now, due, due_date: date - (now - due), earliest }
+      == Timing { sent: probe.sent, heard: now, due, due_date: date - (now - due), forecast }
   }
 
   earned = deadlines.fate(now - slot.timing.due + (slot.timing.sent - probe.sent))
@@ -219,7 +216,7 @@ fn time_first_copy(
   baseline.observe(sent, arrived, sender_gap)
   due = min(baseline.due(sent), arrived.steady)
   due_date = arrived.back_to(due).date
-  Timing { sent, heard: arrived.steady, due, due_date, earliest: baseline.earliest(sent) }
+  Timing { sent, heard: arrived.steady, due, due_date, forecast: baseline.forecast(sent) }
 }
 
 // Returns whether the copy was news. One that wasn't may be a replay, which needs no key.
@@ -270,18 +267,14 @@ pub fn Run.receive(
     :first => @highest.on(probe.side) = number
   }
 
-  if arrival is :first { @last_delivery.on(probe.side) = arrived.steady }
+  if arrival is :first { @observer.note_arrival(probe.side, arrived.steady) }
   known is none or arrival is :first
-}
-
-spec fn Run.is_watching(self, watching_since: MonotonicTime) -> Bool {
-  @last_closed_due is some(due) and due >= watching_since
 }
 
 // Whether the collector has missed nothing of this run since a number that it counted, or since a
 // whole `wait` before the run began. What later stamps say plays no part.
 pub spec fn Run.is_in_view(self, wait: Duration, watching_since: MonotonicTime) -> Bool {
-  is_watching = @is_watching(watching_since)
+  is_watching = @observer.is_watching(watching_since)
   (is_watching or @window.last_closed is none) and every number: Number {
     if @window.find(number)?.timing is some(timing) {
       timing.heard >= watching_since
@@ -366,47 +359,7 @@ pub fn Run.settle(
   }
 }
 
-fn Run.has_delivered_since(self, side: Side, time: MonotonicTime) -> Bool {
-  @last_delivery.on(side) is some(latest) and latest >= time
-}
-
-// The earliest that the oldest number can have been due. Its first copy may have been slow, and
-// then the other may have passed while the collector wasn't watching. Once both paths have
-// delivered, the stamps say how slow, and the collector's own clock limits how far they're
-// believed. Until then, the silent path may be the quicker by up to `wait`.
-fn Run.earliest_due(
-  self,
-  timing: Timing,
-  wait: Duration,
-  watching_since: MonotonicTime,
-) -> MonotonicTime {
-  limit = timing.heard - wait
-  knows_both = @has_delivered_since(:a, watching_since) and @has_delivered_since(:b, watching_since)
-  revised = min(if knows_both { max(@baseline.due(timing.sent), limit) } else { limit }, timing.due)
-
-  // It was sent after the number before it.
-  min(max(revised, @last_closed_due else revised), timing.heard)
-}
-
-// The earliest that a missing copy of the oldest number can have come. A path that has delivered no
-// number up to this one since the last miss may have been quicker meanwhile, by up to `wait`.
-fn Run.earliest_missing_copy(
-  self,
-  timing: Timing,
-  wait: Duration,
-  watching_since: MonotonicTime,
-) -> MonotonicTime {
-  PerPath { a, b } = @last_closed_delivery
-  are_both_back = a is some(on_a) and b is some(on_b) and min(on_a, on_b) >= watching_since
-  earliest = if are_both_back { timing.earliest } else { timing.earliest - wait }
-  max(earliest, @last_closed_due else earliest)
-}
-
-// Whether later stamps have leapt so far ahead that they say nothing about this number.
-fn Run.has_leapt_past(self, timing: Timing, wait: Duration) -> Bool {
-  timing.heard - @baseline.due(timing.sent) >= wait
-}
-
+// Closes the oldest number and the gap before it, and counts each as the observer rules.
 fn Run.count_oldest(
   edit self,
   edit record: Record,
@@ -416,128 +369,71 @@ fn Run.count_oldest(
 ) {
   require @window.oldest() is not none
   spec oldest = (old @window).oldest() else never
-  spec was_watched = (old self).is_watching(watching_since)
-  spec closed_before = old @window.last_closed else (oldest.number - 1)
-  spec gap = oldest.number - closed_before - 1
-  spec has_arrived = oldest.fates.a is not :lost or oldest.fates.b is not :lost
-  spec heard = oldest.timing.heard
-
-  claim @window.last_closed == oldest.number
-  claim record.accounted_for() == (old record).accounted_for() + oldest.number - closed_before
-
-  // While the collector is watching, every number gets a fate, whatever any stamp says.
-  claim if was_watched and heard >= watching_since { record.unobserved == old record.unobserved }
-
-  // It's watching, by its own clock, once a copy comes in time a whole `wait` after its last miss.
-  // But the run's earlier numbers may show that this was only a slow one.
-  spec begins_watch = heard - oldest.timing.due < wait
-    and heard - watching_since >= wait
-    and (old @window.last_closed is none or oldest.timing.earliest - watching_since >= wait)
-  claim if begins_watch or (was_watched and heard >= watching_since) {
-    @is_watching(watching_since) and record.unobserved <= old record.unobserved + gap
+  spec gap = oldest.number - (old @window.last_closed else (oldest.number - 1)) - 1
+  spec known = Evidence {
+    slot: oldest,
+    is_first_of_run: old @window.last_closed is none,
+    revised_due: (old @baseline).due(oldest.timing.sent),
   }
 
-  // No path is blamed for a number that was heard before the collector last missed something.
-  claim if heard < watching_since { record.tally == old record.tally }
+  spec ruled = (old @observer).judge(known, wait, watching_since)
+  spec counted_gap = if ruled.is_gap_observed { gap } else { 0 }
+  spec counted_own = if ruled.is_observed { 1 } else { 0 }
 
-  // So that a later miss always ends the watch.
-  claim @last_closed_due is some(due) and due <= heard
+  claim @window.last_closed == oldest.number and @observer.not_before == ruled.not_before
 
-  // No path is blamed for a number that was due before the miss, until it has counted one that was
-  // due afterward.
-  claim if not was_watched and oldest.timing.due < watching_since {
-    record.tally == old record.tally
-  }
+  // What was observed is counted, and the rest is unobserved.
+  claim record.accounted_for() == (old record).accounted_for() + gap + 1
+  claim record.tally.numbers == old record.tally.numbers + counted_gap + counted_own
+  claim if counted_gap + counted_own == 0 { record.tally == old record.tally }
 
-  // Nor for one that the run's earlier probes show to be that old, even those before a restart.
-  spec is_resuming = not was_watched and old @window.last_closed is not none
-  claim if is_resuming and oldest.timing.earliest < watching_since and wait > 0s {
-    record.tally.a.lost == old record.tally.a.lost
-      and record.tally.b.lost == old record.tally.b.lost
-  }
-
-  // Nor, just after then, for one that a quicker probe has since shown to be that old.
-  spec seems_older = (old @baseline).due(oldest.timing.sent) < watching_since
-  claim if not was_watched and seems_older and heard - wait < watching_since {
-    record.tally.a.lost == old record.tally.a.lost
-      and record.tally.b.lost == old record.tally.b.lost
-  }
-
-  // Nor, just after then, is a path that has delivered nothing since, as it may be the quicker.
+  // The number is counted on each path with the fate that it has there, and the gap as lost.
   claim every side: Side {
-    is_silent = not (old self).has_delivered_since(side, watching_since)
-    if not was_watched and is_silent and heard - wait < watching_since {
-      record.tally.of(side, :lost) == (old record).tally.of(side, :lost)
+    every fate: Fate {
+      own = if fate == oldest.fates.on(side) { counted_own } else { 0 }
+      earned = own + if fate is :lost { counted_gap } else { 0 }
+      record.tally.of(side, fate) == (old record).tally.of(side, fate) + earned
     }
   }
 
-  // A run's first number brings no losses before it, and nor does the first after downtime.
-  claim if not was_watched { record.tally.numbers <= old record.tally.numbers + 1 }
-
   // Only the gap is lost on both paths, if the number itself arrived on either.
-  claim if has_arrived {
+  claim if oldest.fates.a is not :lost or oldest.fates.b is not :lost {
     record.tally.either.lost <= old record.tally.either.lost + gap
   }
 
-  // Unless it's unobserved, the number is counted on each path with the fate that it has there, and
-  // the gap as lost.
-  claim every side: Side {
-    every fate: Fate {
-      own = if fate == oldest.fates.on(side) { 1 } else { 0 }
-      earned = own + if fate is :lost { gap } else { 0 }
-      counted = record.tally.of(side, fate) - (old record).tally.of(side, fate)
-      0 <= counted <= earned and (counted == earned or record.unobserved > old record.unobserved)
-    }
-  }
-
   // No burst, incident or pause reaches across unobserved numbers, or back past a restart.
-  spec is_fresh = old @last_closed_due is none or (old @streaks == Streaks {} and gap == 0)
+  spec is_fresh = old @observer.not_before is none or (old @streaks == Streaks {} and gap == 0)
   claim if is_fresh or record.unobserved > old record.unobserved {
     record.starts_afresh(old record)
       and @streaks.longest() <= record.tally.numbers - old record.tally.numbers
       and @streaks.pause == 0
   }
 
-  is_first = @window.last_closed is none
-  if is_first { @first = @window.oldest()?.number }
-  closed = @window.close_oldest()
-  Slot { timing, fates, .. } = closed.slot
-  if fates.a is not :lost { @last_closed_delivery.a = timing.heard }
-  if fates.b is not :lost { @last_closed_delivery.b = timing.heard }
+  is_first_of_run = @window.last_closed is none
+  Closed { missing, slot } = @window.close_oldest()
+  if is_first_of_run { @first = slot.number }
 
-  apparent_due = @earliest_due(timing, wait, watching_since)
-  var due = apparent_due
-  if not is_first {
-    due = min(due, @earliest_missing_copy(timing, wait, watching_since))
-  }
+  evidence = Evidence { slot, is_first_of_run, revised_due: @baseline.due(slot.timing.sent) }
+  ruling = @observer.judge(evidence, wait, watching_since)
+  @observer.note_ruling(slot, ruling)
 
-  // A number whose copies are both here has none missing, and a leap casts no doubt on it.
-  is_whole = fates.a is not :lost and fates.b is not :lost
-  is_beyond_doubt = is_whole
-    and (apparent_due >= watching_since
-      or (timing.due >= watching_since and @has_leapt_past(timing, wait)))
-
-  has_watched_gap = @last_closed_due is some(before) and min(before, due) >= watching_since
-  if has_watched_gap {
-    record.count(edit @streaks, PerPath { a: :lost, b: :lost }, closed.missing)
+  if ruling.is_gap_observed {
+    record.count(edit @streaks, PerPath { a: :lost, b: :lost }, missing)
   } else {
-    record.skip(edit @streaks, closed.missing)
-    if closed.missing > 0 { @tracker.cut_short(edit outages) }
+    record.skip(edit @streaks, missing)
+    if missing > 0 { @tracker.cut_short(edit outages) }
   }
 
-  if due >= watching_since or is_beyond_doubt {
-    record.count(edit @streaks, fates, 1)
-    missing = if has_watched_gap { closed.missing } else { 0 }
+  if ruling.is_observed {
+    record.count(edit @streaks, slot.fates, 1)
     @tracker.add(edit outages, Counted {
-      missing,
-      fates,
-      date: timing.due_date,
+      missing: if ruling.is_gap_observed { missing } else { 0 },
+      fates: slot.fates,
+      date: slot.timing.due_date,
       serial: record.tally.numbers,
     })
   } else {
     record.skip(edit @streaks, 1)
     @tracker.cut_short(edit outages)
   }
-
-  @last_closed_due = due
 }

@@ -29,7 +29,7 @@ pub data Timing {
   heard: MonotonicTime,
   due: MonotonicTime,
   due_date: Moment,
-  earliest: MonotonicTime,  // `due`, going also by the probes before a restart or a silence
+  forecast: MonotonicTime,  // from `Baseline.forecast`, for judging whether it was observed
 } where due <= heard
 
 // A number that has been heard of. Its fate on a path is `lost` until it arrives there.

@@ -10,7 +10,7 @@ const timing = Timing {
   heard: epoch,
   due: epoch,
   due_date: Moment.epoch(),
-  earliest: epoch,
+  forecast: epoch,
 }
 
 // Returns each slot's number, with how many were missing before it.
