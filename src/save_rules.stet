@@ -1,13 +1,6 @@
-// The rules that every save has to keep. One that breaks any is refused, so no reader sees it.
+// Works out each of the rules that src/state.stet lists. A save that breaks one is refused, so no
+// reader sees it.
 part of state
-
-fn check_save(before: State, after: State, edit tx: saved_state.Tx) {
-  tx.guard_rule("a count is never taken back", keeps_counts(before, after))
-  tx.guard_rule("a closed number is never opened again", keeps_numbers_closed(before, after))
-  tx.guard_rule("a record grows by the numbers that its runs closed", numbers_add_up(before, after))
-  tx.guard_rule("the outages are the record's bursts", outages_add_up(before, after))
-  tx.guard_rule("an outage is never taken back", keeps_outages(before, after))
-}
 
 // Calls `visit` with the key, the old row and the new row of each one that the save has changed.
 // The store offers those only to a test, so this gives it one that always passes.
@@ -34,7 +27,7 @@ fn keeps_numbers_closed(before: State, after: State) -> Bool {
   })
 }
 
-fn numbers_add_up(before: State, after: State) -> Bool {
+fn adds_up(before: State, after: State) -> Bool {
   var surplus = Map<StreamName, i128>()
   for_each_change(before.records, after.records, (name, old_record, new_record) => {
     surplus[name] = (new_record?.accounted_for() else 0) - (old_record?.accounted_for() else 0)

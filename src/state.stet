@@ -43,7 +43,11 @@ pub const database = saved_state.Database<State>.new()
 
 pub State is saved_state.Stored {
   fn rules(before: State, after: State, edit tx: saved_state.Tx) {
-    check_save(before, after, edit tx)
+    tx.guard_rule("a count is never taken back", keeps_counts(before, after))
+    tx.guard_rule("a closed number is never opened again", keeps_numbers_closed(before, after))
+    tx.guard_rule("a record grows by the numbers that its runs closed", adds_up(before, after))
+    tx.guard_rule("the outages are the record's bursts", outages_add_up(before, after))
+    tx.guard_rule("an outage is never taken back", keeps_outages(before, after))
   }
 }
 

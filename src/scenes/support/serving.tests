@@ -44,7 +44,7 @@ pub fn restart(how: Stop, down_for: Duration) {
 }
 
 // As `play`, but `event` interrupts the collector `at` that time into the run. Waits until all is
-// saved, checks that the report accounts for every number, and returns what `event` did.
+// saved, checks that the report accounts for every number, and returns the result of `event`.
 pub fn play_through<T>(
   numbers: Size,
   delay: fn(Side, Int) -> Duration?,
