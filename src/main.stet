@@ -105,8 +105,7 @@ fn send(options: SendOptions) {
   )
 }
 
-// The exit code is 2 for a bad setting, 3 if the data is in use, 4 if it's damaged, and 1 for any
-// other failure.
+// README.md gives the exit codes.
 fn main() {
   system.private_file_modes()  // so that this machine's other users can't read what it saves
   match cli.read<Command>("bothpaths") {
