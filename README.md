@@ -79,7 +79,7 @@ and lasts until there are eight again. It's a *coincidence* when one path begins
 number, and the other lost that number or any of the three before it. The other's incident has one
 coincidence at most, however many incidents the first path begins meanwhile.
 
-The report's `p` is how likely independent paths would be to have that many coincidences or more. A
+The report's `p` estimates the chance that independent paths would have so many coincidences. A
 lossy spell holds many incidents, so the 1,000 numbers after a coincidence play no part in `p`, for
 either path. Their losses and incidents are still counted and shown, and nothing in them lengthens
 that *pause*.
@@ -282,11 +282,12 @@ counting in memory. What they rest on, such as when a number was due, is under "
   has dropped a datagram that isn't put down to damage, or two ticks are over half of `--wait` apart.
   That being down counts as a miss too is only tested.
 - **No blame for a miss.** A number that had arrived, and was still waiting when a miss was noted,
-  is no path's loss. Nor are the numbers just before it that never arrived. Nor is a number that the
-  run's earlier probes show to have been due before the miss ended, until the run has got past the
-  miss. Working out what those probes show, and remembering it across a restart, is only tested.
-- **No loss hidden without a miss.** Say that a run begins at least one `--wait` after the last miss,
-  and its copies come in time. Then none of its numbers is unobserved until the next miss.
+  is no path's loss. Nor is the gap after the last number that had been counted by then. And until a
+  run has got past the miss, no path is blamed for a number that the run's earlier probes show to
+  have been due before the miss ended. Working out what those probes show, and remembering it across
+  a restart, is only tested.
+- **A run that begins later.** Say that a run begins at least one `--wait` after the last miss, and
+  its copies come in time. Then none of its numbers is unobserved until the next miss.
 - **Saving.** A stream's counted and unobserved numbers grow by exactly as many as its runs have
   finished with. They're handed over for saving together with how far each run has got. After the
   collector restarts, a run reopens no number that it had saved as heard.
